@@ -1,0 +1,23 @@
+# Notes
+
+## Open questions
+- **How far away is a "neighboring" switch?** The search follows each side track until it meets a
+  switch that can be turned away, a signal that faces the route, or a buffer. Such a signal won't
+  stop a runaway car, but searching past it would lock the far end of every passing loop, and two
+  trains could no longer enter it at once. Should some signals be searched past?
+- **What does the control computer read?** The spec names no format, so the file is JSON, with
+  switches by name and no decoder addresses.
+- **Should a route be able to end at a buffer?** The spec says signal to signal, so it can't. A
+  terminal track needs a signal in front of its buffer.
+- **Should a route lock an overlap beyond its last signal (Durchrutschweg)?** The spec doesn't ask
+  for one, so it doesn't.
+
+## Rules that must always hold
+1. No route reverses direction or passes from one branch of a switch to the other.
+2. Every way from a signal to the next one is listed, once.
+3. A route's settings lead the train along that route, and never ask for one switch both ways.
+4. A neighboring switch that could send a stray car into a route is turned away from it.
+5. Routes that share a section or need a switch set differently always conflict, in both directions
+   of the table.
+6. The cards and the control file list identical settings, even after a run that was cut short.
+7. A plan with a mistake in it, such as a forgotten connection, produces no tables.
