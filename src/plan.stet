@@ -1,0 +1,124 @@
+// The track plan: pieces of track, and how their ends are joined.
+
+// The ends that a piece can have. `word` is how a plan file spells each.
+pub table Side | word: Str {
+  a            | "a"
+  b            | "b"
+  tip          | "tip"
+  straight     | "straight"
+  branch       | "branch"
+  a1           | "a1"
+  a2           | "a2"
+  b1           | "b1"
+  b2           | "b2"
+  signal_in    | "in"
+  signal_out   | "out"
+}
+
+pub type Kind = section | switch | crossing | signal | buffer
+
+pub fn Kind.sides(self) -> List<Side> {
+  match self {
+    :section => [:a, :b]
+    :switch => [:tip, :straight, :branch]
+    :crossing => [:a1, :a2, :b1, :b2]
+    :signal => [:signal_in, :signal_out]
+    :buffer => [:a]
+  }
+}
+
+// Returns the ends by which a car that came in at `entry` can leave, without reversing.
+pub fn Kind.exits(self, entry: Side) -> List<Side> {
+  match (self, entry) {
+    (:section, :a) => [:b]
+    (:section, :b) => [:a]
+    (:switch, :tip) => [:straight, :branch]
+    (:switch, :straight | :branch) => [:tip]
+    (:crossing, :a1) => [:a2]
+    (:crossing, :a2) => [:a1]
+    (:crossing, :b1) => [:b2]
+    (:crossing, :b2) => [:b1]
+    (:signal, :signal_in) => [:signal_out]
+    (:signal, :signal_out) => [:signal_in]
+    else => []
+  }
+}
+
+pub type StationId = index of Plan.stations
+pub type PieceId = index of Plan.pieces
+
+pub data Station { name: Text, title: Text }
+pub data Piece { station: StationId, name: Text, kind: Kind }
+pub data End { piece: PieceId, side: Side }
+
+pub type Plan {
+  pub readonly stations: List<Station> = [],
+  pub readonly pieces: List<Piece> = [],
+  pub readonly joints: Map<End, End> = Map(),
+}
+  // A joint links two different ends, and is the same from either side.
+  claim every end, other in @joints { end != other and @joints.get(other) == end }
+
+pub fn Plan.new() -> Plan { Plan {} }
+
+pub fn Plan.add_station(edit self, take station: Station) -> StationId {
+  @stations.push(station)
+  StationId.at(@stations, @stations.size - 1)
+}
+
+pub fn Plan.add_piece(edit self, take piece: Piece) -> PieceId {
+  @pieces.push(piece)
+  PieceId.at(@pieces, @pieces.size - 1)
+}
+
+pub fn Plan.connect(edit self, first: End, second: End) {
+  require first != second and not @joints.has(first) and not @joints.has(second)
+
+  @joints[first] = second
+  @joints[second] = first
+}
+
+pub fn Plan.loose_ends(self) -> List<End> {
+  var loose = List<End>()
+  for id: PieceId, piece in @pieces {
+    for side in piece.kind.sides() {
+      end = End { piece: id, side }
+      if not @joints.has(end) { loose.push(end) }
+    }
+  }
+
+  loose
+}
+
+// Returns the end that's joined to this one.
+pub fn Plan.across(self, end: End) -> End {
+  @joints.get(end) else panic("a plan with loose ends is refused when it's read")
+}
+
+// Returns a name such as Alt/W1, which no other piece has.
+pub fn Plan.full_name(self, id: PieceId) -> Text {
+  piece = @pieces[id]
+  "{@stations[piece.station].name}/{piece.name}"
+}
+
+pub fn Plan.end_name(self, end: End) -> Text { "{@full_name(end.piece)}.{end.side.word}" }
+
+test "a car can pass through a piece backward wherever it can pass forward" {
+  kind = each(Kind.all)
+  entry = each(Side.all)
+  for exit in kind.exits(entry) {
+    expect kind.sides().has(entry) and kind.sides().has(exit)
+    expect exit != entry and kind.exits(exit).has(entry)
+  }
+}
+
+test "an end is loose until it's connected" {
+  var plan = Plan.new()
+  station = plan.add_station(Station { name: "Alt", title: "Altstadt" })
+  track = plan.add_piece(Piece { station, name: "G1", kind: :section })
+  buffer = plan.add_piece(Piece { station, name: "P1", kind: :buffer })
+  plan.connect(End { piece: track, side: :b }, End { piece: buffer, side: :a })
+
+  expect plan.loose_ends().map(end => plan.end_name(end)) == ["Alt/G1.a"]
+  expect plan.across(End { piece: buffer, side: :a }) == End { piece: track, side: :b }
+}
