@@ -1,0 +1,154 @@
+// Reads the text of a track plan. README.md describes the format.
+import unicode
+import ./plan { End, Kind, Piece, PieceId, Plan, Station, StationId }
+
+pub data Mistake { line: Int, message: Text }
+pub data InvalidPlan { mistakes: List<Mistake> }
+
+// What's wrong with the line that's being read.
+type BadLine { message: Text }
+
+// A `connect` line, kept until every piece has been declared.
+type Connection { line: Int, station: Text?, first: Text, second: Text }
+
+type Reader {
+  plan: Plan = Plan.new(),
+  current_station: StationId? = none,
+  station_lines: Map<Text, Int> = Map(),
+  pieces_by_name: Map<Text, PieceId> = Map(),
+  piece_lines: Map<PieceId, Int> = Map(),
+  joint_lines: Map<End, Int> = Map(),
+  connections: List<Connection> = [],
+}
+
+// Returns a plan in which every end is connected, or fails with its mistakes. It stops after the
+// first stage that finds any, since a wrong declaration or connection would cause more in the next.
+pub fn parse(text: Str) -> Plan {
+  var reader = Reader {}, mistakes = List<Mistake>()
+
+  // Editors differ in how they store an umlaut, and in whether they write a byte-order mark.
+  normalized = unicode.nfc(text.trim_prefix("\u{feff}"))
+  for index, content in normalized.lines() {
+    line = index + 1
+    reader.read_line(line, unicode.words(content.cut('#').0)) catch BadLine { message } {
+      mistakes.push(Mistake { line, message })
+    }
+  }
+
+  if not mistakes.is_empty() { fail InvalidPlan { mistakes } }
+
+  for connection in copy reader.connections {
+    reader.connect(connection) catch BadLine { message } {
+      mistakes.push(Mistake { line: connection.line, message })
+    }
+  }
+
+  if not mistakes.is_empty() { fail InvalidPlan { mistakes } }
+
+  for end in reader.plan.loose_ends() {
+    message = "{reader.plan.end_name(end)} isn't connected; if the track stops there, add a buffer"
+    mistakes.push(Mistake { line: reader.line_of(end.piece), message })
+  }
+
+  if not mistakes.is_empty() { fail InvalidPlan { mistakes } }
+  reader.plan
+}
+
+fn Reader.line_of(self, piece: PieceId) -> Int {
+  @piece_lines.get(piece) else panic("every piece is declared on a line")
+}
+
+fn Reader.read_line(edit self, line: Int, words: [Str]) {
+  keyword = words.first() else return
+  operands = words[1..]
+  if keyword == "station" {
+    @begin_station(line, operands)
+  } else if keyword == "connect" {
+    [first, second] = operands
+      else fail BadLine { message: "connect takes two ends, as in: connect W1.tip G1.a" }
+    station = @current_station.map(id => copy @plan.stations[id].name)
+    @connections.push(Connection { line, station, first, second })
+  } else if Kind.from_name(keyword) is some(kind) {
+    if operands.is_empty() {
+      fail BadLine { message: "{keyword} needs at least one name" }
+    }
+
+    for name in operands { @declare(line, kind, name) }
+  } else {
+    keywords = "station, {Kind.all.map(kind => kind.name).join(", ")} or connect"
+    fail BadLine { message: "a line begins with {keywords}, and not with '{keyword}'" }
+  }
+}
+
+fn check_name(name: Str) {
+  for c in name.chars {
+    if not (unicode.is_letter(c) or c is '0'..='9' | '_' | '-') {
+      fail BadLine { message: "the name '{name}' may only have letters, digits, _ and -" }
+    }
+  }
+}
+
+fn Reader.begin_station(edit self, line: Int, words: [Str]) {
+  name = words.first()
+    else fail BadLine { message: "station needs a name, as in: station Alt Altstadt" }
+
+  // A station with a bad name still begins here, so that its pieces aren't blamed too.
+  title = if words.size > 1 { words[1..].join(" ") } else { copy name }
+  @current_station = @plan.add_station(Station { name, title })
+
+  check_name(name)
+  if @station_lines.get(name) is some(earlier) {
+    fail BadLine { message: "station {name} is already declared on line {earlier}" }
+  }
+
+  @station_lines[name] = line
+}
+
+fn Reader.declare(edit self, line: Int, kind: Kind, name: Str) {
+  station = @current_station
+    else fail BadLine { message: "a station line has to come before the first {kind.name}" }
+  check_name(name)
+
+  full_name = "{@plan.stations[station].name}/{name}"
+  if @pieces_by_name.get(full_name) is some(earlier) {
+    fail BadLine { message: "{full_name} is already declared on line {@line_of(earlier)}" }
+  }
+
+  id = @plan.add_piece(Piece { station, name, kind })
+  @pieces_by_name[full_name] = id
+  @piece_lines[id] = line
+}
+
+fn Reader.connect(edit self, connection: Connection) {
+  first = @find_free_end(connection.station, connection.first)
+  second = @find_free_end(connection.station, connection.second)
+  if first == second {
+    fail BadLine { message: "{@plan.end_name(first)} can't be connected to itself" }
+  }
+
+  @plan.connect(first, second)
+  @joint_lines[first] = connection.line
+  @joint_lines[second] = connection.line
+}
+
+// Finds the end that a word such as W1.tip or Alt/W1.tip names, unless it's connected already.
+fn Reader.find_free_end(self, station: Text?, word: Str) -> End {
+  (name, side_word) = word.cut('.')
+  full_name = if station is some(here) and not name.has('/') { "{here}/{name}" } else { copy name }
+  piece = @pieces_by_name.get(full_name)
+    else fail BadLine { message: "'{full_name}' isn't declared" }
+
+  kind = @plan.pieces[piece].kind
+  sides = kind.sides()
+  side = sides.first_where(side => side_word == side.word) else {
+    choices = sides.map(side => "{name}.{side.word}").join(", ")
+    fail BadLine { message: "'{word}' isn't an end; this {kind.name} has {choices}" }
+  }
+
+  end = End { piece, side }
+  if @joint_lines.get(end) is some(earlier) {
+    fail BadLine { message: "{@plan.end_name(end)} is already connected on line {earlier}" }
+  }
+
+  end
+}

@@ -1,0 +1,113 @@
+fn mistakes_in(text: Str) -> List<Text> {
+  _ = parse(text) catch InvalidPlan { mistakes } {
+    return mistakes.map(mistake => "{mistake.line}: {mistake.message}")
+  }
+
+  []
+}
+
+fn joints_in(text: Str) -> List<Text> {
+  plan = parse(text)
+  plan.joints.filter_map((end, other) => {
+    names = (plan.end_name(end), plan.end_name(other))
+    if names.0 < names.1 { "{names.0} {names.1}" } else { none }
+  })
+}
+
+const two_stations = """
+  # Both stations have a G1.
+  connect Alt/G1.b Berg/G1.a
+
+  station Alt Altstadt (Neckar)
+  connect P.a G1.a  # before its pieces
+  section G1
+  buffer P
+
+  station Berg
+    section G1
+    buffer P
+    connect G1.b P.a
+  """
+
+test "a name belongs to the station that it's declared in" {
+  expect joints_in(two_stations) == ["Alt/G1.b Berg/G1.a", "Alt/G1.a Alt/P.a", "Berg/G1.b Berg/P.a"]
+}
+
+test "a station's title is the rest of its line, or else its name" {
+  expect parse(two_stations).stations.map(station => station.title) == ["Altstadt (Neckar)", "Berg"]
+}
+
+test "a Windows file, and either spelling of an umlaut, are read" {
+  text = "\u{feff}station Süd\r\nsection\tÜ\r\nconnect U\u{308}.a Su\u{308}d/Ü.b\r\n"
+  expect joints_in(text) == ["Süd/Ü.a Süd/Ü.b"]
+}
+
+test "each wrong declaration is reported with its line" {
+  text = """
+    section G0
+    station
+    station Alt
+    weiche W1
+    switch
+    switch W.1
+    switch W1
+    signal W1
+    connect W1.tip
+    station Alt
+    station A/B
+    """
+  expect mistakes_in(text) == [
+    "1: a station line has to come before the first section",
+    "2: station needs a name, as in: station Alt Altstadt",
+    "4: a line begins with station, section, switch, crossing, signal, buffer or connect, and not with 'weiche'",
+    "5: switch needs at least one name",
+    "6: the name 'W.1' may only have letters, digits, _ and -",
+    "8: Alt/W1 is already declared on line 7",
+    "9: connect takes two ends, as in: connect W1.tip G1.a",
+    "10: station Alt is already declared on line 3",
+    "11: the name 'A/B' may only have letters, digits, _ and -",
+  ]
+}
+
+test "each wrong connection is reported with its line" {
+  text = """
+    connect W1.tip W1.branch
+    station Alt
+    switch W1
+    signal A
+    connect W1.tip W2.tip
+    connect W1.left A.in
+    connect A W1.tip
+    connect W1.tip W1.tip
+    connect W1.tip A.out
+    connect A.in W1.tip
+    """
+  expect mistakes_in(text) == [
+    "1: 'W1' isn't declared",
+    "5: 'Alt/W2' isn't declared",
+    "6: 'W1.left' isn't an end; this switch has W1.tip, W1.straight, W1.branch",
+    "7: 'A' isn't an end; this signal has A.in, A.out",
+    "8: Alt/W1.tip can't be connected to itself",
+    "10: Alt/W1.tip is already connected on line 9",
+  ]
+}
+
+test "a forgotten connection is a mistake" {
+  expect mistakes_in(two_stations.replace("connect Alt/G1.b Berg/G1.a", "")) == [
+    "6: Alt/G1.b isn't connected; if the track stops there, add a buffer",
+    "10: Berg/G1.a isn't connected; if the track stops there, add a buffer",
+  ]
+}
+
+test "a damaged plan is refused, or has no loose ends" (position: u16, new_byte: u8?) {
+  var damaged = copy two_stations.bytes
+  index = Int(position) % damaged.size
+  if new_byte is some(byte) { damaged[index] = byte } else { damaged.truncate(index) }
+
+  plan = parse(damaged.utf8_lossy()) catch InvalidPlan { mistakes } {
+    expect not mistakes.is_empty()
+    return
+  }
+
+  expect plan.loose_ends().is_empty()
+}
