@@ -1,0 +1,58 @@
+// Plans that several modules' tests share.
+import random
+import ./plan { Plan }
+import ./plan_file
+
+// Makes a plan of one station from its declarations and a list such as "A.out G.a, G.b B.in".
+pub fn small_plan(declarations: [Str], joints: Str) -> Plan {
+  connections = joints.split(',').map(joint => "connect {joint}")
+  plan_file.parse("station S\n{declarations.join("\n")}\n{connections.join("\n")}")
+}
+
+// A station on a single line, with entry signals A and F and an exit signal at each track's ends.
+//
+//                  /- <P2 - G2 - N2> -\
+//     West - A> - W1 - <P1 - G1 - N1> - W2 - <F - East
+pub fn passing_loop() -> Plan {
+  small_plan(
+    ["signal A F N1 N2 P1 P2", "switch W1 W2", "section G1 G2", "buffer West East"],
+    """
+      West.a A.in, A.out W1.tip, W2.tip F.out, F.in East.a,
+      W1.straight P1.out, P1.in G1.a, G1.b N1.in, N1.out W2.straight,
+      W1.branch P2.out, P2.in G2.a, G2.b N2.in, N2.out W2.branch
+      """.replace("\n", " "),
+  )
+}
+
+// Returns the text of a plan with two stations, whose pieces are joined at random. It's full of
+// loops and other shapes that nobody would think of testing.
+pub fn random_plan_text(seed: u64) -> Text {
+  var rng = random.new(seed), text = "", ends = List<Text>()
+  kinds = [
+    ("section", "a b"),
+    ("switch", "tip straight branch"),
+    ("crossing", "a1 a2 b1 b2"),
+    ("signal", "in out"),
+    ("buffer", "a"),
+  ]
+  for station in ["Alt", "Berg"] {
+    text.add("station {station}\n")
+    for (kind, sides) in kinds {
+      for number in 0..rng.below(if kind == "switch" or kind == "signal" { 4 } else { 2 }) {
+        text.add("{kind} {kind}{number}\n")
+        for side in sides.words() { ends.push("{station}/{kind}{number}.{side}") }
+      }
+    }
+  }
+
+  if ends.size % 2 == 1 {
+    text.add("buffer spare\n")
+    ends.push("Berg/spare.a")
+  }
+
+  rng.shuffle(edit ends)
+  for pair in ends.chunks(2) { text.add("connect {pair[0]} {pair[1]}\n") }
+  text
+}
+
+pub fn random_plan(seed: u64) -> Plan { plan_file.parse(random_plan_text(seed)) }

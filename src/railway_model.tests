@@ -1,0 +1,66 @@
+// A slow, plain model of the railway. It sets the switches and moves a car to see where it goes,
+// and takes nothing from the code but the plan's pieces and joints.
+import ./plan { End, PieceId, Plan, Side }
+
+// The leg that each switch is set to.
+pub type Lie = Map<PieceId, Side>
+
+pub fn pieces_of_kind(plan: Plan, kind: Str) -> List<PieceId> {
+  var ids = List<PieceId>()
+  for id: PieceId, piece in plan.pieces {
+    if piece.kind.name == kind { ids.push(id) }
+  }
+
+  ids
+}
+
+// Returns every way in which the plan's switches can lie.
+pub fn all_lies(plan: Plan) -> List<Lie> {
+  var lies: List<Lie> = [Map()]
+  for switch in pieces_of_kind(plan, "switch") {
+    var longer = List<Lie>()
+    for lie in lies {
+      for leg in [Side.straight, Side.branch] {
+        var next = copy lie
+        next[switch] = leg
+        longer.push(next)
+      }
+    }
+
+    lies = longer
+  }
+
+  lies
+}
+
+// Returns where a car comes out of the piece that it enters at `entry`, or none at a buffer.
+pub fn roll_through(plan: Plan, lie: Lie, entry: End) -> End? {
+  if plan.pieces[entry.piece].kind == :buffer { return none }
+  side: Side = match entry.side {
+    :tip => lie[entry.piece]
+    :straight | :branch => :tip
+    :a => :b
+    :b => :a
+    :a1 => :a2
+    :a2 => :a1
+    :b1 => :b2
+    :b2 => :b1
+    :signal_in => :signal_out
+    :signal_out => :signal_in
+  }
+
+  End { piece: entry.piece, side }
+}
+
+// Drives a train from a signal, and returns each end that it enters, up to the next signal's.
+// Returns none if the train meets a buffer, or a switch that's set against it.
+pub fn drive(plan: Plan, lie: Lie, start: PieceId) -> List<End>? {
+  var entered = List<End>(), leaving = End { piece: start, side: :signal_out }
+  loop {
+    entry = plan.joints[leaving]
+    entered.push(entry)
+    if entry.side == :signal_in { return entered }
+    if entry.side is :straight | :branch and lie[entry.piece] != entry.side { return none }
+    leaving = try roll_through(plan, lie, entry)
+  }
+}

@@ -1,0 +1,69 @@
+import ./layouts { passing_loop, random_plan, small_plan }
+import ./railway_model as model
+
+fn traced(plan: Plan) -> List<Text> {
+  all_paths(plan).map(path => {
+    ids = [path.start] + path.passes.map(pass => pass.piece) + [path.destination]
+    ids.map(id => copy plan.pieces[id].name).join(" ")
+  })
+}
+
+test "a path passes signals that face away, and a way that ends at a buffer isn't one" {
+  expect traced(passing_loop())
+    == ["A W1 P1 G1 N1", "A W1 P2 G2 N2", "F W2 N1 G1 P1", "F W2 N2 G2 P2"]
+}
+
+test "two ways between the same signals are two paths" {
+  plan = small_plan(
+    ["signal A B", "switch W1 W2", "section G1 G2", "buffer P Q"],
+    "P.a A.in, A.out W1.tip, W1.straight G1.a, W1.branch G2.a, G1.b W2.branch, G2.b W2.straight, W2.tip B.in, B.out Q.a",
+  )
+  expect traced(plan) == ["A W1 G1 W2 B", "A W1 G2 W2 B"]
+}
+
+test "no path goes from one branch of a switch to the other" {
+  plan = small_plan(
+    ["signal A B", "switch W", "buffer P Q R"],
+    "P.a A.in, A.out W.straight, W.branch B.in, B.out Q.a, W.tip R.a",
+  )
+  expect traced(plan).is_empty()
+}
+
+test "no path turns around in a reversing loop" {
+  plan = small_plan(
+    ["signal A B", "switch W", "section Loop", "buffer P"],
+    "P.a B.out, B.in A.in, A.out W.tip, W.straight Loop.a, Loop.b W.branch",
+  )
+  expect traced(plan).is_empty()
+}
+
+test "a circle with no signal isn't followed forever" {
+  plan = small_plan(
+    ["signal A", "switch W", "section Circle", "buffer P"],
+    "P.a A.in, A.out W.branch, W.tip Circle.a, Circle.b W.straight",
+  )
+  expect traced(plan).is_empty()
+}
+
+test "a figure of eight leads over both tracks of its crossing, and back to its signal" {
+  plan = small_plan(["signal A", "crossing K"], "A.out K.a1, K.a2 K.b1, K.b2 A.in")
+  expect traced(plan) == ["A K K A"]
+}
+
+test "the paths are just the ones that a train can drive, however the switches lie" (seed: u64) {
+  plan = random_plan(seed)
+  var driven = Set<(PieceId, List<End>)>()
+  for lie in model.all_lies(plan) {
+    for signal in model.pieces_of_kind(plan, "signal") {
+      if model.drive(plan, lie, signal) is some(entered) { driven.add((signal, entered)) }
+    }
+  }
+
+  found = all_paths(plan).map(path => {
+    entered = path.passes.map(pass => End { piece: pass.piece, side: pass.entry })
+    (path.start, entered + [End { piece: path.destination, side: :signal_in }])
+  })
+
+  expect Set.of(found) == driven
+  expect found.size == driven.size
+}
