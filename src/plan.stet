@@ -44,12 +44,35 @@ pub fn Kind.exits(self, entry: Side) -> List<Side> {
   }
 }
 
+// The two ways that a switch can lie. `leg` is the end that its tip then leads to.
+pub table Position | leg: Side {
+  straight         | :straight
+  branch           | :branch
+}
+
+pub fn Position.opposite(self) -> Position {
+  match self {
+    :straight => :branch
+    :branch => :straight
+  }
+}
+
+// Returns the position that leads to this end, if it's one of a switch's two legs.
+pub fn Side.position(self) -> Position? {
+  match self {
+    :straight => :straight
+    :branch => :branch
+    else => none
+  }
+}
+
 pub type StationId = index of Plan.stations
 pub type PieceId = index of Plan.pieces
 
 pub data Station { name: Text, title: Text }
 pub data Piece { station: StationId, name: Text, kind: Kind }
 pub data End { piece: PieceId, side: Side }
+pub data Setting { switch: PieceId, position: Position }
 
 pub type Plan {
   pub readonly stations: List<Station> = [],

@@ -64,3 +64,17 @@ pub fn drive(plan: Plan, lie: Lie, start: PieceId) -> List<End>? {
     leaving = try roll_through(plan, lie, entry)
   }
 }
+
+// Returns true if a car that rolls out of `from` runs into one of the `track` pieces. It's stopped
+// by a buffer, by a signal that faces it, and by either of the route's own `signals`.
+pub fn strays_into(plan: Plan, lie: Lie, from: End, track: [PieceId], signals: [PieceId]) -> Bool {
+  var leaving = from
+  for _ in 0..plan.joints.size {  // After that many joints, it's going round in circles.
+    entry = plan.joints[leaving]
+    if track.has(entry.piece) { return true }
+    if entry.side == :signal_in or signals.has(entry.piece) { return false }
+    leaving = roll_through(plan, lie, entry) else return false
+  }
+
+  false
+}

@@ -7,6 +7,11 @@ pub data Pass { piece: PieceId, entry: Side, exit: Side }
 // `passes` has every piece between the two signals, including signals that face the other way.
 pub data Path { start: PieceId, passes: List<Pass>, destination: PieceId }
 
+// Returns true if the path passes this piece, or begins or ends at it.
+pub fn Path.includes(self, piece: PieceId) -> Bool {
+  piece == @start or piece == @destination or @passes.any(pass => pass.piece == piece)
+}
+
 fn Pass.has_side(self, side: Side) -> Bool { @entry == side or @exit == side }
 
 // A path never uses an end twice. That rules out passing a switch twice, as in a reversing loop,
