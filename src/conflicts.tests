@@ -1,0 +1,90 @@
+import ./layouts { passing_loop, random_plan, small_plan }
+import ./plan { End, PieceId, Plan }
+import ./railway_model as model
+
+// Draws each route's row, with T for shared track and S for opposite settings.
+fn rows(plan: Plan) -> List<Text> {
+  table = RouteTable(routes.all_routes(plan))
+  List.filled_by(table.routes.size, row => {
+    path = table.routes[row].path
+    marks = table.cells[row].map(conflict => match conflict {
+      some(:shared_track) => "T"
+      some(:opposite_settings) => "S"
+      none => "."
+    })
+
+    "{plan.pieces[path.start].name}-{plan.pieces[path.destination].name} {marks.join("")}"
+  })
+}
+
+test "two trains can enter a passing loop at once, but not the same track" {
+  expect rows(passing_loop()) == ["A-N1 .TT.", "A-N2 T..T", "F-P1 T..T", "F-P2 .TT."]
+}
+
+test "a route doesn't lock out the one that follows it" {
+  plan = small_plan(
+    ["signal A B C", "section G H", "buffer P Q"],
+    "P.a A.in, A.out G.a, G.b B.in, B.out H.a, H.b C.in, C.out Q.a",
+  )
+  expect rows(plan) == ["A-B ..", "B-C .."]
+}
+
+test "routes over the two tracks of a crossing conflict" {
+  plan = small_plan(
+    ["signal A B C D", "crossing K", "buffer P Q R T"],
+    "P.a A.in, A.out K.a1, K.a2 B.in, B.out Q.a, R.a C.in, C.out K.b1, K.b2 D.in, D.out T.a",
+  )
+  expect rows(plan) == ["A-B .T", "C-D T."]
+}
+
+test "routes that need one flank switch in opposite positions conflict" {
+  plan = small_plan(
+    ["signal A B C D", "switch U V Between", "buffer P Q R T Siding"],
+    "P.a A.in, A.out U.tip, U.straight B.in, B.out Q.a, R.a C.in, C.out V.tip, V.straight D.in, D.out T.a, U.branch Between.straight, V.branch Between.branch, Between.tip Siding.a",
+  )
+  expect rows(plan) == ["A-B .S", "C-D S."]
+}
+
+test "routes that set off toward each other conflict, even with no section between them" {
+  plan = small_plan(
+    ["signal A B East West", "buffer P Q"],
+    "P.a West.out, West.in A.in, A.out B.out, B.in East.in, East.out Q.a",
+  )
+  expect rows(plan) == ["A-East .T", "B-West T."]
+}
+
+// Returns the pieces that a train runs through, and both ends of each joint that it runs over.
+fn footprint(plan: Plan, route: Route) -> (Set<PieceId>, Set<End>) {
+  lie = Map.of(route.switches, setting => (setting.switch, setting.position.leg))
+  entered = model.drive(plan, lie, route.path.start) else panic("a route can be driven")
+  pieces = entered[..entered.size - 1].map(end => end.piece)
+  (Set.of(pieces), Set.of(entered + entered.map(end => plan.joints[end])))
+}
+
+test "two routes are allowed just if both can be set, and the trains never meet" (seed: u64) {
+  plan = random_plan(seed)
+  table = RouteTable(routes.all_routes(plan))
+  lies = model.all_lies(plan)
+  for row, first in table.routes {
+    (first_pieces, first_ends) = footprint(plan, first)
+    var expected = List<Int>()
+    for column, second in table.routes {
+      (pieces, ends) = footprint(plan, second)
+      trains_meet = first_pieces.has_any(pieces) or first_ends.has_any(ends)
+      needed = first.switches + first.flank.switches + second.switches + second.flank.switches
+      can_set_both = lies.any(lie => needed.all(each => lie[each.switch] == each.position.leg))
+      if row != column and (trains_meet or not can_set_both) { expected.push(column) }
+    }
+
+    expect table.locked_out_by(row) == expected
+  }
+}
+
+test "no route can be set from a signal that another route needs at stop" (seed: u64) {
+  table = RouteTable(routes.all_routes(random_plan(seed)))
+  for row, route in table.routes {
+    for column, other in table.routes {
+      if route.flank.signals.has(other.path.start) { expect table.cells[row][column] is not none }
+    }
+  }
+}
