@@ -1,0 +1,62 @@
+// The route table by name. Every output is written from one Listing, so they can't disagree.
+import codec
+import json { Json }
+import sha256
+import ./conflicts { RouteTable }
+import ./plan { PieceId, Plan, Position, Setting }
+
+pub data NamedSetting { switch: Text, position: Position }
+
+pub data Entry {
+  number: Int,
+  from: Text,
+  to: Text,
+  track: List<Text>,
+  switches: List<NamedSetting>,
+  flank_switches: List<NamedSetting>,
+  signals_at_stop: List<Text>,
+  unprotected_from: List<Text>,
+  locks_out: List<Int>,
+}
+
+// `edition` is a hash of the routes, by which a printed card can be matched with a control file.
+pub data Listing { edition: Text, routes: List<Entry> }
+
+pub Entry is Json
+pub Listing is Json
+
+// People count routes from 1.
+fn route_number(row: Int) -> Int { row + 1 }
+
+fn names(plan: Plan, pieces: [PieceId]) -> List<Text> { pieces.map(id => plan.full_name(id)) }
+
+fn named_settings(plan: Plan, settings: [Setting]) -> List<NamedSetting> {
+  settings.map(each => NamedSetting {
+    switch: plan.full_name(each.switch),
+    position: each.position,
+  })
+}
+
+fn entry(plan: Plan, table: RouteTable, row: Int) -> Entry {
+  route = table.routes[row]
+  passed = route.path.passes.map(pass => pass.piece)
+  Entry {
+    number: route_number(row),
+    from: plan.full_name(route.path.start),
+    to: plan.full_name(route.path.destination),
+    track: names(plan, passed.filter(id => plan.pieces[id].kind != :signal)),
+    switches: named_settings(plan, route.switches),
+    flank_switches: named_settings(plan, route.flank.switches),
+    signals_at_stop: names(plan, route.flank.signals),
+    unprotected_from: names(plan, route.flank.open_buffers),
+    locks_out: table.locked_out_by(row).map(column => route_number(column)),
+  }
+}
+
+pub fn Listing.new(plan: Plan, table: RouteTable) -> Listing {
+  routes = List.filled_by(table.routes.size, row => entry(plan, table, row))
+  digest = sha256.sha256(json.encode(routes))
+  Listing { edition: codec.hex(digest[..4]), routes }
+}
+
+pub fn Listing.control_file(self) -> Text { json.pretty(json.encode(self)) + "\n" }
