@@ -2,6 +2,7 @@
 import cli
 import io
 import system
+import ./conflict_sheet
 import ./conflicts { RouteTable }
 import ./listing { Listing }
 import ./plan_file { InvalidPlan }
@@ -19,8 +20,9 @@ const exit_invalid_plan: u8 = 1
 const exit_unreadable: u8 = 2
 const exit_not_written: u8 = 3
 
-fn save(folder: Path, listing: Listing) {
+fn save(folder: Path, table: RouteTable, listing: Listing) {
   io.make_folders(folder)
+  io.save("{folder}/conflicts.csv", conflict_sheet.render(table, listing))
   io.save("{folder}/control.json", listing.control_file())
 }
 
@@ -39,7 +41,7 @@ fn main() -> u8 {
 
   table = RouteTable(routes.all_routes(plan))
   listing = Listing(plan, table)
-  save(options.out.path(), listing) catch e { return report(exit_not_written, "{e}") }
+  save(options.out.path(), table, listing) catch e { return report(exit_not_written, "{e}") }
 
   Console.print(
     "Wrote {listing.routes.size.with_noun("route", "routes")}, edition {listing.edition}."

@@ -1,0 +1,40 @@
+import ./layouts { random_plan, small_plan }
+import ./plan { Plan }
+import ./routes
+
+fn sheet_and_listing(plan: Plan) -> (List<List<Text>>, Listing) {
+  table = RouteTable(routes.all_routes(plan))
+  listing = Listing(plan, table)
+  (csv.rows(render(table, listing), ','), listing)
+}
+
+test "a cell says why its two routes conflict" {
+  plan = small_plan(
+    ["signal A B C D", "switch U V Between", "buffer P Q R T Siding"],
+    """
+      P.a A.in, A.out U.tip, U.straight B.in, B.out Q.a,
+      R.a C.in, C.out V.tip, V.straight D.in, D.out T.a,
+      U.branch Between.straight, V.branch Between.branch, Between.tip Siding.a
+      """.replace("\n", " "),
+  )
+  expect sheet_and_listing(plan).0.map(row => row.join(","))
+    == ["route,from,to,1,2", "1,S/A,S/B,,switch", "2,S/C,S/D,switch,"]
+}
+
+test "the sheet reads the same both ways, and agrees with the control file" (seed: u64) {
+  (sheet, listing) = sheet_and_listing(random_plan(seed))
+  expect sheet.size == listing.routes.size + 1
+  for route in listing.routes {
+    row = sheet[route.number]
+    expect row[..3] == ["{route.number}", route.from, route.to]
+    for other in listing.routes {
+      cell = row[2 + other.number]
+      expect sheet[0][2 + other.number] == "{other.number}"
+      expect cell == sheet[other.number][2 + route.number]
+      expect (cell != "") == route.locks_out.has(other.number)
+      if route != other and route.track.any(piece => other.track.has(piece)) {
+        expect cell == "track"
+      }
+    }
+  }
+}
