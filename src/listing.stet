@@ -3,7 +3,8 @@ import codec
 import json { Json }
 import sha256
 import ./conflicts { RouteTable }
-import ./plan { PieceId, Plan, Position, Setting }
+import ./plan { PieceId, Plan, Position, Setting, StationId }
+import ./routes { Route }
 
 pub data NamedSetting { switch: Text, position: Position }
 
@@ -19,14 +20,24 @@ pub data Entry {
   locks_out: List<Int>,
 }
 
+// The numbers of the routes on a station's card.
+pub data StationRoutes {
+  name: Text,
+  title: Text,
+  own_routes: List<Int> = [],    // those that begin at its signals
+  other_routes: List<Int> = [],  // those that begin elsewhere, but need its switches or signals
+}
+
 // `edition` is a hash of the routes, by which a printed card can be matched with a control file.
-pub data Listing { edition: Text, routes: List<Entry> }
+pub data Listing { edition: Text, stations: List<StationRoutes>, routes: List<Entry> }
 
 pub Entry is Json
 pub Listing is Json
 
 // People count routes from 1.
 fn route_number(row: Int) -> Int { row + 1 }
+
+pub fn Listing.route(self, number: Int) -> read Entry { @routes[number - 1] }
 
 fn names(plan: Plan, pieces: [PieceId]) -> List<Text> { pieces.map(id => plan.full_name(id)) }
 
@@ -53,10 +64,32 @@ fn entry(plan: Plan, table: RouteTable, row: Int) -> Entry {
   }
 }
 
+// Returns true if the route needs one of the station's switches set, or one of its signals at stop.
+fn depends_on(plan: Plan, route: Route, station: StationId) -> Bool {
+  route.settings().any(setting => plan.pieces[setting.switch].station == station)
+    or route.flank.signals.any(signal => plan.pieces[signal].station == station)
+}
+
+fn station_routes(plan: Plan, routes: [Route], id: StationId) -> StationRoutes {
+  var station = StationRoutes { name: plan.stations[id].name, title: plan.stations[id].title }
+  for row, route in routes {
+    if plan.pieces[route.path.start].station == id {
+      station.own_routes.push(route_number(row))
+    } else if depends_on(plan, route, id) {
+      station.other_routes.push(route_number(row))
+    }
+  }
+
+  station
+}
+
 pub fn Listing.new(plan: Plan, table: RouteTable) -> Listing {
   routes = List.filled_by(table.routes.size, row => entry(plan, table, row))
+  var stations = List<StationRoutes>()
+  for id: StationId, _ in plan.stations { stations.push(station_routes(plan, table.routes, id)) }
+
   digest = sha256.sha256(json.encode(routes))
-  Listing { edition: codec.hex(digest[..4]), routes }
+  Listing { edition: codec.hex(digest[..4]), stations, routes }
 }
 
 pub fn Listing.control_file(self) -> Text { json.pretty(json.encode(self)) + "\n" }

@@ -2,6 +2,7 @@
 import cli
 import io
 import system
+import ./cards
 import ./conflict_sheet
 import ./conflicts { RouteTable }
 import ./listing { Listing }
@@ -22,6 +23,7 @@ const exit_not_written: u8 = 3
 
 fn save(folder: Path, table: RouteTable, listing: Listing) {
   io.make_folders(folder)
+  io.save("{folder}/cards.html", cards.render(listing).text())
   io.save("{folder}/conflicts.csv", conflict_sheet.render(table, listing))
   io.save("{folder}/control.json", listing.control_file())
 }
