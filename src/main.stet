@@ -21,11 +21,31 @@ const exit_invalid_plan: u8 = 1
 const exit_unreadable: u8 = 2
 const exit_not_written: u8 = 3
 
+const cards_name = "cards.html"
+const sheet_name = "conflicts.csv"
+const control_name = "control.json"
+
+// The old control file is removed first, and the new one is written last. So however a run ends, a
+// folder that has a control file also has the cards and the table that belong with it.
 fn save(folder: Path, table: RouteTable, listing: Listing) {
+  cards_page = cards.render(listing).text()
+  sheet = conflict_sheet.render(table, listing)
+  control = listing.control_file()
+
   io.make_folders(folder)
-  io.save("{folder}/cards.html", cards.render(listing).text())
-  io.save("{folder}/conflicts.csv", conflict_sheet.render(table, listing))
-  io.save("{folder}/control.json", listing.control_file())
+  _lock = io.lock("{folder}/")
+  io.remove("{folder}/{control_name}")
+  io.save("{folder}/{cards_name}", cards_page)
+  io.save("{folder}/{sheet_name}", sheet)
+  io.save("{folder}/{control_name}", control)
+}
+
+fn would_overwrite(plan: Path, folder: Path) -> Bool {
+  for name in [cards_name, sheet_name, control_name] {
+    if io.is_same_file(plan, "{folder}/{name}") { return true }
+  }
+
+  false
 }
 
 fn report(exit_code: u8, message: Str) -> u8 {
@@ -41,9 +61,18 @@ fn main() -> u8 {
     return report(exit_invalid_plan, "the plan has {count}, so nothing was written")
   }
 
+  folder = options.out.path()
+  is_at_risk = would_overwrite(options.plan.path(), folder) catch e {
+    return report(exit_not_written, "{e}")
+  }
+
+  if is_at_risk {
+    return cli.report(cli.invalid("signalbox", "the results would overwrite the plan"))
+  }
+
   table = RouteTable(routes.all_routes(plan))
   listing = Listing(plan, table)
-  save(options.out.path(), table, listing) catch e { return report(exit_not_written, "{e}") }
+  save(folder, table, listing) catch e { return report(exit_not_written, "{e}") }
 
   Console.print(
     "Wrote {listing.routes.size.with_noun("route", "routes")}, edition {listing.edition}."

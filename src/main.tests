@@ -1,12 +1,22 @@
 // These tests run the real main on a simulated machine.
 import json
-import server/scenarios { CommandResult, read_file, run_command, write_file }
+import server/scenarios { CommandResult, check_concurrent, read_file, run_command, write_file }
 import ./listing { NamedSetting }
 
 const exhibition: Str = embed "../examples/exhibition.plan"
 
+// The same layout, but with the legs of Alt/W4 exchanged.
+fn rebuilt() -> Text {
+  exhibition.replace("W4.branch", "W4.straight").replace("W4.straight Trap.a", "W4.branch Trap.a")
+}
+
 fn with_tool(scene: fn()) {
-  scenarios.run(main, autostart: false, files: [("plan", exhibition)], scene)
+  scenarios.run(
+    main,
+    autostart: false,
+    files: [("plan", exhibition), ("rebuilt", rebuilt())],
+    scene,
+  )
 }
 
 fn written(name: Str) -> Text {
@@ -61,11 +71,7 @@ test "the edition changes with a setting, but not with a comment" with scenarios
   with_tool(() => {
     edition = edition_of(exhibition)
     expect edition_of("# A remark\n{exhibition}") == edition
-
-    swapped = exhibition
-      .replace("W4.branch", "W4.straight")
-      .replace("W4.straight Trap.a", "W4.branch Trap.a")
-    expect edition_of(swapped) != edition
+    expect edition_of(rebuilt()) != edition
   })
 }
 
@@ -95,4 +101,38 @@ test "a plan that can't be read, and a folder that can't be written" with scenar
     expect run_command("plan").exit_code == 2
     expect run_command("plan --out latin1").exit_code == 3
   })
+}
+
+test "a plan isn't overwritten by its own results" with scenarios {
+  with_tool(() => {
+    write_file("cards.html", exhibition)
+    result = run_command("cards.html --out .")
+    expect result.exit_code == 2 and result.stderr.contains("would overwrite the plan")
+    expect read_file("cards.html") == exhibition
+  })
+}
+
+fn results_in(folder: Str) -> List<Text?> {
+  ["cards.html", "conflicts.csv", "control.json"].map(name => read_file("{folder}/{name}"))
+}
+
+test "whatever fails, a control file is never left beside other cards" with scenarios {
+  with_tool(() => {
+    expect run_command("plan --out out").exit_code == 0
+    expect run_command("rebuilt --out new").exit_code == 0
+    before = results_in("out")
+
+    result = simulate(() => run_command("rebuilt --out out"))
+
+    after = results_in("out")
+    if result.exit_code == 0 { expect after == results_in("new") }
+    if after[2] is not none { expect after == before or after == results_in("new") }
+
+    expect run_command("rebuilt --out out").exit_code == 0
+    expect results_in("out") == results_in("new")
+  })
+}
+
+test "two runs at once don't mix their files" with scenarios {
+  with_tool(() => check_concurrent("plan --out out", "rebuilt --out out"))
 }
