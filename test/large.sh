@@ -1,0 +1,45 @@
+#!/bin/sh
+# Runs the built program on a layout far larger than a hall would hold: a ring of 100 stations with
+# six tracks each. Every track has two routes in and two out.
+set -eu
+
+awk -v stations="${STATIONS:-100}" -v tracks=6 'BEGIN {
+  for (s = 1; s <= stations; s++) {
+    print "station S" s
+    print "signal A F"
+    print "section Line"
+    print "connect F.in Line.a"
+    print "connect Line.b S" (s % stations + 1) "/A.in"
+    west = "A.out"
+    east = "F.out"
+    for (t = 1; t <= tracks; t++) {
+      print "section G" t
+      print "signal P" t " N" t
+      print "connect P" t ".in G" t ".a"
+      print "connect N" t ".in G" t ".b"
+      if (t < tracks) {
+        print "switch W" t " E" t
+        print "connect " west " W" t ".tip"
+        print "connect " east " E" t ".tip"
+        print "connect W" t ".branch P" t ".out"
+        print "connect E" t ".branch N" t ".out"
+        west = "W" t ".straight"
+        east = "E" t ".straight"
+      } else {
+        print "connect " west " P" t ".out"
+        print "connect " east " N" t ".out"
+      }
+    }
+  }
+}' > ring.plan
+
+routes=$((${STATIONS:-100} * 24))
+"$PROGRAM" ring.plan --out tables > printed
+tr -d , < printed | grep -q "^Wrote $routes routes"
+test "$(wc -l < tables/conflicts.csv)" -eq $((routes + 1))
+test "$(grep -c '<section>' tables/cards.html)" -eq "${STATIONS:-100}"
+
+# A route in locks out the 5 others from its signal, the 6 out through the same throat, and the one
+# that enters its track from the far end. A route out locks out the 5 others out and the 6 in at
+# its throat, and the 6 that the next station sends toward it.
+test "$(tr ',' '\n' < tables/conflicts.csv | grep -c '^track')" -eq $((routes / 2 * (12 + 17)))
