@@ -1,5 +1,5 @@
 // Traces the paths that lead from a signal to the next one that faces the train.
-import ./plan { End, PieceId, Plan, Side }
+import ./plan { End, Kind, PieceId, Plan, Side }
 
 // A train's way through one piece.
 pub data Pass { piece: PieceId, entry: Side, exit: Side }
@@ -26,20 +26,147 @@ fn front_end(start: PieceId, passes: [Pass]) -> End {
   End { piece: last.piece, side: last.exit }
 }
 
+// What a path is, for the claims. These say it again without the code's helpers.
+
+spec fn is_track_between(kind: Kind, one: Side, other: Side) -> Bool {
+  match kind {
+    :section => one == :a and other == :b
+    :switch => one == :tip and other is :straight | :branch
+    :crossing => (one == :a1 and other == :a2) or (one == :b1 and other == :b2)
+    :signal => one == :signal_in and other == :signal_out
+    :buffer => false
+  }
+}
+
+// The pass follows the rails through its piece, and doesn't pass a signal that faces the train.
+pub spec fn follows_rails(plan: Plan, pass: Pass) -> Bool {
+  piece = plan.pieces.get(Int(pass.piece)) else return false
+  pass.entry != :signal_in
+    and (is_track_between(piece.kind, pass.entry, pass.exit)
+      or is_track_between(piece.kind, pass.exit, pass.entry))
+}
+
+pub spec fn share_an_end(one: Pass, other: Pass) -> Bool {
+  one.piece == other.piece
+    and (one.entry == other.entry
+      or one.entry == other.exit
+      or one.exit == other.entry
+      or one.exit == other.exit)
+}
+
+// The end that the train enters after it has made `count` of the passes.
+pub spec fn end_ahead(plan: Plan, start: PieceId, passes: [Pass], count: Int) -> End? {
+  last = passes.get(count - 1) else return plan.joints.get(End { piece: start, side: :signal_out })
+  plan.joints.get(End { piece: last.piece, side: last.exit })
+}
+
+// Each pass begins at the end that's joined to where the last one finished.
+pub spec fn is_run(plan: Plan, start: PieceId, passes: [Pass]) -> Bool {
+  every i in 0..passes.size {
+    end_ahead(plan, start, passes, i) == End { piece: passes[i].piece, side: passes[i].entry }
+      and follows_rails(plan, passes[i])
+      and every j in 0..i { not share_an_end(passes[j], passes[i]) }
+  }
+}
+
+pub spec fn is_signal(plan: Plan, id: PieceId) -> Bool {
+  plan.pieces.get(Int(id)) is some(piece) and piece.kind == :signal
+}
+
+pub spec fn is_path(plan: Plan, path: Path) -> Bool {
+  is_run(plan, path.start, path.passes)
+    and end_ahead(plan, path.start, path.passes, path.passes.size)
+      == End { piece: path.destination, side: :signal_in }
+}
+
+// A train never leaves a piece the way it came, never goes from leg to leg, and never comes back
+// over a joint that it has crossed, as it would after a reversing loop.
+pub proof fn no_path_reverses(plan: Plan, path: Path) {
+  require is_path(plan, path)
+
+  claim every pass in path.passes {
+    pass.entry != pass.exit
+      and not (pass.entry is :straight | :branch and pass.exit is :straight | :branch)
+  }
+
+  claim every i in 0..path.passes.size {
+    every j in 0..i {
+      if path.passes[i].piece == path.passes[j].piece {
+        plan.pieces[path.passes[i].piece].kind == :crossing
+      }
+    }
+  }
+}
+
+// A path that begins with `run` goes on as the track does, and ends at the first facing signal.
+proof fn path_goes_on(plan: Plan, path: Path, run: [Pass]) {
+  require is_path(plan, path) and run.is_prefix_of(path.passes)
+
+  claim end_ahead(plan, path.start, run, run.size)
+    == end_ahead(plan, path.start, path.passes, run.size)
+  claim if run.size == path.passes.size {
+    run == path.passes
+  } else {
+    next = path.passes[run.size]
+    end_ahead(plan, path.start, run, run.size) == End { piece: next.piece, side: next.entry }
+      and follows_rails(plan, next)
+      and (every pass in run { not share_an_end(pass, next) })
+      and (run + [next]).is_prefix_of(path.passes)
+  }
+}
+
+spec fn is_next_pass(plan: Plan, passes: [Pass], ahead: End, next: Pass) -> Bool {
+  next.piece == ahead.piece
+    and next.entry == ahead.side
+    and follows_rails(plan, next)
+    and every pass in passes { not share_an_end(pass, next) }
+}
+
+// Returns the ways through the piece ahead, for a train that has made `passes` so far.
+fn next_passes(plan: Plan, passes: [Pass], ahead: End) -> List<Pass> {
+  require ahead.side != :signal_in
+  claim every next: Pass { result.has(next) == is_next_pass(plan, passes, ahead, next) }
+
+  exits = plan.pieces[ahead.piece].kind.exits(ahead.side)
+  exits
+    .map(exit => Pass { piece: ahead.piece, entry: ahead.side, exit })
+    .filter(next => not passes.any(pass => pass.overlaps(next)))
+}
+
 // Returns every path from a signal. Where two part, the one that goes straight comes first.
 pub fn paths_from(plan: Plan, start: PieceId) -> List<Path> {
+  claim every path in result { path.start == start and is_path(plan, path) }
+  claim every path: Path {
+    if path.start == start and is_path(plan, path) { result.has(path) }
+  }
+
   var paths = List<Path>(), unfinished: List<List<Pass>> = [[]]
   while unfinished.pop() is some(passes) {
+    invariant every path in paths { path.start == start and is_path(plan, path) }
+    invariant every run in unfinished { is_run(plan, start, run) }
+    invariant every path: Path {
+      if path.start == start and is_path(plan, path) {
+        paths.has(path) or unfinished.any(run => run.is_prefix_of(path.passes))
+      }
+    }
+
     ahead = plan.across(front_end(start, passes))
     if ahead.side == :signal_in {
       paths.push(Path { start, passes, destination: ahead.piece })
       continue
     }
 
-    for exit in reverse plan.pieces[ahead.piece].kind.exits(ahead.side) {
-      next = Pass { piece: ahead.piece, entry: ahead.side, exit }
-      if not passes.any(pass => pass.overlaps(next)) { unfinished.push(passes + [next]) }
+    prove every path: Path {
+      if path.start == start and is_path(plan, path) and passes.is_prefix_of(path.passes) {
+        passes.size < path.passes.size
+          and is_next_pass(plan, passes, ahead, path.passes[passes.size])
+          and (passes + [path.passes[passes.size]]).is_prefix_of(path.passes)
+      }
+    } by {
+      path_goes_on(plan, path, passes)
     }
+
+    for next in reverse next_passes(plan, passes, ahead) { unfinished.push(passes + [next]) }
   }
 
   paths
@@ -47,6 +174,11 @@ pub fn paths_from(plan: Plan, start: PieceId) -> List<Path> {
 
 // Returns the paths from every signal, in the order in which the signals are declared.
 pub fn all_paths(plan: Plan) -> List<Path> {
+  claim every path in result { is_path(plan, path) and is_signal(plan, path.start) }
+  claim every path: Path {
+    if is_signal(plan, path.start) and is_path(plan, path) { result.has(path) }
+  }
+
   var paths = List<Path>()
   for id: PieceId, piece in plan.pieces {
     if piece.kind == :signal { paths.append(paths_from(plan, id)) }
