@@ -1,5 +1,5 @@
 // Flank protection: keeps stray cars from rolling into a path from the side.
-import ./plan { End, PieceId, Plan, Setting }
+import ./plan { End, PieceId, Plan, Setting, is_consistent }
 import ./tracing { Path }
 
 // Each list is in the order of the search, so the nearest come first.
@@ -27,6 +27,8 @@ fn turned_away(outlets: Set<End>, outlet: End) -> Setting? {
 // Returns the outlets: the ends of other pieces from which a car rolls into the side of the path,
 // past no signal and no switch that could stop it.
 fn find_outlets(plan: Plan, path: Path) -> Set<End> {
+  claim every outlet in result { not path.includes(outlet.piece) }
+
   var outlets = Set<End>(), pending = Deque<End>()
   for pass in path.passes {
     for side in plan.pieces[pass.piece].kind.sides() {
@@ -45,9 +47,18 @@ fn find_outlets(plan: Plan, path: Path) -> Set<End> {
 }
 
 pub fn protect(plan: Plan, path: Path) -> Flank {
+  // Protecting a path never throws a switch under its train, or asks for a switch both ways.
+  claim every setting in result.switches { not path.includes(setting.switch) }
+  claim is_consistent(result.switches)
+
   outlets = find_outlets(plan, path)
   var flank = Flank {}
   for outlet in outlets {
+    invariant every setting in flank.switches {
+      outlets.has(End { piece: setting.switch, side: setting.position.opposite().leg })
+        and not outlets.has(End { piece: setting.switch, side: setting.position.leg })
+    }
+
     if turned_away(outlets, outlet) is some(setting) { flank.switches.push(setting) }
     if outlet.side == :signal_out { flank.signals.push(outlet.piece) }
     if plan.pieces[outlet.piece].kind == :buffer { flank.open_buffers.push(outlet.piece) }

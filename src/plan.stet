@@ -50,6 +50,9 @@ pub table Position | leg: Side {
   branch           | :branch
 }
 
+// Each position is named after its leg, as the cards and the control file assume.
+claim Position.straight.leg == :straight and Position.branch.leg == :branch
+
 pub fn Position.opposite(self) -> Position {
   match self {
     :straight => :branch
@@ -73,6 +76,15 @@ pub data Station { name: Text, title: Text }
 pub data Piece { station: StationId, name: Text, kind: Kind }
 pub data End { piece: PieceId, side: Side }
 pub data Setting { switch: PieceId, position: Position }
+
+// No switch is asked to lie both ways.
+pub spec fn is_consistent(settings: [Setting]) -> Bool {
+  every one in settings {
+    every other in settings {
+      if one.switch == other.switch { one.position == other.position }
+    }
+  }
+}
 
 pub type Plan {
   pub readonly stations: List<Station> = [],

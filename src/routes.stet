@@ -1,7 +1,7 @@
 // A route is a path, together with every switch that has to be set before a train may take it.
 import ./flank { Flank }
-import ./plan { Plan, Setting }
-import ./tracing { Pass, Path }
+import ./plan { Plan, Position, Setting, is_consistent }
+import ./tracing { Pass, Path, is_path, is_signal }
 
 pub data Route {
   path: Path,
@@ -18,7 +18,22 @@ fn setting_for(pass: Pass) -> Setting? {
   Setting { switch: pass.piece, position }
 }
 
+// Wherever the train uses a leg of a switch, the route sets the switch to that leg.
+pub spec fn sets_its_path(route: Route) -> Bool {
+  every pass in route.path.passes {
+    every position: Position {
+      if pass.entry == position.leg or pass.exit == position.leg {
+        route.switches.has(Setting { switch: pass.piece, position })
+      }
+    }
+  }
+}
+
 fn route_along(plan: Plan, path: Path) -> Route {
+  proved require is_path(plan, path)
+  claim result.path == path and sets_its_path(result)
+  claim is_consistent(result.switches + result.flank.switches)
+
   Route {
     path,
     switches: path.passes.filter_map(pass => setting_for(pass)),
@@ -27,5 +42,19 @@ fn route_along(plan: Plan, path: Path) -> Route {
 }
 
 pub fn all_routes(plan: Plan) -> List<Route> {
+  claim every route in result {
+    is_signal(plan, route.path.start) and is_path(plan, route.path)
+  }
+
+  claim every path: Path {
+    if is_signal(plan, path.start) and is_path(plan, path) {
+      result.any(route => route.path == path)
+    }
+  }
+
+  claim every route in result {
+    sets_its_path(route) and is_consistent(route.switches + route.flank.switches)
+  }
+
   tracing.all_paths(plan).map(path => route_along(plan, path))
 }
