@@ -16,8 +16,39 @@ fn needs_opposite_setting(route: Route, other: Route) -> Bool {
   })
 }
 
+// The rules for the claims, which say them again without the code's helpers.
+
+pub spec fn share_a_piece(first: Route, second: Route) -> Bool {
+  any one in first.path.passes {
+    any other in second.path.passes { one.piece == other.piece }
+  }
+}
+
+pub spec fn disagree_on_a_switch(first: Route, second: Route) -> Bool {
+  any one in first.switches + first.flank.switches {
+    any other in second.switches + second.flank.switches {
+      one.switch == other.switch and one.position != other.position
+    }
+  }
+}
+
+pub spec fn passes_a_signal_of(route: Route, other: Route) -> Bool {
+  any pass in route.path.passes {
+    pass.piece == other.path.start or pass.piece == other.path.destination
+  }
+}
+
+pub spec fn must_conflict(first: Route, second: Route) -> Bool {
+  share_a_piece(first, second)
+    or disagree_on_a_switch(first, second)
+    or passes_a_signal_of(first, second)
+    or passes_a_signal_of(second, first)
+}
+
 // Returns why two routes can't be set at the same time, or none if they can.
 fn conflict_between(first: Route, second: Route) -> Conflict? {
+  claim (result is not none) == must_conflict(first, second)
+
   if runs_over(first, second) or runs_over(second, first) { return :shared_track }
   if needs_opposite_setting(first, second) { return :opposite_settings }
   none
@@ -25,12 +56,26 @@ fn conflict_between(first: Route, second: Route) -> Conflict? {
 
 // Has a row and a column for each route. A route doesn't conflict with itself.
 pub type RouteTable { pub readonly routes: List<Route>, pub readonly cells: List<List<Conflict?>> }
+  claim @cells.size == @routes.size and every row in @cells { row.size == @routes.size }
+  // Two routes conflict just when they have to.
+  claim every row in 0..@routes.size {
+    every column in 0..@routes.size {
+      (@cells[row][column] is not none)
+        == (row != column and must_conflict(@routes[row], @routes[column]))
+    }
+  }
+  // The table reads the same in both directions.
+  claim every row in 0..@routes.size {
+    every column in 0..@routes.size { @cells[row][column] == @cells[column][row] }
+  }
 
 fn cell(routes: [Route], row: Int, column: Int) -> Conflict? {
   if row == column { none } else { conflict_between(routes[row], routes[column]) }
 }
 
 pub fn RouteTable.new(take routes: List<Route>) -> RouteTable {
+  claim result.routes == old routes
+
   cells = List.filled_by(routes.size, row => {
     List.filled_by(routes.size, column => cell(routes, row, column))
   })
@@ -40,6 +85,11 @@ pub fn RouteTable.new(take routes: List<Route>) -> RouteTable {
 
 // Returns the positions of the routes that the one at `row` locks out, in order.
 pub fn RouteTable.locked_out_by(self, row: Int) -> List<Int> {
+  require 0 <= row < @routes.size
+  claim every column: Int {
+    result.has(column) == (0 <= column < @routes.size and @cells[row][column] is not none)
+  }
+
   var columns = List<Int>()
   for column, conflict in @cells[row] {
     if conflict is not none { columns.push(column) }
