@@ -48,7 +48,27 @@ fn named_settings(plan: Plan, settings: [Setting]) -> List<NamedSetting> {
   })
 }
 
+spec fn lists_settings(plan: Plan, listed: [NamedSetting], settings: [Setting]) -> Bool {
+  listed.size == settings.size and every i in 0..settings.size {
+    listed[i].switch == plan.full_name(settings[i].switch)
+      and listed[i].position == settings[i].position
+  }
+}
+
+// The entry has the settings and the conflicts of the table's route at `row`.
+pub spec fn lists_route(plan: Plan, table: RouteTable, row: Int, entry: Entry) -> Bool {
+  route = table.routes.get(row) else return false
+  entry.number == row + 1
+    and lists_settings(plan, entry.switches, route.switches)
+    and lists_settings(plan, entry.flank_switches, route.flank.switches)
+    and every column in 0..table.routes.size {
+      entry.locks_out.has(column + 1) == (table.cells[row][column] is not none)
+    }
+}
+
 fn entry(plan: Plan, table: RouteTable, row: Int) -> Entry {
+  claim lists_route(plan, table, row, result)
+
   route = table.routes[row]
   passed = route.path.passes.map(pass => pass.piece)
   Entry {
@@ -84,6 +104,9 @@ fn station_routes(plan: Plan, routes: [Route], id: StationId) -> StationRoutes {
 }
 
 pub fn Listing.new(plan: Plan, table: RouteTable) -> Listing {
+  claim result.routes.size == table.routes.size
+  claim every row in 0..table.routes.size { lists_route(plan, table, row, result.routes[row]) }
+
   routes = List.filled_by(table.routes.size, row => entry(plan, table, row))
   var stations = List<StationRoutes>()
   for id: StationId, _ in plan.stations { stations.push(station_routes(plan, table.routes, id)) }
@@ -92,4 +115,8 @@ pub fn Listing.new(plan: Plan, table: RouteTable) -> Listing {
   Listing { edition: codec.hex(digest[..4]), stations, routes }
 }
 
-pub fn Listing.control_file(self) -> Text { json.pretty(json.encode(self)) + "\n" }
+pub fn Listing.control_file(self) -> Text {
+  claim json.try_decode<Listing>(result) == self
+
+  json.pretty(json.encode(self)) + "\n"
+}
