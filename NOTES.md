@@ -21,3 +21,20 @@
    of the table.
 6. The cards and the control file list identical settings, even after a run that was cut short.
 7. A plan with a mistake in it, such as a forgotten connection, produces no tables.
+
+## Other rules that a user would notice
+- Routes are numbered from 1, in the order in which their first signals are declared, and straight
+  before branch. So the numbers can change whenever the plan does.
+- Two ways between the same two signals are two routes, and a route may end at its own signal.
+- A route can't turn around in a reversing loop. A loop with a signal in it makes two routes.
+- A route doesn't lock out itself, or the route that goes on from its last signal.
+- Protection is only from the side. Nothing is locked behind a route's first signal or beyond its
+  last.
+- The search for protection passes signals that face away from the route.
+- A switch whose legs both lead into the same route is left alone, and protection is sought beyond
+  its tip. If two different routes need it turned opposite ways, they conflict.
+- A route is on the card of the station where it begins, and on that of each other station whose
+  switch it sets or whose signal it keeps at stop. Each card has all of the route's settings.
+- A run that's cut short may leave the folder with no control.json. Running it again mends that.
+- A plan with mistakes leaves the results of earlier runs as they were.
+- A run is refused, with exit code 2, if one of its three files would overwrite the plan.
