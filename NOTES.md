@@ -26,7 +26,7 @@
 - Routes are numbered from 1, in the order in which their first signals are declared, and straight
   before branch. So the numbers can change whenever the plan does.
 - Two ways between the same two signals are two routes, and a route may end at its own signal.
-- A route can't turn around in a reversing loop. A loop with a signal in it makes two routes.
+- A route can't turn around in a reversing loop. A signal in the loop splits that move into two.
 - A route doesn't lock out itself, or the route that goes on from its last signal.
 - Protection is only from the side. Nothing is locked behind a route's first signal or beyond its
   last.

@@ -92,4 +92,4 @@ These are only tested:
 - That the cards and conflicts.csv agree with the control file. They're read back and compared on
   random plans.
 - That a crash, a failing disk or a second run never leaves a control file beside other cards.
-- Reading the plan, and spelling out its pieces' names.
+- Reading the plan, spelling out its pieces' names, and the control file's other fields.

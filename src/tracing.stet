@@ -80,7 +80,7 @@ pub spec fn is_path(plan: Plan, path: Path) -> Bool {
 }
 
 // A train never leaves a piece the way it came, never goes from leg to leg, and never comes back
-// over a joint that it has crossed, as it would after a reversing loop.
+// to any piece but a crossing, as it would after a reversing loop.
 pub proof fn no_path_reverses(plan: Plan, path: Path) {
   require is_path(plan, path)
 
