@@ -56,7 +56,10 @@ fn main() -> u8 {
   options = cli.read<Options>("signalbox") catch e { return cli.report(e) }
   text = io.read_text(options.plan.path()) catch e { return report(exit_unreadable, "{e}") }
   plan = plan_file.parse(text) catch InvalidPlan { mistakes } {
-    for mistake in mistakes { io.print_error("line {mistake.line}: {mistake.message}") }
+    for mistake in mistakes {
+      Log.line("line {mistake.line}: {system.unquoted_line(mistake.message)}")
+    }
+
     count = mistakes.size.with_noun("mistake", "mistakes")
     return report(exit_invalid_plan, "the plan has {count}, so nothing was written")
   }

@@ -91,6 +91,14 @@ test "a plan with mistakes writes nothing" with scenarios {
   })
 }
 
+test "a word that's quoted in a mistake can't control the terminal" with scenarios {
+  with_tool(() => {
+    write_file("plan", "süd\u{1b}[8m\n")
+    stderr = run_command("plan --out out").stderr
+    expect stderr.contains("not with 'süd") and not stderr.contains("\u{1b}")
+  })
+}
+
 test "a plan that can't be read, and a folder that can't be written" with scenarios {
   with_tool(() => {
     expect run_command("missing --out out")
