@@ -52,6 +52,8 @@ pub fn all_routes(plan: Plan) -> List<Route> {
     }
   }
 
+  // No way is listed twice.
+  claim result.all_distinct(route => route.path)
   claim every route in result {
     sets_its_path(route) and is_consistent(route.switches + route.flank.switches)
   }

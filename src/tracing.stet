@@ -126,11 +126,21 @@ spec fn is_next_pass(plan: Plan, passes: [Pass], ahead: End, next: Pass) -> Bool
 fn next_passes(plan: Plan, passes: [Pass], ahead: End) -> List<Pass> {
   require ahead.side != :signal_in
   claim every next: Pass { result.has(next) == is_next_pass(plan, passes, ahead, next) }
+  claim result.all_distinct(next => next)
 
   exits = plan.pieces[ahead.piece].kind.exits(ahead.side)
   exits
     .map(exit => Pass { piece: ahead.piece, entry: ahead.side, exit })
     .filter(next => not passes.any(pass => pass.overlaps(next)))
+}
+
+// None of the runs begins with another.
+spec fn have_parted(runs: [List<Pass>]) -> Bool {
+  every i in 0..runs.size {
+    every j in 0..runs.size {
+      if i != j { not runs[i].is_prefix_of(runs[j]) }
+    }
+  }
 }
 
 // Returns every path from a signal. Where two part, the one that goes straight comes first.
@@ -139,6 +149,8 @@ pub fn paths_from(plan: Plan, start: PieceId) -> List<Path> {
   claim every path: Path {
     if path.start == start and is_path(plan, path) { result.has(path) }
   }
+
+  claim result.all_distinct(path => path)
 
   var paths = List<Path>(), unfinished: List<List<Pass>> = [[]]
   while unfinished.pop() is some(passes) {
@@ -149,6 +161,14 @@ pub fn paths_from(plan: Plan, start: PieceId) -> List<Path> {
         paths.has(path) or unfinished.any(run => run.is_prefix_of(path.passes))
       }
     }
+
+    // No run can lead to a path that has been found, or to one that another run leads to.
+    invariant paths.all_distinct(path => path)
+    invariant every path in paths {
+      every run in unfinished { not run.is_prefix_of(path.passes) }
+    }
+
+    invariant have_parted(unfinished)
 
     ahead = plan.across(front_end(start, passes))
     if ahead.side == :signal_in {
@@ -179,8 +199,12 @@ pub fn all_paths(plan: Plan) -> List<Path> {
     if is_signal(plan, path.start) and is_path(plan, path) { result.has(path) }
   }
 
+  claim result.all_distinct(path => path)
+
   var paths = List<Path>()
   for id: PieceId, piece in plan.pieces {
+    invariant every path in paths { Int(path.start) < id }
+
     if piece.kind == :signal { paths.append(paths_from(plan, id)) }
   }
 
