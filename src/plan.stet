@@ -94,6 +94,10 @@ pub type Plan {
   // A joint links two different ends, and is the same from either side.
   claim every end, other in @joints { end != other and @joints.get(other) == end }
 
+pub spec fn is_kind(plan: Plan, id: PieceId, kind: Kind) -> Bool {
+  plan.pieces.get(Int(id)) is some(piece) and piece.kind == kind
+}
+
 pub fn Plan.new() -> Plan { Plan {} }
 
 pub fn Plan.add_station(edit self, take station: Station) -> StationId {

@@ -1,6 +1,6 @@
 // A route is a path, together with every switch that has to be set before a train may take it.
 import ./flank { Flank }
-import ./plan { Plan, Position, Setting, is_consistent }
+import ./plan { Plan, Position, Setting, is_consistent, is_kind }
 import ./tracing { Pass, Path, is_path, is_signal }
 
 pub data Route {
@@ -29,9 +29,19 @@ pub spec fn sets_its_path(route: Route) -> Bool {
   }
 }
 
+// The route's own settings are one for each switch that the train runs over, in order.
+pub spec fn sets_only_its_path(plan: Plan, route: Route) -> Bool {
+  over_switches = route.path.passes.filter(pass => is_kind(plan, pass.piece, :switch))
+  route.switches.size == over_switches.size and every i, setting in route.switches {
+    pass = over_switches[i]
+    setting.switch == pass.piece
+      and (pass.entry == setting.position.leg or pass.exit == setting.position.leg)
+  }
+}
+
 fn route_along(plan: Plan, path: Path) -> Route {
   proved require is_path(plan, path)
-  claim result.path == path and sets_its_path(result)
+  claim result.path == path and sets_its_path(result) and sets_only_its_path(plan, result)
   claim is_consistent(result.switches + result.flank.switches)
 
   Route {
@@ -55,7 +65,9 @@ pub fn all_routes(plan: Plan) -> List<Route> {
   // No way is listed twice.
   claim result.all_distinct(route => route.path)
   claim every route in result {
-    sets_its_path(route) and is_consistent(route.switches + route.flank.switches)
+    sets_its_path(route)
+      and sets_only_its_path(plan, route)
+      and is_consistent(route.switches + route.flank.switches)
   }
 
   tracing.all_paths(plan).map(path => route_along(plan, path))
