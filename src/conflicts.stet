@@ -90,6 +90,8 @@ pub fn RouteTable.locked_out_by(self, row: Int) -> List<Int> {
     result.has(column) == (0 <= column < @routes.size and @cells[row][column] is not none)
   }
 
+  claim every i in 1..result.size { result[i - 1] < result[i] }
+
   var columns = List<Int>()
   for column, conflict in @cells[row] {
     if conflict is not none { columns.push(column) }

@@ -3,7 +3,7 @@ import codec
 import json { Json }
 import sha256
 import ./conflicts { RouteTable }
-import ./plan { PieceId, Plan, Position, Setting, StationId }
+import ./plan { PieceId, Plan, Position, Setting, StationId, is_kind }
 import ./routes { Route }
 
 pub data NamedSetting { switch: Text, position: Position }
@@ -55,15 +55,37 @@ spec fn lists_settings(plan: Plan, listed: [NamedSetting], settings: [Setting]) 
   }
 }
 
-// The entry has the settings and the conflicts of the table's route at `row`.
+spec fn lists_pieces(plan: Plan, listed: [Text], pieces: [PieceId]) -> Bool {
+  listed.size == pieces.size
+    and every i in 0..pieces.size { listed[i] == plan.full_name(pieces[i]) }
+}
+
+// The sections, switches and crossings that the train passes, in order.
+spec fn track_of(plan: Plan, route: Route) -> [PieceId] {
+  route.path.passes.map(pass => pass.piece).filter(id => not is_kind(plan, id, :signal))
+}
+
+// The numbers are those of the routes that conflict with the one at `row`, in ascending order.
+spec fn lists_conflicts(table: RouteTable, row: Int, numbers: [Int]) -> Bool {
+  (every number in numbers { 1 <= number <= table.routes.size })
+    and (every i in 1..numbers.size { numbers[i - 1] < numbers[i] })
+    and every column in 0..table.routes.size {
+      numbers.has(column + 1) == (table.cells[row][column] is not none)
+    }
+}
+
+// Every field of the entry is that of the table's route at `row`.
 pub spec fn lists_route(plan: Plan, table: RouteTable, row: Int, entry: Entry) -> Bool {
   route = table.routes.get(row) else return false
   entry.number == row + 1
+    and entry.from == plan.full_name(route.path.start)
+    and entry.to == plan.full_name(route.path.destination)
+    and lists_pieces(plan, entry.track, track_of(plan, route))
     and lists_settings(plan, entry.switches, route.switches)
     and lists_settings(plan, entry.flank_switches, route.flank.switches)
-    and every column in 0..table.routes.size {
-      entry.locks_out.has(column + 1) == (table.cells[row][column] is not none)
-    }
+    and lists_pieces(plan, entry.signals_at_stop, route.flank.signals)
+    and lists_pieces(plan, entry.unprotected_from, route.flank.open_buffers)
+    and lists_conflicts(table, row, entry.locks_out)
 }
 
 fn entry(plan: Plan, table: RouteTable, row: Int) -> Entry {
