@@ -93,6 +93,25 @@ pub type Plan {
 }
   // A joint links two different ends, and is the same from either side.
   claim every end, other in @joints { end != other and @joints.get(other) == end }
+  // Only ends that exist are joined, so a leg is always a switch's and `out` is always a signal's.
+  claim every end, _ in @joints { is_end_of(@pieces, end) }
+  // Every piece belongs to a station, and so to a card.
+  claim every piece in @pieces { Int(piece.station) < @stations.size }
+
+// These say again which ends each piece has, without `Kind.sides`.
+pub spec fn has_side(kind: Kind, side: Side) -> Bool {
+  match side {
+    :a => kind is :section | :buffer
+    :b => kind == :section
+    :tip | :straight | :branch => kind == :switch
+    :a1 | :a2 | :b1 | :b2 => kind == :crossing
+    :signal_in | :signal_out => kind == :signal
+  }
+}
+
+pub spec fn is_end_of(pieces: [Piece], end: End) -> Bool {
+  pieces.get(Int(end.piece)) is some(piece) and has_side(piece.kind, end.side)
+}
 
 pub spec fn is_kind(plan: Plan, id: PieceId, kind: Kind) -> Bool {
   plan.pieces.get(Int(id)) is some(piece) and piece.kind == kind
@@ -106,18 +125,29 @@ pub fn Plan.add_station(edit self, take station: Station) -> StationId {
 }
 
 pub fn Plan.add_piece(edit self, take piece: Piece) -> PieceId {
+  require Int(piece.station) < @stations.size
+
   @pieces.push(piece)
   PieceId.at(@pieces, @pieces.size - 1)
 }
 
+fn Plan.has_end(self, end: End) -> Bool {
+  @pieces.get(Int(end.piece)) is some(piece) and piece.kind.sides().has(end.side)
+}
+
 pub fn Plan.connect(edit self, first: End, second: End) {
   require first != second and not @joints.has(first) and not @joints.has(second)
+  require @has_end(first) and @has_end(second)
 
   @joints[first] = second
   @joints[second] = first
 }
 
 pub fn Plan.loose_ends(self) -> List<End> {
+  claim every end: End {
+    result.has(end) == (is_end_of(@pieces, end) and not @joints.has(end))
+  }
+
   var loose = List<End>()
   for id: PieceId, piece in @pieces {
     for side in piece.kind.sides() {

@@ -1,6 +1,6 @@
 // Reads the text of a track plan. README.md describes the format.
 import unicode
-import ./plan { End, Kind, Piece, PieceId, Plan, Station, StationId }
+import ./plan { End, Kind, Piece, PieceId, Plan, Station, StationId, is_end_of }
 
 pub data Mistake { line: Int, message: Text }
 pub data InvalidPlan { mistakes: List<Mistake> }
@@ -24,6 +24,12 @@ type Reader {
 // Returns a plan in which every end is connected, or fails with its mistakes. It stops after the
 // first stage that finds any, since a wrong declaration or connection would cause more in the next.
 pub fn parse(text: Str) -> Plan {
+  claim if succeeds {
+    every end: End {
+      if is_end_of(result.pieces, end) { result.joints.has(end) }
+    }
+  }
+
   var reader = Reader {}, mistakes = List<Mistake>()
 
   // Editors differ in how they store an umlaut, and in whether they write a byte-order mark.
