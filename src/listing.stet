@@ -3,7 +3,7 @@ import codec
 import json { Json }
 import sha256
 import ./conflicts { RouteTable }
-import ./plan { PieceId, Plan, Position, Setting, StationId, is_kind }
+import ./plan { PieceId, Plan, Position, Setting, StationId, is_kind, name_of }
 import ./routes { Route }
 
 pub data NamedSetting { switch: Text, position: Position }
@@ -50,14 +50,14 @@ fn named_settings(plan: Plan, settings: [Setting]) -> List<NamedSetting> {
 
 spec fn lists_settings(plan: Plan, listed: [NamedSetting], settings: [Setting]) -> Bool {
   listed.size == settings.size and every i in 0..settings.size {
-    listed[i].switch == plan.full_name(settings[i].switch)
+    listed[i].switch.bytes == name_of(plan, settings[i].switch)
       and listed[i].position == settings[i].position
   }
 }
 
 spec fn lists_pieces(plan: Plan, listed: [Text], pieces: [PieceId]) -> Bool {
   listed.size == pieces.size
-    and every i in 0..pieces.size { listed[i] == plan.full_name(pieces[i]) }
+    and every i in 0..pieces.size { listed[i].bytes == name_of(plan, pieces[i]) }
 }
 
 // The sections, switches and crossings that the train passes, in order.
@@ -78,8 +78,8 @@ spec fn lists_conflicts(table: RouteTable, row: Int, numbers: [Int]) -> Bool {
 pub spec fn lists_route(plan: Plan, table: RouteTable, row: Int, entry: Entry) -> Bool {
   route = table.routes.get(row) else return false
   entry.number == row + 1
-    and entry.from == plan.full_name(route.path.start)
-    and entry.to == plan.full_name(route.path.destination)
+    and entry.from.bytes == name_of(plan, route.path.start)
+    and entry.to.bytes == name_of(plan, route.path.destination)
     and lists_pieces(plan, entry.track, track_of(plan, route))
     and lists_settings(plan, entry.switches, route.switches)
     and lists_settings(plan, entry.flank_switches, route.flank.switches)

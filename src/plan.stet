@@ -164,8 +164,26 @@ pub fn Plan.across(self, end: End) -> End {
   @joints.get(end) else panic("a plan with loose ends is refused when it's read")
 }
 
+// What the results call a piece: its station's name, a slash and its own name.
+pub spec fn name_of(plan: Plan, id: PieceId) -> [u8] {
+  piece = plan.pieces.get(Int(id)) else return []
+  station = plan.stations.get(Int(piece.station)) else return []
+  station.name.bytes + ['/'] + piece.name.bytes
+}
+
+// A name in the results can only mean one piece.
+pub spec fn has_unique_names(plan: Plan) -> Bool {
+  every one: PieceId {
+    every other: PieceId {
+      if Int(one) < Int(other) < plan.pieces.size { name_of(plan, one) != name_of(plan, other) }
+    }
+  }
+}
+
 // Returns a name such as Alt/W1, which no other piece has.
 pub fn Plan.full_name(self, id: PieceId) -> Text {
+  claim result.bytes == name_of(self, id)
+
   piece = @pieces[id]
   "{@stations[piece.station].name}/{piece.name}"
 }

@@ -1,6 +1,8 @@
 // Reads the text of a track plan. README.md describes the format.
 import unicode
-import ./plan { End, Kind, Piece, PieceId, Plan, Station, StationId, is_end_of }
+import ./plan {
+  End, Kind, Piece, PieceId, Plan, Station, StationId, has_unique_names, is_end_of, name_of,
+}
 
 pub data Mistake { line: Int, message: Text }
 pub data InvalidPlan { mistakes: List<Mistake> }
@@ -20,6 +22,10 @@ type Reader {
   joint_lines: Map<End, Int> = Map(),
   connections: List<Connection> = [],
 }
+  // Each piece is found by its name, so no two have the same one.
+  claim every id: PieceId {
+    if Int(id) < @plan.pieces.size { @pieces_by_name.get(name_of(@plan, id)) == id }
+  }
 
 // Returns a plan in which every end is connected, or fails with its mistakes. It stops after the
 // first stage that finds any, since a wrong declaration or connection would cause more in the next.
@@ -29,6 +35,8 @@ pub fn parse(text: Str) -> Plan {
       if is_end_of(result.pieces, end) { result.joints.has(end) }
     }
   }
+
+  claim if succeeds { has_unique_names(result) }
 
   var reader = Reader {}, mistakes = List<Mistake>()
 
