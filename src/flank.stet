@@ -1,5 +1,11 @@
 // Flank protection: keeps stray cars from rolling into a path from the side.
-import ./plan { End, PieceId, Plan, Setting, is_consistent }
+part proofs/flank
+
+import ./plan { End, PieceId, Plan, Setting, Side, is_consistent, is_end_of, is_kind }
+import ./stray_cars {
+  Distance, has_rails, is_beside, leads_in, lets_through, roll_one_piece, rolls_in, rolls_in_within,
+  runs_through,
+}
 import ./tracing { Path }
 
 // Each list is in the order of the search, so the nearest come first.
@@ -11,6 +17,11 @@ pub data Flank {
 
 // Returns the ends by which a car can enter a piece and not be kept from leaving it by `outlet`.
 fn inlets(plan: Plan, outlets: Set<End>, outlet: End) -> List<End> {
+  proved require outlets.has(outlet)
+  claim every end: End {
+    result.has(end) == (opens_onto(plan, end, outlet) and only_leads_to(plan, outlets, end))
+  }
+
   // The search ends at a signal that faces the path, and at a switch that can be turned away. One
   // whose legs both lead into the path (a Zwieschutzweiche) can't be, so the search goes on.
   if outlet.side == :signal_out or turned_away(outlets, outlet) is not none { return [] }
@@ -27,36 +38,122 @@ fn turned_away(outlets: Set<End>, outlet: End) -> Setting? {
 // Returns the outlets: the ends of other pieces from which a car rolls into the side of the path,
 // past no signal and no switch that could stop it.
 fn find_outlets(plan: Plan, path: Path) -> Set<End> {
-  claim every outlet in result { not path.includes(outlet.piece) }
+  claim every end: End { result.has(end) == rolls_in(plan, path, end) }
 
   var outlets = Set<End>(), pending = Deque<End>()
-  for pass in path.passes {
+  for at, pass in path.passes {
+    invariant every end: End {
+      pending.items().has(end)
+        == (is_end_of(plan.pieces, end) and path.passes[..at].any(done => done.piece == end.piece))
+    }
+
     for side in plan.pieces[pass.piece].kind.sides() {
       pending.push_back(End { piece: pass.piece, side })
     }
   }
 
   while pending.pop_front() is some(inlet) {
+    invariant every end in outlets { rolls_in(plan, path, end) }
+    invariant every end in pending { is_inlet(plan, path, outlets, end) }
+    invariant every end: End {
+      if is_inlet(plan, path, outlets, end) {
+        pending.items().has(end) or is_searched(plan, path, outlets, end)
+      }
+    }
+
     outlet = plan.across(inlet)
     if path.includes(outlet.piece) or outlets.has(outlet) { continue }
+    proof roll_one_piece(plan, path, outlet)
+    spec known = outlets
+    spec waiting = pending.items()
     outlets.add(outlet)
-    for end in inlets(plan, outlets, outlet) { pending.push_back(end) }
+    found = inlets(plan, outlets, outlet)
+    for at, end in found {
+      invariant pending.items() == waiting + found[..at]
+
+      pending.push_back(end)
+    }
+
+    prove pending.items() == waiting + found
+    prove every end: End {
+      pending.items().has(end) == (waiting.has(end) or found.has(end))
+    }
+
+    prove every end: End {
+      pending.items().has(end)
+        == (waiting.has(end)
+          or (opens_onto(plan, end, outlet) and only_leads_to(plan, outlets, end)))
+    }
+
+    prove every end: End {
+      if is_inlet(plan, path, outlets, end) {
+        is_inlet(plan, path, known, end) or pending.items().has(end)
+      }
+    }
+
+    prove every end: End {
+      if is_searched(plan, path, known, end) { is_searched(plan, path, outlets, end) }
+    }
+
+    prove is_searched(plan, path, outlets, inlet)
   }
 
+  proof finds_every_outlet(plan, path, outlets)
   outlets
+}
+
+// The flank has all that can keep a stray car out of the path, and nothing else.
+pub spec fn protects(plan: Plan, path: Path, flank: Flank) -> Bool {
+  turns_away(plan, path, flank.switches)
+    and (every id: PieceId {
+      flank.signals.has(id) == rolls_in(plan, path, End { piece: id, side: :signal_out })
+    })
+    and every id: PieceId {
+      flank.open_buffers.has(id)
+        == (is_kind(plan, id, :buffer) and rolls_in(plan, path, End { piece: id, side: :a }))
+    }
+}
+
+// A switch is set just if one of its legs sends a car into the path and the other doesn't, and then
+// it's set to the one that doesn't.
+pub spec fn turns_away(plan: Plan, path: Path, settings: [Setting]) -> Bool {
+  every switch: PieceId {
+    by_straight = rolls_in(plan, path, End { piece: switch, side: :straight })
+    by_branch = rolls_in(plan, path, End { piece: switch, side: :branch })
+    settings.has(Setting { switch, position: :straight }) == (by_branch and not by_straight)
+      and settings.has(Setting { switch, position: :branch }) == (by_straight and not by_branch)
+  }
 }
 
 pub fn protect(plan: Plan, path: Path) -> Flank {
   // Protecting a path never throws a switch under its train, or asks for a switch both ways.
-  claim every setting in result.switches { not path.includes(setting.switch) }
+  claim every setting in result.switches { is_beside(path, setting.switch) }
   claim is_consistent(result.switches)
+  claim protects(plan, path, result)
 
   outlets = find_outlets(plan, path)
+  prove every end in outlets { is_beside(path, end.piece) and is_end_of(plan.pieces, end) } by {
+    roll_one_piece(plan, path, end)
+  }
+
   var flank = Flank {}
   for outlet in outlets {
-    invariant every setting in flank.switches {
-      outlets.has(End { piece: setting.switch, side: setting.position.opposite().leg })
-        and not outlets.has(End { piece: setting.switch, side: setting.position.leg })
+    invariant every setting: Setting {
+      unsafe = End { piece: setting.switch, side: setting.position.opposite().leg }
+      safe = End { piece: setting.switch, side: setting.position.leg }
+      flank.switches.has(setting)
+        == (outlets.has(unsafe) and not _rest.has(unsafe) and not outlets.has(safe))
+    }
+
+    invariant every id: PieceId {
+      end = End { piece: id, side: :signal_out }
+      flank.signals.has(id) == (outlets.has(end) and not _rest.has(end))
+    }
+
+    invariant every id: PieceId {
+      end = End { piece: id, side: :a }
+      flank.open_buffers.has(id)
+        == (is_kind(plan, id, :buffer) and outlets.has(end) and not _rest.has(end))
     }
 
     if turned_away(outlets, outlet) is some(setting) { flank.switches.push(setting) }

@@ -28,7 +28,7 @@ fn front_end(start: PieceId, passes: [Pass]) -> End {
 
 // What a path is, for the claims. These say it again without the code's helpers.
 
-spec fn is_track_between(kind: Kind, one: Side, other: Side) -> Bool {
+pub spec fn is_track_between(kind: Kind, one: Side, other: Side) -> Bool {
   match kind {
     :section => one == :a and other == :b
     :switch => one == :tip and other is :straight | :branch
