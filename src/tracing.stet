@@ -1,4 +1,6 @@
 // Traces the paths that lead from a signal to the next one that faces the train.
+part proofs/tracing
+
 import ./plan { End, Kind, PieceId, Plan, Side }
 
 // A train's way through one piece.
@@ -98,23 +100,6 @@ pub proof fn no_path_reverses(plan: Plan, path: Path) {
   }
 }
 
-// A path that begins with `run` goes on as the track does, and ends at the first facing signal.
-proof fn path_goes_on(plan: Plan, path: Path, run: [Pass]) {
-  require is_path(plan, path) and run.is_prefix_of(path.passes)
-
-  claim end_ahead(plan, path.start, run, run.size)
-    == end_ahead(plan, path.start, path.passes, run.size)
-  claim if run.size == path.passes.size {
-    run == path.passes
-  } else {
-    next = path.passes[run.size]
-    end_ahead(plan, path.start, run, run.size) == End { piece: next.piece, side: next.entry }
-      and follows_rails(plan, next)
-      and (every pass in run { not share_an_end(pass, next) })
-      and (run + [next]).is_prefix_of(path.passes)
-  }
-}
-
 spec fn is_next_pass(plan: Plan, passes: [Pass], ahead: End, next: Pass) -> Bool {
   next.piece == ahead.piece
     and next.entry == ahead.side
@@ -134,15 +119,6 @@ fn next_passes(plan: Plan, passes: [Pass], ahead: End) -> List<Pass> {
     .filter(next => not passes.any(pass => pass.overlaps(next)))
 }
 
-// None of the runs begins with another.
-spec fn have_parted(runs: [List<Pass>]) -> Bool {
-  every i in 0..runs.size {
-    every j in 0..runs.size {
-      if i != j { not runs[i].is_prefix_of(runs[j]) }
-    }
-  }
-}
-
 // Returns every path from a signal. Where two part, the one that goes straight comes first.
 pub fn paths_from(plan: Plan, start: PieceId) -> List<Path> {
   claim every path in result { path.start == start and is_path(plan, path) }
@@ -154,39 +130,26 @@ pub fn paths_from(plan: Plan, start: PieceId) -> List<Path> {
 
   var paths = List<Path>(), unfinished: List<List<Pass>> = [[]]
   while unfinished.pop() is some(passes) {
-    invariant every path in paths { path.start == start and is_path(plan, path) }
-    invariant every run in unfinished { is_run(plan, start, run) }
-    invariant every path: Path {
-      if path.start == start and is_path(plan, path) {
-        paths.has(path) or unfinished.any(run => run.is_prefix_of(path.passes))
-      }
-    }
-
-    // No run can lead to a path that has been found, or to one that another run leads to.
-    invariant paths.all_distinct(path => path)
-    invariant every path in paths {
-      every run in unfinished { not run.is_prefix_of(path.passes) }
-    }
-
-    invariant have_parted(unfinished)
+    invariant is_sound(plan, start, paths, unfinished)
+    invariant misses_none(plan, start, paths, unfinished)
+    invariant repeats_none(paths, unfinished)
 
     ahead = plan.across(front_end(start, passes))
     if ahead.side == :signal_in {
+      proof run_ends(plan, paths, unfinished, Path { start, passes, destination: ahead.piece })
       paths.push(Path { start, passes, destination: ahead.piece })
       continue
     }
 
-    prove every path: Path {
-      if path.start == start and is_path(plan, path) and passes.is_prefix_of(path.passes) {
-        passes.size < path.passes.size
-          and is_next_pass(plan, passes, ahead, path.passes[passes.size])
-          and (passes + [path.passes[passes.size]]).is_prefix_of(path.passes)
-      }
-    } by {
-      path_goes_on(plan, path, passes)
+    ways = next_passes(plan, passes, ahead)
+    spec others = unfinished
+    for at, next in reverse ways {
+      invariant unfinished == others + longer_runs(passes, ways[at..])
+
+      unfinished.push(passes + [next])
     }
 
-    for next in reverse next_passes(plan, passes, ahead) { unfinished.push(passes + [next]) }
+    proof run_goes_on(plan, start, paths, others, passes, ahead, ways, unfinished)
   }
 
   paths
