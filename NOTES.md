@@ -5,6 +5,12 @@
   switch that can be turned away, a signal that faces the route, or a buffer. Such a signal won't
   stop a runaway car, but searching past it would lock the far end of every passing loop, and two
   trains could no longer enter it at once. Should some signals be searched past?
+- **Should a car that comes in through one of the route's own signals count as a stray?** It
+  doesn't, since protection is only from the side. So if a side track rejoins the line just beyond
+  the route's last signal, with no signal of its own, the switch there is "turned away" toward that
+  last signal. A car from its tip then meets the train head-on, and the card has no warning. Leaving
+  the switch alone and searching on past its tip would be safer, but would lock track that the next
+  route needs.
 - **What does the control computer read?** The spec names no format, so the file is JSON, with
   switches by name and no decoder addresses.
 - **Should a route be able to end at a buffer?** The spec says signal to signal, so it can't. A
@@ -16,7 +22,8 @@
 1. No route reverses direction or passes from one branch of a switch to the other.
 2. Every way from a signal to the next one is listed, once.
 3. A route's settings lead the train along that route, and never ask for one switch both ways.
-4. A neighboring switch that could send a stray car into a route is turned away from it.
+4. A neighboring switch that could send a stray car into the side of a route is turned away from it,
+   and a route sets no switch that it neither runs over nor needs for that.
 5. Routes that share a section or need a switch set differently always conflict, in both directions
    of the table.
 6. The cards and the control file list identical settings, even after a run that was cut short.

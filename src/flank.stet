@@ -6,7 +6,7 @@ import ./stray_cars {
   Distance, has_rails, is_beside, leads_in, lets_through, roll_one_piece, rolls_in, rolls_in_within,
   runs_through,
 }
-import ./tracing { Path }
+import ./tracing { Pass, Path }
 
 // Each list is in the order of the search, so the nearest come first.
 pub data Flank {
@@ -162,4 +162,64 @@ pub fn protect(plan: Plan, path: Path) -> Flank {
   }
 
   flank
+}
+
+// The car goes where the flank's switches send it, and stops at the flank's signals. Other switches
+// may lie either way, and a car that comes from a leg gets through even if the switch is against
+// it.
+pub spec fn obeys(flank: Flank, pass: Pass) -> Bool {
+  not (pass.entry == :signal_in and flank.signals.has(pass.piece))
+    and every setting in flank.switches {
+      if setting.switch == pass.piece and pass.entry == :tip { pass.exit == setting.position.leg }
+    }
+}
+
+// A car rolls out of `from`, makes `passes` beside the path, and then runs into its side.
+pub spec fn gets_in(plan: Plan, path: Path, flank: Flank, from: End, passes: [Pass]) -> Bool {
+  if not is_beside(path, from.piece) { return false }
+  entry = plan.joints.get(from) else return false
+  pass = passes.first() else return runs_through(path, entry.piece)
+  pass.piece == entry.piece
+    and pass.entry == entry.side
+    and has_rails(plan, entry, pass.exit)
+    and obeys(flank, pass)
+    and gets_in(plan, path, flank, End { piece: pass.piece, side: pass.exit }, passes[1..])
+}
+
+// A stray car is kept out, unless nothing could have kept it out: one that gets in has passed no
+// signal that faced it, and no switch that could have turned it away. If it came all the way from a
+// buffer, the route warns of that buffer.
+// - This leaves out a car that comes in through one of the route's own two signals.
+pub proof fn stray_cars_are_kept_out(
+  plan: Plan,
+  path: Path,
+  flank: Flank,
+  from: End,
+  passes: [Pass],
+) {
+  require protects(plan, path, flank) and gets_in(plan, path, flank, from, passes)
+  claim rolls_in(plan, path, from)
+  claim every pass in passes { pass.entry != :signal_in }
+  claim every pass in passes {
+    if pass.entry == :tip {
+      rolls_in(plan, path, End { piece: pass.piece, side: :straight })
+        and rolls_in(plan, path, End { piece: pass.piece, side: :branch })
+    }
+  }
+
+  claim if is_kind(plan, from.piece, :buffer) { flank.open_buffers.has(from.piece) }
+  decreases passes.size
+
+  if passes.first() is some(pass) {
+    stray_cars_are_kept_out(
+      plan,
+      path,
+      flank,
+      End { piece: pass.piece, side: pass.exit },
+      passes[1..],
+    )
+    prove leads_in(plan, path, End { piece: pass.piece, side: pass.entry })
+  }
+
+  roll_one_piece(plan, path, from)
 }

@@ -64,6 +64,15 @@ test "the search ends at a signal that faces the path, so a loop's far switch st
   expect first_flank(passing_loop()) == ["S/P2 at stop"]
 }
 
+// The claims leave this car out. It's an open question in NOTES.md.
+test "a switch can be turned to a leg that leads back in through the route's last signal" {
+  plan = small_plan(
+    ["signal A B", "switch W V", "buffer West East"],
+    "West.a A.in, A.out W.tip, W.straight B.in, B.out V.straight, W.branch V.branch, V.tip East.a",
+  )
+  expect first_flank(plan) == ["S/V straight"]
+}
+
 test "a switch is turned away just when that's what keeps a rolling car out" (seed: u64) {
   plan = random_plan(seed)
   lies = model.all_lies(plan)
