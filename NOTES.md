@@ -26,8 +26,9 @@
    and a route sets no switch that it neither runs over nor needs for that.
 5. Routes that share a section or need a switch set differently always conflict, in both directions
    of the table.
-6. The cards and the control file list identical settings, even after a run that was cut short.
-7. A plan with a mistake in it, such as a forgotten connection, produces no tables.
+6. No route can be set from a signal that another route needs at stop.
+7. The cards and the control file list identical settings, even after a run that was cut short.
+8. A plan with a mistake in it, such as a forgotten connection, produces no tables.
 
 ## Other rules that a user would notice
 - Routes are numbered from 1, in the order in which their first signals are declared, and straight

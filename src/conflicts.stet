@@ -1,5 +1,10 @@
 // Decides which routes lock each other out.
-import ./routes { Route }
+part proofs/conflicts
+
+import ./plan { End, Plan }
+import ./routes { Route, is_route }
+import ./stray_cars { roll_one_piece, rolls_in, runs_through }
+import ./tracing { Path, end_ahead, is_path }
 
 pub type Conflict = shared_track | opposite_settings
 
@@ -98,4 +103,19 @@ pub fn RouteTable.locked_out_by(self, row: Int) -> List<Int> {
   }
 
   columns
+}
+
+// No route can be set from a signal that another route needs at stop. `must_conflict` doesn't
+// mention such signals. It holds because any train that leaves one runs into the other route.
+pub proof fn signals_at_stop_are_locked(plan: Plan, table: RouteTable, row: Int, column: Int) {
+  require 0 <= row < table.routes.size and 0 <= column < table.routes.size
+  require is_route(plan, table.routes[row]) and is_route(plan, table.routes[column])
+  require table.routes[row].flank.signals.has(table.routes[column].path.start)
+  claim table.cells[row][column] is not none
+
+  guarded = table.routes[row].path
+  other = table.routes[column].path
+  roll_one_piece(plan, guarded, End { piece: other.start, side: :signal_out })
+  train_runs_in(plan, guarded, other, 0, End { piece: other.start, side: :signal_out })
+  prove must_conflict(table.routes[row], table.routes[column])
 }

@@ -1,5 +1,5 @@
 // A route is a path, together with every switch that has to be set before a train may take it.
-import ./flank { Flank }
+import ./flank { Flank, protects }
 import ./plan { Plan, Position, Setting, is_consistent, is_kind }
 import ./tracing { Pass, Path, is_path, is_signal }
 
@@ -39,10 +39,30 @@ pub spec fn sets_only_its_path(plan: Plan, route: Route) -> Bool {
   }
 }
 
+// The route leads from a signal to the next, and has the right settings on its path and beside it.
+pub spec fn is_route(plan: Plan, route: Route) -> Bool {
+  is_signal(plan, route.path.start)
+    and is_path(plan, route.path)
+    and sets_its_path(route)
+    and sets_only_its_path(plan, route)
+    and protects(plan, route.path, route.flank)
+    and is_consistent(route.switches + route.flank.switches)
+}
+
+// There's a route for every way from a signal to the next, and only one.
+pub spec fn are_all_routes(plan: Plan, routes: [Route]) -> Bool {
+  (every route in routes { is_route(plan, route) })
+    and routes.all_distinct(route => route.path)
+    and every path: Path {
+      if is_signal(plan, path.start) and is_path(plan, path) {
+        routes.any(route => route.path == path)
+      }
+    }
+}
+
 fn route_along(plan: Plan, path: Path) -> Route {
-  proved require is_path(plan, path)
-  claim result.path == path and sets_its_path(result) and sets_only_its_path(plan, result)
-  claim is_consistent(result.switches + result.flank.switches)
+  proved require is_signal(plan, path.start) and is_path(plan, path)
+  claim result.path == path and is_route(plan, result)
 
   Route {
     path,
@@ -52,23 +72,7 @@ fn route_along(plan: Plan, path: Path) -> Route {
 }
 
 pub fn all_routes(plan: Plan) -> List<Route> {
-  claim every route in result {
-    is_signal(plan, route.path.start) and is_path(plan, route.path)
-  }
-
-  claim every path: Path {
-    if is_signal(plan, path.start) and is_path(plan, path) {
-      result.any(route => route.path == path)
-    }
-  }
-
-  // No way is listed twice.
-  claim result.all_distinct(route => route.path)
-  claim every route in result {
-    sets_its_path(route)
-      and sets_only_its_path(plan, route)
-      and is_consistent(route.switches + route.flank.switches)
-  }
+  claim are_all_routes(plan, result)
 
   tracing.all_paths(plan).map(path => route_along(plan, path))
 }
