@@ -65,13 +65,17 @@ spec fn track_of(plan: Plan, route: Route) -> [PieceId] {
   route.path.passes.map(pass => pass.piece).filter(id => not is_kind(plan, id, :signal))
 }
 
-// The numbers are those of the routes that conflict with the one at `row`, in ascending order.
+// Each is the number of one of `count` routes, and they're in ascending order.
+spec fn are_route_numbers(numbers: [Int], count: Int) -> Bool {
+  (every number in numbers { 1 <= number <= count })
+    and every i in 1..numbers.size { numbers[i - 1] < numbers[i] }
+}
+
+// The numbers are those of the routes that conflict with the one at `row`.
 spec fn lists_conflicts(table: RouteTable, row: Int, numbers: [Int]) -> Bool {
-  (every number in numbers { 1 <= number <= table.routes.size })
-    and (every i in 1..numbers.size { numbers[i - 1] < numbers[i] })
-    and every column in 0..table.routes.size {
-      numbers.has(column + 1) == (table.cells[row][column] is not none)
-    }
+  are_route_numbers(numbers, table.routes.size) and every column in 0..table.routes.size {
+    numbers.has(column + 1) == (table.cells[row][column] is not none)
+  }
 }
 
 // Every field of the entry is that of the table's route at `row`.
@@ -108,13 +112,44 @@ fn entry(plan: Plan, table: RouteTable, row: Int) -> Entry {
 
 // Returns true if the route needs one of the station's switches set, or one of its signals at stop.
 fn depends_on(plan: Plan, route: Route, station: StationId) -> Bool {
+  claim result == needs_station(plan, route, Int(station))
+
   route.settings().any(setting => plan.pieces[setting.switch].station == station)
     or route.flank.signals.any(signal => plan.pieces[signal].station == station)
 }
 
+spec fn stands_in(plan: Plan, id: PieceId, station: Int) -> Bool {
+  plan.pieces.get(Int(id)) is some(piece) and Int(piece.station) == station
+}
+
+spec fn needs_station(plan: Plan, route: Route, station: Int) -> Bool {
+  (any setting in route.switches + route.flank.switches {
+    stands_in(plan, setting.switch, station)
+  }) or any signal in route.flank.signals { stands_in(plan, signal, station) }
+}
+
+// A station has the routes that begin at its signals, and then the others that need one of its
+// switches or signals. Each is there once.
+pub spec fn lists_station(plan: Plan, routes: [Route], id: Int, listed: StationRoutes) -> Bool {
+  station = plan.stations.get(id) else return false
+  listed.name == station.name
+    and listed.title == station.title
+    and are_route_numbers(listed.own_routes, routes.size)
+    and are_route_numbers(listed.other_routes, routes.size)
+    and every row, route in routes {
+      begins_here = stands_in(plan, route.path.start, id)
+      listed.own_routes.has(row + 1) == begins_here
+        and listed.other_routes.has(row + 1) == (not begins_here and needs_station(plan, route, id))
+    }
+}
+
 fn station_routes(plan: Plan, routes: [Route], id: StationId) -> StationRoutes {
+  claim lists_station(plan, routes, Int(id), result)
+
   var station = StationRoutes { name: plan.stations[id].name, title: plan.stations[id].title }
   for row, route in routes {
+    invariant lists_station(plan, routes[..row], Int(id), station)
+
     if plan.pieces[route.path.start].station == id {
       station.own_routes.push(route_number(row))
     } else if depends_on(plan, route, id) {
@@ -125,9 +160,16 @@ fn station_routes(plan: Plan, routes: [Route], id: StationId) -> StationRoutes {
   station
 }
 
+// The listing has each of the table's routes and each of the plan's stations, and no others.
+pub spec fn lists_table(plan: Plan, table: RouteTable, listing: Listing) -> Bool {
+  listing.routes.size == table.routes.size
+    and listing.stations.size == plan.stations.size
+    and (every row, listed in listing.routes { lists_route(plan, table, row, listed) })
+    and every id, listed in listing.stations { lists_station(plan, table.routes, id, listed) }
+}
+
 pub fn Listing.new(plan: Plan, table: RouteTable) -> Listing {
-  claim result.routes.size == table.routes.size
-  claim every row in 0..table.routes.size { lists_route(plan, table, row, result.routes[row]) }
+  claim lists_table(plan, table, result)
 
   routes = List.filled_by(table.routes.size, row => entry(plan, table, row))
   var stations = List<StationRoutes>()
