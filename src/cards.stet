@@ -1,81 +1,135 @@
 // The operators' cards: one web page, which prints each station's card on a sheet of its own.
+part card_text
+
 import markup
 import ./listing { Entry, Listing, NamedSetting, StationRoutes }
 
 const style: Html = embed "card_style.html"
 
-const headings = [
-  "Route",
-  "From",
-  "To",
-  "Over",
-  "Set",
-  "Turn away",
-  "Keep at stop",
-  "No protection from",
-  "Locks out",
-]
+fn joined(parts: [Html]) -> Html {
+  claim result.text() == parts.flat_map(part => part.text().bytes)
+
+  "{parts}"
+}
+
+fn setting_line(setting: NamedSetting) -> Html {
+  claim result.text() == setting_text(setting)
+
+  "<div>{setting.switch} <b>{setting.position.name}</b></div>"
+}
 
 fn settings_cell(settings: [NamedSetting]) -> Html {
-  var lines = List<Html>()
-  for setting in settings {
-    lines.push("<div>{setting.switch} <b>{setting.position.name}</b></div>")
-  }
+  claim result.text() == settings_text(settings)
 
-  "<td>{lines}</td>"
+  lines = settings.map(setting => setting_line(setting))
+  proof flat_map_same(lines, line => line.text().bytes, settings, setting => setting_text(setting))
+  "<td>{joined(lines)}</td>"
 }
 
-fn list_cell(items: [Text]) -> Html { "<td>{items.join(", ")}</td>" }
+fn plain_cell(text: Str) -> Html {
+  claim result.text() == plain_text(text)
+
+  "<td>{text}</td>"
+}
+
+fn numbers_cell(numbers: [Int]) -> Html {
+  claim result.text() == plain_text(numbers.map(number => signed_decimal(number)).join(", "))
+
+  words = numbers.map(number => "{number}")
+  prove words == numbers.map(number => signed_decimal(number))
+  plain_cell(words.join(", "))
+}
 
 fn route_row(route: Entry) -> Html {
+  claim result.text() == row_text(route)
+
   cells: List<Html> = [
-    "<td><b>{route.number}</b></td>",
-    "<td>{route.from}</td>",
-    "<td>{route.to}</td>",
-    list_cell(route.track),
+    plain_cell(route.from),
+    plain_cell(route.to),
+    plain_cell(route.track.join(", ")),
     settings_cell(route.switches),
     settings_cell(route.flank_switches),
-    list_cell(route.signals_at_stop),
-    list_cell(route.unprotected_from),
-    list_cell(route.locks_out.map(number => "{number}")),
+    plain_cell(route.signals_at_stop.join(", ")),
+    plain_cell(route.unprotected_from.join(", ")),
+    numbers_cell(route.locks_out),
   ]
-  "<tr>{cells}</tr>\n"
+  "<tr><td><b>{route.number}</b></td>{joined(cells)}</tr>\n"
 }
 
-fn route_list(listing: Listing, title: Str, numbers: [Int]) -> Html {
-  if numbers.is_empty() { return "<h2>{title}</h2>\n<p>None.</p>\n" }
+fn heading_cells() -> Html {
+  claim result.text() == headings_text()
 
-  var heading_cells = List<Html>()
-  for heading in headings { heading_cells.push("<th>{heading}</th>") }
+  route: Html = "<th>Route</th><th>From</th><th>To</th><th>Over</th>"
+  settings: Html = "<th>Set</th><th>Turn away</th><th>Keep at stop</th>"
+  "{route}{settings}<th>No protection from</th><th>Locks out</th>"
+}
+
+fn route_table(listing: Listing, numbers: [Int]) -> Html {
+  claim result.text() == table_text(listing.routes, numbers)
+
+  if numbers.is_empty() { return "<p>None.</p>\n" }
+
   rows = numbers.map(number => route_row(listing.route(number)))
-  "<h2>{title}</h2>\n<table>\n<thead><tr>{heading_cells}</tr></thead>\n{rows}</table>\n"
+  proof flat_map_same(
+    rows,
+    row => row.text().bytes,
+    numbers,
+    number => numbered_row_text(listing.routes, number),
+  )
+  "<table>\n<thead><tr>{heading_cells()}</tr></thead>\n{joined(rows)}</table>\n"
+}
+
+fn card_title(station: StationRoutes) -> Html {
+  claim result.text() == title_text(station)
+
+  if station.title == station.name { "{station.title}" } else { "{station.title} ({station.name})" }
+}
+
+fn edition_note(edition: Str) -> Html {
+  claim result.text() == edition_text(edition)
+
+  "<p>Edition <b>{edition}</b>. Use this card only with a control file of that edition.</p>\n"
+}
+
+fn own_routes(listing: Listing, station: StationRoutes) -> Html {
+  claim result.text() == own_routes_text(listing, station)
+
+  "<h2>Routes from your signals</h2>\n{route_table(listing, station.own_routes)}"
+}
+
+fn other_routes(listing: Listing, station: StationRoutes) -> Html {
+  claim result.text() == other_routes_text(listing, station)
+
+  table = route_table(listing, station.other_routes)
+  "<h2>Other stations&#39; routes that need your switches or signals</h2>\n{table}"
 }
 
 fn card(listing: Listing, station: StationRoutes) -> Html {
-  name_note = if station.title == station.name { "" } else { " ({station.name})" }
-  own = route_list(listing, "Routes from your signals", station.own_routes)
-  others = route_list(
-    listing,
-    "Other stations' routes that need your switches or signals",
-    station.other_routes,
-  )
-  """
-    <section>
-    <h1>{station.title}{name_note}</h1>
-    <p>Edition <b>{listing.edition}</b>. Use this card only with a control file of that edition.</p>
-    {own}{others}</section>
+  claim result.text() == card_text(listing, station)
 
-    """
+  title = card_title(station)
+  note = edition_note(listing.edition)
+  own = own_routes(listing, station)
+  others = other_routes(listing, station)
+  "<section>\n<h1>{title}</h1>\n{note}{own}{others}</section>\n"
 }
 
 pub fn render(listing: Listing) -> Html {
+  claim result.text() == page_text(listing)
+
   cards = listing.stations.map(station => card(listing, station))
+  proof flat_map_same(
+    cards,
+    each => each.text().bytes,
+    listing.stations,
+    station => card_text(listing, station),
+  )
   """
     <!doctype html>
     <html lang="en">
     <meta charset="utf-8">
     <title>Route cards, edition {listing.edition}</title>
-    {style}{cards}</html>
+    {style}{joined(cards)}</html>
 
     """
 }
