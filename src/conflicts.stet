@@ -43,16 +43,20 @@ pub spec fn passes_a_signal_of(route: Route, other: Route) -> Bool {
   }
 }
 
-pub spec fn must_conflict(first: Route, second: Route) -> Bool {
+pub spec fn share_track(first: Route, second: Route) -> Bool {
   share_a_piece(first, second)
-    or disagree_on_a_switch(first, second)
     or passes_a_signal_of(first, second)
     or passes_a_signal_of(second, first)
+}
+
+pub spec fn must_conflict(first: Route, second: Route) -> Bool {
+  share_track(first, second) or disagree_on_a_switch(first, second)
 }
 
 // Returns why two routes can't be set at the same time, or none if they can.
 fn conflict_between(first: Route, second: Route) -> Conflict? {
   claim (result is not none) == must_conflict(first, second)
+  claim (result == :shared_track) == share_track(first, second)
 
   if runs_over(first, second) or runs_over(second, first) { return :shared_track }
   if needs_opposite_setting(first, second) { return :opposite_settings }
@@ -67,6 +71,13 @@ pub type RouteTable { pub readonly routes: List<Route>, pub readonly cells: List
     every column in 0..@routes.size {
       (@cells[row][column] is not none)
         == (row != column and must_conflict(@routes[row], @routes[column]))
+    }
+  }
+  // The reason that's given is shared track whenever there is some.
+  claim every row in 0..@routes.size {
+    every column in 0..@routes.size {
+      (@cells[row][column] == :shared_track)
+        == (row != column and share_track(@routes[row], @routes[column]))
     }
   }
   // The table reads the same in both directions.
