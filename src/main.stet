@@ -1,13 +1,14 @@
 // signalbox PLAN --out FOLDER
 import cli
 import io
+import json
 import system
-import ./cards
+import ./cards { page_text }
 import ./conflict_sheet
 import ./conflicts { RouteTable }
-import ./listing { Listing }
+import ./listing { Listing, lists_table }
 import ./plan_file { InvalidPlan }
-import ./routes
+import ./routes { are_all_routes }
 
 // Reads a model railway's track plan, and writes its routes.
 data Options {
@@ -21,28 +22,55 @@ const exit_invalid_plan: u8 = 1
 const exit_unreadable: u8 = 2
 const exit_not_written: u8 = 3
 
-const cards_name = "cards.html"
-const sheet_name = "conflicts.csv"
-const control_name = "control.json"
+fn cards_path(folder: Path) -> Path { "{folder}/cards.html" }
+fn sheet_path(folder: Path) -> Path { "{folder}/conflicts.csv" }
+fn control_path(folder: Path) -> Path { "{folder}/control.json" }
+
+// Nothing is written unless the plan was read without mistakes, and then it's that plan's routes.
+claim before save(_, table, listing) {
+  any plan_file.parse(text) returned plan {
+    (any io.read_text(_, _) returned contents { contents == text })
+      and are_all_routes(plan, table.routes)
+      and lists_table(plan, table, listing)
+  }
+}
+
+claim never uses files except [files.read, save]
 
 // The old control file is removed first, and the new one is written last. So however a run ends, a
 // folder that has a control file also has the cards and the table that belong with it.
 fn save(folder: Path, table: RouteTable, listing: Listing) {
+  // The cards and the control file are written from the same listing, and in that order.
+  claim before io.save(path, contents, _) {
+    (any io.remove(removed, _) returned _ { removed == control_path(folder) })
+      and io.save never failed
+      and match io.save.calls.size {
+        0 => path == cards_path(folder) and contents == page_text(listing)
+        1 => path == sheet_path(folder)
+          and last conflict_sheet.render returned text
+          and contents == text
+        2 => path == control_path(folder) and json.try_decode<Listing>(contents) == listing
+        else => false
+      }
+  }
+
+  claim if succeeds { io.save.calls.size == 3 and io.save never failed }
+
   cards_page = cards.render(listing).text()
   sheet = conflict_sheet.render(table, listing)
   control = listing.control_file()
 
   io.make_folders(folder)
   _lock = io.lock("{folder}/")
-  io.remove("{folder}/{control_name}")
-  io.save("{folder}/{cards_name}", cards_page)
-  io.save("{folder}/{sheet_name}", sheet)
-  io.save("{folder}/{control_name}", control)
+  io.remove(control_path(folder))
+  io.save(cards_path(folder), cards_page)
+  io.save(sheet_path(folder), sheet)
+  io.save(control_path(folder), control)
 }
 
 fn would_overwrite(plan: Path, folder: Path) -> Bool {
-  for name in [cards_name, sheet_name, control_name] {
-    if io.is_same_file(plan, "{folder}/{name}") { return true }
+  for path in [cards_path(folder), sheet_path(folder), control_path(folder)] {
+    if io.is_same_file(plan, path) { return true }
   }
 
   false
