@@ -4,7 +4,7 @@ import json { Json }
 import sha256
 import ./conflicts { RouteTable }
 import ./plan { PieceId, Plan, Position, Setting, StationId, is_kind, name_of }
-import ./routes { Route }
+import ./routes { Route, is_route }
 
 pub data NamedSetting { switch: Text, position: Position }
 
@@ -177,6 +177,16 @@ pub fn Listing.new(plan: Plan, table: RouteTable) -> Listing {
 
   digest = sha256.sha256(json.encode(routes))
   Listing { edition: codec.hex(digest[..4]), stations, routes }
+}
+
+// The control file has no route that's missing from the cards.
+pub proof fn every_route_has_a_card(plan: Plan, table: RouteTable, listing: Listing, row: Int) {
+  require lists_table(plan, table, listing)
+  require 0 <= row < table.routes.size and is_route(plan, table.routes[row])
+  claim any station in listing.stations { station.own_routes.has(listing.routes[row].number) }
+
+  home = Int(plan.pieces[table.routes[row].path.start].station)
+  prove listing.stations[home].own_routes.has(row + 1)
 }
 
 pub fn Listing.control_file(self) -> Text {
