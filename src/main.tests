@@ -113,15 +113,27 @@ test "a plan that can't be read, and a folder that can't be written" with scenar
 
 test "a plan isn't overwritten by its own results" with scenarios {
   with_tool(() => {
-    write_file("cards.html", exhibition)
-    result = run_command("cards.html --out .")
+    name = each("cards.html", "conflicts.csv", "control.json")
+    write_file(name, exhibition)
+    result = run_command("{name} --out .")
     expect result.exit_code == 2 and result.stderr.contains("would overwrite the plan")
-    expect read_file("cards.html") == exhibition
+    expect read_file(name) == exhibition
   })
 }
 
 fn results_in(folder: Str) -> List<Text?> {
   ["cards.html", "conflicts.csv", "control.json"].map(name => read_file("{folder}/{name}"))
+}
+
+test "a plan with mistakes leaves the results of an earlier run as they were" with scenarios {
+  with_tool(() => {
+    expect run_command("plan --out out").exit_code == 0
+    before = results_in("out")
+
+    write_file("plan", exhibition.replace("connect Alt/F.in    Berg/Line.a", ""))
+    expect run_command("plan --out out").exit_code == 1
+    expect results_in("out") == before
+  })
 }
 
 test "whatever fails, a control file is never left beside other cards" with scenarios {

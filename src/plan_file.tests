@@ -1,3 +1,5 @@
+import ./layouts { random_plan_text }
+
 fn mistakes_in(text: Str) -> List<Text> {
   _ = parse(text) catch InvalidPlan { mistakes } {
     return mistakes.map(mistake => "{mistake.line}: {mistake.message}")
@@ -31,6 +33,46 @@ const two_stations = """
 
 test "a name belongs to the station that it's declared in" {
   expect joints_in(two_stations) == ["Alt/G1.b Berg/G1.a", "Alt/G1.a Alt/P.a", "Berg/G1.b Berg/P.a"]
+}
+
+// The claims and the model both start from the parsed plan, so neither would notice a misreading.
+test "a plan has just the pieces and the joints that its text has" (seed: u64) {
+  text = random_plan_text(seed)
+  var station = "", pieces = List<Text>(), joints = List<Text>()
+  for line in text.lines() {
+    match line.words().list()[..] {
+      ["station", name] => station = name
+      ["connect", first, second] => joints.append(["{first} {second}", "{second} {first}"])
+      [kind, name] => pieces.push("{kind} {station}/{name}")
+      else => panic("a random plan has no other lines")
+    }
+  }
+
+  plan = parse(text)
+  expect pieces == plan.pieces.map(
+    piece => "{piece.kind.name} {plan.stations[piece.station].name}/{piece.name}"
+  )
+  expect joints.sorted()
+    == plan.joints.map((end, other) => "{plan.end_name(end)} {plan.end_name(other)}").sorted()
+}
+
+test "each word for an end means that end" {
+  plan = parse("""
+    station S
+    section G
+    switch W
+    crossing K
+    signal A
+    buffer P
+    connect G.a W.straight
+    connect G.b K.b1
+    connect W.tip K.a1
+    connect W.branch A.in
+    connect K.a2 A.out
+    connect K.b2 P.a
+    """)
+  expect plan.joints.keys().map(end => end.side)
+    == [:a, :straight, :b, :b1, :tip, :a1, :branch, :signal_in, :a2, :signal_out, :b2, :a]
 }
 
 test "a station's title is the rest of its line, or else its name" {
