@@ -35,9 +35,7 @@ fn plain_cell(text: Str) -> Html {
 fn numbers_cell(numbers: [Int]) -> Html {
   claim result.text() == plain_text(numbers.map(number => signed_decimal(number)).join(", "))
 
-  words = numbers.map(number => "{number}")
-  prove words == numbers.map(number => signed_decimal(number))
-  plain_cell(words.join(", "))
+  plain_cell(numbers.map(number => "{number}").join(", "))
 }
 
 fn route_row(route: Entry) -> Html {

@@ -3,7 +3,7 @@ part proofs/conflicts
 
 import ./plan { End, Plan }
 import ./routes { Route, is_route }
-import ./stray_cars { roll_one_piece, rolls_in, runs_through }
+import ./stray_cars { rolls_in, runs_through }
 import ./tracing { Path, end_ahead, is_path }
 
 pub type Conflict = shared_track | opposite_settings
@@ -126,7 +126,5 @@ pub proof fn signals_at_stop_are_locked(plan: Plan, table: RouteTable, row: Int,
 
   guarded = table.routes[row].path
   other = table.routes[column].path
-  roll_one_piece(plan, guarded, End { piece: other.start, side: :signal_out })
   train_runs_in(plan, guarded, other, 0, End { piece: other.start, side: :signal_out })
-  prove must_conflict(table.routes[row], table.routes[column])
 }

@@ -64,6 +64,8 @@ fn find_outlets(plan: Plan, path: Path) -> Set<End> {
     outlet = plan.across(inlet)
     if path.includes(outlet.piece) or outlets.has(outlet) { continue }
     proof roll_one_piece(plan, path, outlet)
+
+    // Whatever this outlet makes into an inlet is added to `pending`.
     spec known = outlets
     spec waiting = pending.items()
     outlets.add(outlet)
@@ -132,9 +134,7 @@ pub fn protect(plan: Plan, path: Path) -> Flank {
   claim protects(plan, path, result)
 
   outlets = find_outlets(plan, path)
-  prove every end in outlets { is_beside(path, end.piece) and is_end_of(plan.pieces, end) } by {
-    roll_one_piece(plan, path, end)
-  }
+  prove every end in outlets { is_beside(path, end.piece) and is_end_of(plan.pieces, end) }
 
   var flank = Flank {}
   for outlet in outlets {
@@ -218,6 +218,8 @@ pub proof fn stray_cars_are_kept_out(
       End { piece: pass.piece, side: pass.exit },
       passes[1..],
     )
+
+    // Had this piece been able to stop the car, the flank would have used it.
     prove leads_in(plan, path, End { piece: pass.piece, side: pass.entry })
   }
 

@@ -148,8 +148,6 @@ fn station_routes(plan: Plan, routes: [Route], id: StationId) -> StationRoutes {
 
   var station = StationRoutes { name: plan.stations[id].name, title: plan.stations[id].title }
   for row, route in routes {
-    invariant lists_station(plan, routes[..row], Int(id), station)
-
     if plan.pieces[route.path.start].station == id {
       station.own_routes.push(route_number(row))
     } else if depends_on(plan, route, id) {
@@ -184,9 +182,6 @@ pub proof fn every_route_has_a_card(plan: Plan, table: RouteTable, listing: List
   require lists_table(plan, table, listing)
   require 0 <= row < table.routes.size and is_route(plan, table.routes[row])
   claim any station in listing.stations { station.own_routes.has(listing.routes[row].number) }
-
-  home = Int(plan.pieces[table.routes[row].path.start].station)
-  prove listing.stations[home].own_routes.has(row + 1)
 }
 
 pub fn Listing.control_file(self) -> Text {

@@ -10,7 +10,6 @@ proof fn train_runs_in(plan: Plan, guarded: Path, other: Path, count: Int, front
     or any pass in other.passes { runs_through(guarded, pass.piece) }
   decreases other.passes.size - count
 
-  roll_one_piece(plan, guarded, front)
   if other.passes.get(count) is some(pass) and not runs_through(guarded, pass.piece) {
     train_runs_in(plan, guarded, other, count + 1, End { piece: pass.piece, side: pass.exit })
   }

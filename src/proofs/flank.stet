@@ -56,7 +56,4 @@ proof fn finds_outlet(plan: Plan, path: Path, outlets: Set<End>, end: End, joint
       finds_outlet(plan, path, outlets, End { piece: entry.piece, side: exit }, joints - 1)
     }
   }
-
-  prove plan.joints.get(entry) == end
-  prove is_inlet(plan, path, outlets, entry)
 }

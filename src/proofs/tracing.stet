@@ -90,8 +90,6 @@ proof fn run_goes_on(
   claim misses_none(plan, start, paths, runs)
   claim repeats_none(paths, runs)
 
-  prove (others + [run])[others.size] == run
-  prove every i in 0..others.size { runs[i] == others[i] and (others + [run])[i] == others[i] }
   prove every i in 0..ways.size { runs[runs.size - 1 - i] == run + [ways[i]] }
   prove every path: Path {
     if path.start == start and is_path(plan, path) and run.is_prefix_of(path.passes) {
@@ -99,7 +97,5 @@ proof fn run_goes_on(
     }
   } by {
     path_goes_on(plan, path, run)
-    prove ways.has(path.passes[run.size])
-    prove runs.has(run + [path.passes[run.size]])
   }
 }
