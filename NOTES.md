@@ -36,8 +36,7 @@
 - Two ways between the same two signals are two routes, and a route may end at its own signal.
 - A route can't turn around in a reversing loop. A signal in the loop splits that move into two.
 - A route doesn't lock out itself, or the route that goes on from its last signal.
-- Protection is only from the side. Nothing is locked behind a route's first signal or beyond its
-  last.
+- Protection is only from the side. The search never goes through a route's first or last signal.
 - The search for protection passes signals that face away from the route.
 - A switch whose legs both lead into the same route is left alone, and protection is sought beyond
   its tip. If two different routes need it turned opposite ways, they conflict.

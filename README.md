@@ -74,22 +74,45 @@ the number of routes, and that number doubles with each passing loop in a row th
 
 ## What's proved, and what's tested
 
-These are proved for every plan, once it has been read:
-- A route follows the rails over connected ends, from a signal to the first one that faces it. It
-  never reverses, never goes from one leg of a switch to the other, and passes no piece twice except
-  a crossing. Every such way is found.
-- A route sets each switch that it runs over to the leg that it uses, and never asks for a switch
-  both ways.
-- Two routes that share a section, a switch or a crossing, or that need a switch set differently,
-  conflict. The only other conflict is where one passes the other's first or last signal from
-  behind. The table is the same in both directions.
-- The text of the control file has each route's switch settings and conflicts as that table does.
+These are proved for every plan, from the pieces and joints that were read to the text that's saved:
+- **Routes.** A route follows the rails over connected ends, from a signal to the first one that
+  faces it. It never reverses, never goes from one leg of a switch to the other, and passes no piece
+  twice except a crossing. Every such way is listed, and none twice.
+- **Settings.** A route sets each switch that it runs over to the leg that it uses. Its only other
+  settings are the switches that it turns away, and it never asks for a switch both ways.
+- **Flank protection.** A switch beside a route is turned away just if one of its legs sends a car
+  into the route's side, whatever the other switches do and past no signal that faces it, and its
+  other leg doesn't. A signal is kept at stop, and a buffer is listed as unprotected, just if a car
+  from there would get in like that.
+- **Stray cars.** With those settings, a car that rolls into a route's side has passed no signal that
+  faced it, and no switch that could have turned it away. If it came from a buffer, the route lists
+  that buffer.
+- **Conflicts.** Two routes that share a section, a switch or a crossing, or that need a switch set
+  differently, conflict. The only other conflict is where one passes the other's first or last
+  signal from behind. The table is the same in both directions, and gives the right reason. No route
+  can be set from a signal that another needs at stop.
+- **The control file** has just those routes, each with its own signals, track, settings, protection
+  and conflicts. No two pieces have the same name in it.
+- **The cards** have the control file's edition, and each row has all the fields of one of its
+  routes, under the right headings. A route is on the card of the station where it begins, and on
+  that of each other station whose switch or signal at stop it needs, and on no other.
+- **Saving.** A plan with a loose end is refused, and a refused plan changes no file. A run removes
+  the old control file first, and saves the new one only after the cards and the table were saved.
+
+Where the proofs stop:
+- They take a car to stop at a signal that's at stop, and to keep its direction. They leave out one
+  that comes in through the route's own first or last signal, or that already stands between the
+  route and its protection. NOTES.md has open questions about the signals.
+- For conflicts.csv, they cover the rows that are handed to the CSV library, and not its text.
+- They're about runs that finish, and don't limit time or memory.
 
 These are only tested:
-- Finding the switches to turn away and the signals to keep at stop, and that no route is listed
-  twice. On random plans, they're compared with a model that tries every position of the switches,
-  and rolls a car along the track.
-- That the cards and conflicts.csv agree with the control file. They're read back and compared on
-  random plans.
+- That the pieces and joints are the ones that the plan's text names, that a correct plan is
+  accepted, and that mistakes other than a loose end are reported.
+- The text of conflicts.csv, which is read back on random plans.
+- The order of the routes and of their protection, that no switch or signal is repeated in that
+  protection, and that the edition changes with a setting.
 - That a crash, a failing disk or a second run never leaves a control file beside other cards.
-- Reading the plan, spelling out its pieces' names, and the control file's other fields.
+- The command line, the files' names, the exit codes, and that the results never overwrite the plan.
+
+Nothing checks how a browser draws or prints the cards.
