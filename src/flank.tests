@@ -64,6 +64,22 @@ test "the search ends at a signal that faces the path, so a loop's far switch st
   expect first_flank(passing_loop()) == ["S/P2 at stop"]
 }
 
+test "a goods loop with no signal and no trap is reported as unprotected" {
+  plan = small_plan(
+    ["signal A B", "switch W1 W2", "section Main Goods", "buffer West East"],
+    """
+      West.a A.in, A.out W1.tip, W1.straight Main.a, Main.b W2.straight, W2.tip B.in, B.out East.a,
+      W1.branch Goods.a, Goods.b W2.branch
+      """.replace("\n", " "),
+  )
+  expect first_flank(plan) == ["S/Goods open"]
+}
+
+test "a side track that ends in a reversing loop is reported as unprotected" {
+  joints = "W.branch V.tip, V.straight Loop.a, Loop.b V.branch"
+  expect flank_beside(["switch V", "section Loop"], joints) == ["S/Loop open"]
+}
+
 // The claims leave this car out. It's an open question in NOTES.md.
 test "a switch can be turned to a leg that leads back in through the route's last signal" {
   plan = small_plan(
