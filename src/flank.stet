@@ -187,8 +187,8 @@ pub spec fn gets_in(plan: Plan, path: Path, flank: Flank, from: End, passes: [Pa
 }
 
 // A stray car is kept out, unless nothing could have kept it out: one that gets in has passed no
-// signal that faced it, and no switch that could have turned it away. If it came all the way from a
-// buffer, the route warns of that buffer.
+// signal that faced it, and no switch that could have turned it away. If it came from a buffer, or
+// was standing on a section, the route warns of that place.
 // - This leaves out a car that comes in through one of the route's own two signals.
 pub proof fn stray_cars_are_kept_out(
   plan: Plan,
@@ -208,6 +208,7 @@ pub proof fn stray_cars_are_kept_out(
   }
 
   claim if is_kind(plan, from.piece, :buffer) { flank.open_buffers.has(from.piece) }
+  claim if is_kind(plan, from.piece, :section) { flank.open_buffers.has(from.piece) }
   decreases passes.size
 
   if passes.first() is some(pass) {
