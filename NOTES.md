@@ -23,7 +23,8 @@
 2. Every way from a signal to the next one is listed, once.
 3. A route's settings lead the train along that route, and never ask for one switch both ways.
 4. A neighboring switch that could send a stray car into the side of a route is turned away from it,
-   and a route sets no switch that it neither runs over nor needs for that.
+   and a route sets no switch that it neither runs over nor needs for that. A route warns of every
+   section and buffer from which a car could still roll into its side.
 5. Routes that share a section or need a switch set differently always conflict, in both directions
    of the table.
 6. No route can be set from a signal that another route needs at stop.

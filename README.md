@@ -66,7 +66,7 @@ Its one route leads from A to N, sets W1 straight, and turns W2 away by setting 
 | Set | `switches` | The switches that it runs over |
 | Turn away | `flank_switches` | Neighboring switches, set so that a stray car rolls elsewhere |
 | Keep at stop | `signals_at_stop` | Signals that guard a side track which has no such switch |
-| No protection from | `unprotected_from` | The buffers of side tracks that have neither |
+| No protection from | `unprotected_from` | The sections and buffers from which a car would roll in, with no such switch or signal in its way |
 | Locks out | `locks_out` | The routes that can't be set at the same time |
 
 A layout of 100 stations and 2,400 routes takes under a second. The table grows with the square of
@@ -82,11 +82,11 @@ These are proved for every plan, from the pieces and joints that were read to th
   settings are the switches that it turns away, and it never asks for a switch both ways.
 - **Flank protection.** A switch beside a route is turned away just if one of its legs sends a car
   into the route's side, whatever the other switches do and past no signal that faces it, and its
-  other leg doesn't. A signal is kept at stop, and a buffer is listed as unprotected, just if a car
-  from there would get in like that.
+  other leg doesn't. A signal is kept at stop, and a section or a buffer is listed as unprotected,
+  just if a car from there would get in like that.
 - **Stray cars.** With those settings, a car that rolls into a route's side has passed no signal that
-  faced it, and no switch that could have turned it away. If it came from a buffer, the route lists
-  that buffer.
+  faced it, and no switch that could have turned it away. If it came from a section or a buffer,
+  the route lists that place.
 - **Conflicts.** Two routes that share a section, a switch or a crossing, or that need a switch set
   differently, conflict. The only other conflict is where one passes the other's first or last
   signal from behind. The table is the same in both directions, and gives the right reason. No route
@@ -101,8 +101,8 @@ These are proved for every plan, from the pieces and joints that were read to th
 
 Where the proofs stop:
 - They take a car to stop at a signal that's at stop, and to keep its direction. They leave out one
-  that comes in through the route's own first or last signal, or that already stands between the
-  route and its protection. NOTES.md has open questions about the signals.
+  that comes in through the route's own first or last signal, and no warning is given of one that
+  stands on a switch or a crossing. NOTES.md has open questions about the signals.
 - For conflicts.csv, they cover the rows that are handed to the CSV library, and not its text.
 - They're about runs that finish, and don't limit time or memory.
 

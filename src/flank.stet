@@ -1,18 +1,18 @@
 // Flank protection: keeps stray cars from rolling into a path from the side.
 part proofs/flank
 
-import ./plan { End, PieceId, Plan, Setting, Side, is_consistent, is_end_of, is_kind }
+import ./plan { End, PieceId, Plan, Setting, Side, is_consistent, is_end_of }
 import ./stray_cars {
-  Distance, has_rails, is_beside, leads_in, lets_through, roll_one_piece, rolls_in, rolls_in_within,
-  runs_through,
+  Distance, has_rails, holds_cars, is_beside, leads_in, lets_through, roll_one_piece, rolls_in,
+  rolls_in_within, runs_through,
 }
 import ./tracing { Pass, Path }
 
 // Each list is in the order of the search, so the nearest come first.
 pub data Flank {
-  switches: List<Setting> = [],      // turned away from the path
-  signals: List<PieceId> = [],       // facing the path, with no such switch in between
-  open_buffers: List<PieceId> = [],  // ending tracks that have neither
+  switches: List<Setting> = [],          // turned away from the path
+  signals: List<PieceId> = [],           // facing the path, with no such switch in between
+  unprotected_from: List<PieceId> = [],  // sections and buffers with neither in between
 }
 
 // Returns the ends by which a car can enter a piece and not be kept from leaving it by `outlet`.
@@ -111,8 +111,10 @@ pub spec fn protects(plan: Plan, path: Path, flank: Flank) -> Bool {
       flank.signals.has(id) == rolls_in(plan, path, End { piece: id, side: :signal_out })
     })
     and every id: PieceId {
-      flank.open_buffers.has(id)
-        == (is_kind(plan, id, :buffer) and rolls_in(plan, path, End { piece: id, side: :a }))
+      flank.unprotected_from.has(id)
+        == (holds_cars(plan, id)
+          and (rolls_in(plan, path, End { piece: id, side: :a })
+            or rolls_in(plan, path, End { piece: id, side: :b })))
     }
 }
 
@@ -151,14 +153,17 @@ pub fn protect(plan: Plan, path: Path) -> Flank {
     }
 
     invariant every id: PieceId {
-      end = End { piece: id, side: :a }
-      flank.open_buffers.has(id)
-        == (is_kind(plan, id, :buffer) and outlets.has(end) and not _rest.has(end))
+      a = End { piece: id, side: :a }
+      b = End { piece: id, side: :b }
+      flank.unprotected_from.has(id)
+        == ((outlets.has(a) and not _rest.has(a)) or (outlets.has(b) and not _rest.has(b)))
     }
 
     if turned_away(outlets, outlet) is some(setting) { flank.switches.push(setting) }
     if outlet.side == :signal_out { flank.signals.push(outlet.piece) }
-    if plan.pieces[outlet.piece].kind == :buffer { flank.open_buffers.push(outlet.piece) }
+    if plan.pieces[outlet.piece].kind is :section | :buffer {
+      flank.unprotected_from.push_unique(outlet.piece)
+    }
   }
 
   flank
@@ -207,8 +212,7 @@ pub proof fn stray_cars_are_kept_out(
     }
   }
 
-  claim if is_kind(plan, from.piece, :buffer) { flank.open_buffers.has(from.piece) }
-  claim if is_kind(plan, from.piece, :section) { flank.open_buffers.has(from.piece) }
+  claim if holds_cars(plan, from.piece) { flank.unprotected_from.has(from.piece) }
   decreases passes.size
 
   if passes.first() is some(pass) {

@@ -6,7 +6,7 @@ import ./tracing
 fn described(plan: Plan, flank: Flank) -> List<Text> {
   flank.switches.map(setting => "{plan.full_name(setting.switch)} {setting.position.name}")
     + flank.signals.map(id => "{plan.full_name(id)} at stop")
-    + flank.open_buffers.map(id => "{plan.full_name(id)} open")
+    + flank.unprotected_from.map(id => "{plan.full_name(id)} open")
 }
 
 // Describes the protection of the first path of the first signal.
@@ -35,7 +35,7 @@ test "the search goes on through sections, crossings and signals that face away"
   expect flank_beside(
     ["switch V", "section G", "crossing K", "signal C", "buffer P Q R T"],
     "W.branch G.a, G.b K.b2, K.b1 C.in, C.out V.branch, V.tip P.a, V.straight Q.a, K.a1 R.a, K.a2 T.a",
-  ) == ["S/V straight"]
+  ) == ["S/V straight", "S/G open"]
 }
 
 test "a switch whose tip points at the path is no help, so both its legs are searched" {
@@ -113,7 +113,9 @@ test "a switch is turned away just when that's what keeps a rolling car out" (se
       }
 
       if dangerous.has(Side.signal_out) { expected.add("{name} at stop") }
-      if piece.kind == :buffer and not dangerous.is_empty() { expected.add("{name} open") }
+      if piece.kind is :section | :buffer and not dangerous.is_empty() {
+        expected.add("{name} open")
+      }
     }
 
     expect described(plan, protect(plan, path)).sorted() == expected.keys().sorted()

@@ -88,7 +88,7 @@ pub spec fn lists_route(plan: Plan, table: RouteTable, row: Int, entry: Entry) -
     and lists_settings(plan, entry.switches, route.switches)
     and lists_settings(plan, entry.flank_switches, route.flank.switches)
     and lists_pieces(plan, entry.signals_at_stop, route.flank.signals)
-    and lists_pieces(plan, entry.unprotected_from, route.flank.open_buffers)
+    and lists_pieces(plan, entry.unprotected_from, route.flank.unprotected_from)
     and lists_conflicts(table, row, entry.locks_out)
 }
 
@@ -105,7 +105,7 @@ fn entry(plan: Plan, table: RouteTable, row: Int) -> Entry {
     switches: named_settings(plan, route.switches),
     flank_switches: named_settings(plan, route.flank.switches),
     signals_at_stop: names(plan, route.flank.signals),
-    unprotected_from: names(plan, route.flank.open_buffers),
+    unprotected_from: names(plan, route.flank.unprotected_from),
     locks_out: table.locked_out_by(row).map(column => route_number(column)),
   }
 }

@@ -1,5 +1,5 @@
 // Where a stray car can roll. This is only for the claims, and uses none of the search's helpers.
-import ./plan { End, PieceId, Plan, Side }
+import ./plan { End, PieceId, Plan, Side, is_kind }
 import ./tracing { Path, is_track_between }
 
 pub spec fn runs_through(path: Path, piece: PieceId) -> Bool {
@@ -9,6 +9,11 @@ pub spec fn runs_through(path: Path, piece: PieceId) -> Bool {
 // The piece is neither under the train nor one of its two signals.
 pub spec fn is_beside(path: Path, piece: PieceId) -> Bool {
   piece != path.start and piece != path.destination and not runs_through(path, piece)
+}
+
+// A stray car can come from here. It was left on a section, or came over the edge of the layout.
+pub spec fn holds_cars(plan: Plan, piece: PieceId) -> Bool {
+  is_kind(plan, piece, :section) or is_kind(plan, piece, :buffer)
 }
 
 // Rails lead from `entry` to the `exit` end of the same piece.
