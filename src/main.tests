@@ -75,6 +75,13 @@ test "the edition changes with a setting, but not with a comment" with scenarios
   })
 }
 
+test "a plan whose lines end in CR alone has the same routes" with scenarios {
+  with_tool(() => {
+    edition = edition_of(exhibition)
+    expect edition_of(exhibition.replace("\n", "\r")) == edition
+  })
+}
+
 test "a plan with mistakes writes nothing" with scenarios {
   with_tool(() => {
     write_file("plan", "station Alt\nsignal A\nbuffer P\nconnect P.a A.in\n")
