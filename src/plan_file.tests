@@ -1,3 +1,4 @@
+import random
 import ./layouts { random_plan_text }
 
 fn mistakes_in(text: Str) -> List<Text> {
@@ -82,6 +83,33 @@ test "a station's title is the rest of its line, or else its name" {
 test "a Windows file, and either spelling of an umlaut, are read" {
   text = "\u{feff}station Süd\r\nsection\tÜ\r\nconnect U\u{308}.a Su\u{308}d/Ü.b\r\n"
   expect joints_in(text) == ["Süd/Ü.a Süd/Ü.b"]
+}
+
+// Every way to end a line that Unicode has.
+const line_breaks: List<Text> = [
+  "\n",
+  "\r\n",
+  "\r",
+  "\u{b}",
+  "\u{c}",
+  "\u{85}",
+  "\u{2028}",
+  "\u{2029}",
+]
+
+test "a comment or a title ends with its line, however the lines are stored" (seed: u64) {
+  var rng = random.new(seed), stored = ""
+  plain = random_plan_text(seed)
+  lines = plain.lines()
+  for line in lines {
+    remark = if rng.below(2) == 0 { "" } else { " # a remark" }
+    stored.add("{line}{remark}{line_breaks[rng.below(line_breaks.size)]}")
+  }
+
+  expect parse(stored).stations == parse(plain).stations
+  expect parse(stored).pieces == parse(plain).pieces
+  expect joints_in(stored) == joints_in(plain)
+  expect mistakes_in("{stored}switch") == ["{lines.size + 1}: switch needs at least one name"]
 }
 
 test "each wrong declaration is reported with its line" {
