@@ -42,7 +42,7 @@ pub fn parse(text: Str) -> Plan {
 
   // Editors differ in how they store an umlaut, and in whether they write a byte-order mark.
   normalized = unicode.nfc(text.trim_prefix("\u{feff}"))
-  for index, content in normalized.lines() {
+  for index, content in lines_of(normalized) {
     line = index + 1
     reader.read_line(line, unicode.words(content.cut('#').0)) catch BadLine { message } {
       mistakes.push(Mistake { line, message })
@@ -66,6 +66,17 @@ pub fn parse(text: Str) -> Plan {
 
   if not mistakes.is_empty() { fail InvalidPlan { mistakes } }
   reader.plan
+}
+
+// Splits at each of Unicode's line breaks. `Str.lines` only knows LF and CR LF, and any other would
+// let a comment or a title swallow the lines after it.
+fn lines_of(text: Str) -> List<Str> {
+  text.lines().flat_map(line => {
+    unicode.split_where(
+      line,
+      c => c is '\r' | '\u{b}' | '\u{c}' | '\u{85}' | '\u{2028}' | '\u{2029}',
+    )
+  })
 }
 
 fn Reader.line_of(self, piece: PieceId) -> Int {
