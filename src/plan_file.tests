@@ -85,6 +85,12 @@ test "a Windows file, and either spelling of an umlaut, are read" {
   expect joints_in(text) == ["Süd/Ü.a Süd/Ü.b"]
 }
 
+test "modules that were saved with byte-order marks can be joined into one plan" {
+  alt = "\u{feff}station Alt\r\nbuffer P\r\n"
+  berg = "\u{feff}station Berg\r\nbuffer P\r\nconnect P.a Alt/P.a\r\n"
+  expect joints_in("{alt}{berg}") == ["Alt/P.a Berg/P.a"]
+}
+
 // Every way to end a line that Unicode has.
 const line_breaks: List<Text> = [
   "\n",
