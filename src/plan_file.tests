@@ -103,13 +103,14 @@ const line_breaks: List<Text> = [
   "\u{2029}",
 ]
 
-test "a comment or a title ends with its line, however the lines are stored" (seed: u64) {
+test "a plan reads the same, however its lines are stored" (seed: u64) {
   var rng = random.new(seed), stored = ""
   plain = random_plan_text(seed)
   lines = plain.lines()
   for line in lines {
+    mark = if rng.below(2) == 0 { "" } else { "\u{feff}" }
     remark = if rng.below(2) == 0 { "" } else { " # a remark" }
-    stored.add("{line}{remark}{line_breaks[rng.below(line_breaks.size)]}")
+    stored.add("{mark}{line}{remark}{line_breaks[rng.below(line_breaks.size)]}")
   }
 
   expect parse(stored).stations == parse(plain).stations
