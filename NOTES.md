@@ -32,7 +32,8 @@
 8. A plan with a mistake in it, such as a forgotten connection, produces no tables.
 
 ## Other rules that a user would notice
-- A plan's lines may end in LF, CR LF, CR or any other of Unicode's line breaks.
+- A plan's lines may end in LF, CR LF, CR or any other of Unicode's line breaks. Byte-order marks
+  are ignored anywhere, so modules' files can be joined into one plan.
 - Routes are numbered from 1, in the order in which their first signals are declared, and straight
   before branch. So the numbers can change whenever the plan does.
 - Two ways between the same two signals are two routes, and a route may end at its own signal.

@@ -40,8 +40,9 @@ pub fn parse(text: Str) -> Plan {
 
   var reader = Reader {}, mistakes = List<Mistake>()
 
-  // Editors differ in how they store an umlaut, and in whether they write a byte-order mark.
-  normalized = unicode.nfc(text.trim_prefix("\u{feff}"))
+  // Editors differ in how they store an umlaut, and in whether they write a byte-order mark. A plan
+  // that was joined from several files may have one for each.
+  normalized = unicode.nfc(text.replace("\u{feff}", ""))
   for index, content in lines_of(normalized) {
     line = index + 1
     reader.read_line(line, unicode.words(content.cut('#').0)) catch BadLine { message } {
