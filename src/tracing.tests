@@ -50,6 +50,22 @@ test "a figure of eight leads over both tracks of its crossing, and back to its 
   expect traced(plan) == ["A K K A"]
 }
 
+// Each of the 2^40 ways from Back runs against the line's signals, and ends at its first buffer.
+test "one signal that faces the wrong way on a one-way line doesn't hold up the search" {
+  var declarations: List<Text> = ["signal Back", "buffer West East"]
+  var joints = ""
+  var end: Text = "West.a"
+  for n in 0..40 {
+    declarations.append(["signal A{n} M{n} N{n}", "switch W{n} E{n}"])
+    joints.add("{end} A{n}.in, A{n}.out W{n}.tip, W{n}.straight M{n}.in, W{n}.branch N{n}.in, ")
+    joints.add("M{n}.out E{n}.straight, N{n}.out E{n}.branch, ")
+    end = "E{n}.tip"
+  }
+
+  plan = small_plan(declarations.map(line => line[..]), "{joints}{end} Back.out, Back.in East.a")
+  expect traced(plan).size == 2 * 40 + 2 * 39
+}
+
 test "the paths are just the ones that a train can drive, however the switches lie" (seed: u64) {
   plan = random_plan(seed)
   var driven = Set<(PieceId, List<End>)>()
