@@ -1,12 +1,13 @@
+import random
 import ./layouts { passing_loop, random_plan, small_plan }
 import ./railway_model as model
 
-fn traced(plan: Plan) -> List<Text> {
-  all_paths(plan).map(path => {
-    ids = [path.start] + path.passes.map(pass => pass.piece) + [path.destination]
-    ids.map(id => copy plan.pieces[id].name).join(" ")
-  })
+fn spelled(plan: Plan, path: Path) -> Text {
+  ids = [path.start] + path.passes.map(pass => pass.piece) + [path.destination]
+  ids.map(id => copy plan.pieces[id].name).join(" ")
 }
+
+fn traced(plan: Plan) -> List<Text> { all_paths(plan).map(path => spelled(plan, path)) }
 
 test "a path passes signals that face away, and a way that ends at a buffer isn't one" {
   expect traced(passing_loop())
@@ -64,6 +65,48 @@ test "one signal that faces the wrong way on a one-way line doesn't hold up the 
 
   plan = small_plan(declarations.map(line => line[..]), "{joints}{end} Back.out, Back.in East.a")
   expect traced(plan).size == 2 * 40 + 2 * 39
+}
+
+// Returns a plan whose first signal has one path, A V W B. W.branch leads through 40 passing loops,
+// some with signals that face the other way, into a tangle of switches. That may have buffers,
+// circles, reversing loops and a way back to V, but a train can't get out of it to any signal.
+fn plan_with_dead_ends(seed: u64) -> Plan {
+  var rng = random.new(seed), end: Text = "W.branch"
+  var declarations: List<Text> = ["signal A B", "switch V W", "buffer P Q"]
+  var joints: List<Text> = ["P.a A.in, A.out V.straight, V.tip W.tip, W.straight B.in, B.out Q.a"]
+  for n in 0..40 {
+    declarations.push("switch Near{n} Far{n}")
+    joints.push("{end} Near{n}.tip, Near{n}.straight Far{n}.straight")
+    if rng.below(2) == 0 {
+      joints.push("Near{n}.branch Far{n}.branch")
+    } else {
+      declarations.push("signal Back{n}")
+      joints.push("Near{n}.branch Back{n}.out, Back{n}.in Far{n}.branch")
+    }
+
+    end = "Far{n}.tip"
+  }
+
+  var ends: List<Text> = [end, "V.branch"]
+  for n in 0..rng.below(40) {
+    declarations.push("switch T{n}")
+    ends.append(["T{n}.tip", "T{n}.straight", "T{n}.branch"])
+  }
+
+  for n in 0..2 * rng.below(3) + ends.size % 2 {
+    declarations.push("buffer Stop{n}")
+    ends.push("Stop{n}.a")
+  }
+
+  rng.shuffle(edit ends)
+  for pair in ends.chunks(2) { joints.push("{pair[0]} {pair[1]}") }
+  small_plan(declarations.map(line => line[..]), joints.join(", "))
+}
+
+test "the search is quick, however many ways lead nowhere and however they end" (seed: u64) {
+  plan = plan_with_dead_ends(seed)
+  paths = paths_from(plan, model.pieces_of_kind(plan, "signal")[0])
+  expect paths.map(path => spelled(plan, path)) == ["A V W B"]
 }
 
 test "the paths are just the ones that a train can drive, however the switches lie" (seed: u64) {
