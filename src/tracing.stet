@@ -1,6 +1,7 @@
 // Traces the paths that lead from a signal to the next one that faces the train.
 part proofs/tracing
 
+import ./lookahead { can_reach_signal }
 import ./plan { End, Kind, PieceId, Plan, Side }
 
 // A train's way through one piece.
@@ -140,6 +141,9 @@ pub fn paths_from(plan: Plan, start: PieceId) -> List<Path> {
       paths.push(Path { start, passes, destination: ahead.piece })
       continue
     }
+
+    // The ways only multiply at a tip, so that's the place to give up on those that lead nowhere.
+    if ahead.side == :tip and not can_reach_signal(plan, passes, ahead) { continue }
 
     ways = next_passes(plan, passes, ahead)
     spec others = unfinished

@@ -109,6 +109,23 @@ test "the search is quick, however many ways lead nowhere and however they end" 
   expect paths.map(path => spelled(plan, path)) == ["A V W B"]
 }
 
+// Tries every way on from a run, and returns true if one gets to a signal.
+fn check_lookahead(plan: Plan, start: PieceId, passes: [Pass]) -> Bool {
+  ahead = plan.across(front_end(start, passes))
+  if ahead.side == :signal_in { return true }
+
+  ways = next_passes(plan, passes, ahead)
+  gets_there = ways.map(next => check_lookahead(plan, start, passes + [next])).has(true)
+  expect can_reach_signal(plan, passes, ahead) == gets_there
+  gets_there
+}
+
+// The claims only say that looking ahead misses no path. This is what keeps the search quick.
+test "looking ahead sees through every dead end" (seed: u64) {
+  plan = random_plan(seed)
+  for signal in model.pieces_of_kind(plan, "signal") { _ = check_lookahead(plan, signal, []) }
+}
+
 test "the paths are just the ones that a train can drive, however the switches lie" (seed: u64) {
   plan = random_plan(seed)
   var driven = Set<(PieceId, List<End>)>()
