@@ -17,6 +17,17 @@
   terminal track needs a signal in front of its buffer.
 - **Should a route lock an overlap beyond its last signal (Durchrutschweg)?** The spec doesn't ask
   for one, so it doesn't.
+- **Should a plan with a huge number of routes be refused?** The spec gives no limit, so it isn't. A
+  route against the signals of six stations with four tracks each can go 4,096 ways, which takes
+  1.6 GB of memory and 1.1 GB of files. A seventh station would need about 16 times that.
+- **Should a plan with no routes be refused?** It isn't. Even an empty file prints "Wrote 0 routes",
+  and replaces the earlier results.
+- **Should a station's card have the routes that only end there, or only pass through?** It doesn't,
+  so "Locks out" can give the number of a route that's only on another station's card.
+- **Should conflicts.csv be written for a German spreadsheet?** It has commas, where Excel with
+  German settings expects semicolons, so it has to be imported and not just opened.
+- **Does control.json have to keep its permissions, or stay a link?** It's removed and made anew, so
+  it doesn't. If it was a link to another file in the folder, that file keeps the old settings.
 
 ## Rules that must always hold
 1. No route reverses direction or passes from one branch of a switch to the other.

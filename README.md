@@ -69,8 +69,12 @@ Its one route leads from A to N, sets W1 straight, and turns W2 away by setting 
 | No protection from | `unprotected_from` | The sections and buffers from which a car would roll in, with no such switch or signal in its way |
 | Locks out | `locks_out` | The routes that can't be set at the same time |
 
-A layout of 100 stations and 2,400 routes takes under a second. The table grows with the square of
-the number of routes, and that number doubles with each passing loop in a row that has no signals.
+Protection and its warnings are only about cars from the side. A car can still come in through a
+route's first or last signal, even from a switch that was turned away (see NOTES.md).
+
+A layout of 100 stations and 2,400 routes takes under a second, and ways that lead to no signal cost
+next to nothing. But the number of routes doubles with each passing loop in a row that has no signal
+for that direction, and the table grows with the square of that number.
 
 ## What's proved, and what's tested
 
@@ -109,9 +113,10 @@ Where the proofs stop:
 These are only tested:
 - That the pieces and joints are the ones that the plan's text names, that a correct plan is
   accepted, and that mistakes other than a loose end are reported.
+- That the search doesn't spend its time on ways that lead to no signal.
 - The text of conflicts.csv, which is read back on random plans.
-- The order of the routes and of their protection, that no switch or signal is repeated in that
-  protection, and that the edition changes with a setting.
+- The order of the routes and of their protection, that no piece is repeated in that protection,
+  and that the edition changes with a setting.
 - That a crash, a failing disk or a second run never leaves a control file beside other cards.
 - The command line, the files' names, the exit codes, and that the results never overwrite the plan.
 
