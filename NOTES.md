@@ -1,33 +1,11 @@
 # Notes
 
 ## Open questions
-- **How far away is a "neighboring" switch?** The search follows each side track until it meets a
-  switch that can be turned away, a signal that faces the route, or a buffer. Such a signal won't
-  stop a runaway car, but searching past it would lock the far end of every passing loop, and two
-  trains could no longer enter it at once. Should some signals be searched past?
-- **Should a car that comes in through one of the route's own signals count as a stray?** It
-  doesn't, since protection is only from the side. So if a side track rejoins the line just beyond
-  the route's last signal, with no signal of its own, the switch there is "turned away" toward that
-  last signal. A car from its tip then meets the train head-on, and the card has no warning. Leaving
-  the switch alone and searching on past its tip would be safer, but would lock track that the next
-  route needs.
-- **What does the control computer read?** The spec names no format, so the file is JSON, with
-  switches by name and no decoder addresses.
-- **Should a route be able to end at a buffer?** The spec says signal to signal, so it can't. A
-  terminal track needs a signal in front of its buffer.
-- **Should a route lock an overlap beyond its last signal (Durchrutschweg)?** The spec doesn't ask
-  for one, so it doesn't.
 - **Should a plan with a huge number of routes be refused?** The spec gives no limit, so it isn't. A
   route against the signals of six stations with four tracks each can go 4,096 ways, which takes
   1.6 GB of memory and 1.1 GB of files. A seventh station would need about 16 times that.
 - **Should a plan with no routes be refused?** It isn't. Even an empty file prints "Wrote 0 routes",
   and replaces the earlier results.
-- **Should a station's card have the routes that only end there, or only pass through?** It doesn't,
-  so "Locks out" can give the number of a route that's only on another station's card.
-- **Should conflicts.csv be written for a German spreadsheet?** It has commas, where Excel with
-  German settings expects semicolons, so it has to be imported and not just opened.
-- **Does control.json have to keep its permissions, or stay a link?** It's removed and made anew, so
-  it doesn't. If it was a link to another file in the folder, that file keeps the old settings.
 
 ## Rules that must always hold
 1. No route reverses direction or passes from one branch of a switch to the other.
@@ -41,6 +19,8 @@
 6. No route can be set from a signal that another route needs at stop.
 7. The cards and the control file list identical settings, even after a run that was cut short.
 8. A plan with a mistake in it, such as a forgotten connection, produces no tables.
+9. Every route number on a card has a row on that same card, with the signals that the control file
+   gives it.
 
 ## Other rules that a user would notice
 - A plan's lines may end in LF, CR LF, CR or any other of Unicode's line breaks. Byte-order marks
@@ -50,12 +30,14 @@
 - Two ways between the same two signals are two routes, and a route may end at its own signal.
 - A route can't turn around in a reversing loop. A signal in the loop splits that move into two.
 - A route doesn't lock out itself, or the route that goes on from its last signal.
-- Protection is only from the side. The search never goes through a route's first or last signal.
 - The search for protection passes signals that face away from the route.
 - A switch whose legs both lead into the same route is left alone, and protection is sought beyond
   its tip. If two different routes need it turned opposite ways, they conflict.
 - A route is on the card of the station where it begins, and on that of each other station whose
   switch it sets or whose signal it keeps at stop. Each card has all of the route's settings.
+- A card ends with a table of the other routes that those lock out, each once and in order of
+  number, with just their signals. If there's none, it says "None."
+- The cells of conflicts.csv are separated by semicolons.
 - A run that's cut short may leave the folder with no control.json. Running it again mends that.
 - A plan with mistakes leaves the results of earlier runs as they were.
 - A run is refused, with exit code 2, if one of its three files would overwrite the plan.

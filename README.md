@@ -69,8 +69,18 @@ Its one route leads from A to N, sets W1 straight, and turns W2 away by setting 
 | No protection from | `unprotected_from` | The sections and buffers from which a car would roll in, with no such switch or signal in its way |
 | Locks out | `locks_out` | The routes that can't be set at the same time |
 
-Protection and its warnings are only about cars from the side. A car can still come in through a
-route's first or last signal, even from a switch that was turned away (see NOTES.md).
+## Limits
+
+- **The search for protection stops at a signal that faces the route.** That signal is kept at stop,
+  and no switch beyond it is turned away, though a signal won't stop a runaway car.
+- **A car that comes through a route's own first or last signal is not a stray from the side,** so
+  there's no protection from it and no warning. If a side track rejoins the line just beyond the
+  last signal, with no signal of its own, the switch there is even turned toward that last signal.
+- **No route ends at a buffer, and a route locks nothing for an overrun of its last signal**
+  (Durchrutschweg).
+- **The control file is JSON, with switches by name,** and has no decoder addresses. It's made anew
+  on each run, so the control computer must read it as `control.json`, and not through a file that
+  it was once linked to, which keeps the old settings. Its permissions aren't kept either.
 
 A layout of 100 stations and 2,400 routes takes under a second, and ways that lead to no signal cost
 next to nothing. But the number of routes doubles with each passing loop in a row that has no signal
@@ -106,7 +116,7 @@ These are proved for every plan, from the pieces and joints that were read to th
 Where the proofs stop:
 - They take a car to stop at a signal that's at stop, and to keep its direction. They leave out one
   that comes in through the route's own first or last signal, and no warning is given of one that
-  stands on a switch or a crossing. NOTES.md has open questions about the signals.
+  stands on a switch or a crossing.
 - For conflicts.csv, they cover the rows that are handed to the CSV library, and not its text.
 - They're about runs that finish, and don't limit time or memory.
 
