@@ -143,6 +143,33 @@ test "a plan with mistakes leaves the results of an earlier run as they were" wi
   })
 }
 
+const no_routes = CommandResult {
+  exit_code: 1,
+  stderr: "signalbox: the plan has no routes, so nothing was written\n",
+}
+
+// The way from its only signal ends at a buffer.
+const terminus = """
+  station Wald Waldau
+  section G1
+  signal A
+  buffer West Stop
+  connect West.a A.in
+  connect A.out G1.a
+  connect G1.b Stop.a
+  """
+
+test "a plan with no routes is refused, and leaves earlier results as they were" with scenarios {
+  with_tool(() => {
+    expect run_command("plan --out out").exit_code == 0
+    before = results_in("out")
+
+    write_file("plan", each("", "# To be drawn\n", terminus))
+    expect run_command("plan --out out") == no_routes
+    expect results_in("out") == before
+  })
+}
+
 test "whatever fails, a control file is never left beside other cards" with scenarios {
   with_tool(() => {
     expect run_command("plan --out out").exit_code == 0
