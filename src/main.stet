@@ -35,6 +35,9 @@ claim before save(_, table, listing) {
   }
 }
 
+// Earlier results are never replaced by empty ones.
+claim before save(_, _, listing) { listing.routes.size > 0 }
+
 claim never uses files except [files.read, save]
 
 // The old control file is removed first, and the new one is written last. So however a run ends, a

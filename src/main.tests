@@ -1,7 +1,9 @@
 // These tests run the real main on a simulated machine.
 import json
 import server/scenarios { CommandResult, check_concurrent, read_file, run_command, write_file }
+import ./layouts { random_plan_text }
 import ./listing { NamedSetting }
+import ./railway_model as model
 
 const exhibition: Str = embed "../examples/exhibition.plan"
 
@@ -167,6 +169,21 @@ test "a plan with no routes is refused, and leaves earlier results as they were"
     write_file("plan", each("", "# To be drawn\n", terminus))
     expect run_command("plan --out out") == no_routes
     expect results_in("out") == before
+  })
+}
+
+test "a drawn plan is refused just if no train can get to a signal" (seed: u64) with scenarios {
+  text = random_plan_text(seed)
+  count = model.all_drives(plan_file.parse(text)).size
+  with_tool(() => {
+    write_file("plan", text)
+    result = run_command("plan --out out")
+    if count == 0 {
+      expect result == no_routes
+      expect results_in("out") == [none, none, none]
+    } else {
+      expect result.exit_code == 0 and control_file().routes.size == count
+    }
   })
 }
 

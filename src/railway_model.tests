@@ -65,6 +65,18 @@ pub fn drive(plan: Plan, lie: Lie, start: PieceId) -> List<End>? {
   }
 }
 
+// Returns each way that a train can drive from a signal to the next, however the switches lie.
+pub fn all_drives(plan: Plan) -> Set<(PieceId, List<End>)> {
+  var driven = Set<(PieceId, List<End>)>()
+  for lie in all_lies(plan) {
+    for signal in pieces_of_kind(plan, "signal") {
+      if drive(plan, lie, signal) is some(entered) { driven.add((signal, entered)) }
+    }
+  }
+
+  driven
+}
+
 // Returns true if a car that rolls out of `from` runs into one of the `track` pieces. It's stopped
 // by a buffer, by a signal that faces it, and by either of the route's own `signals`.
 pub fn strays_into(plan: Plan, lie: Lie, from: End, track: [PieceId], signals: [PieceId]) -> Bool {

@@ -128,13 +128,7 @@ test "looking ahead sees through every dead end" (seed: u64) {
 
 test "the paths are just the ones that a train can drive, however the switches lie" (seed: u64) {
   plan = random_plan(seed)
-  var driven = Set<(PieceId, List<End>)>()
-  for lie in model.all_lies(plan) {
-    for signal in model.pieces_of_kind(plan, "signal") {
-      if model.drive(plan, lie, signal) is some(entered) { driven.add((signal, entered)) }
-    }
-  }
-
+  driven = model.all_drives(plan)
   found = all_paths(plan).map(path => {
     entered = path.passes.map(pass => End { piece: pass.piece, side: pass.entry })
     (path.start, entered + [End { piece: path.destination, side: :signal_in }])
