@@ -4,8 +4,6 @@
 - **Should a plan with a huge number of routes be refused?** The spec gives no limit, so it isn't. A
   route against the signals of six stations with four tracks each can go 4,096 ways, which takes
   1.6 GB of memory and 1.1 GB of files. A seventh station would need about 16 times that.
-- **Should a plan with no routes be refused?** It isn't. Even an empty file prints "Wrote 0 routes",
-  and replaces the earlier results.
 
 ## Rules that must always hold
 1. No route reverses direction or passes from one branch of a switch to the other.
@@ -18,7 +16,8 @@
    of the table.
 6. No route can be set from a signal that another route needs at stop.
 7. The cards and the control file list identical settings, even after a run that was cut short.
-8. A plan with a mistake in it, such as a forgotten connection, produces no tables.
+8. A plan with a mistake in it, such as a forgotten connection, produces no tables. Nor does
+   one with no routes.
 9. Every route number on a card has a row on that same card, with the signals that the control file
    gives it.
 

@@ -15,8 +15,9 @@ and the routes that it locks out.
 The cards and the control file carry an *edition*, such as `8f203895`, which changes when the routes
 do. Check that they match before the exhibition opens.
 
-The exit code is 0 for success, 1 for mistakes in the plan, which are listed by line, 2 for a wrong
-command line or a plan that can't be read, and 3 if the results couldn't be written.
+The exit code is 0 for success, 1 for mistakes in the plan, which are listed by line, or a plan
+with no routes, 2 for a wrong command line or a plan that can't be read, and 3 if the results
+couldn't be written.
 
 ## Writing a plan
 

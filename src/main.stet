@@ -95,6 +95,11 @@ fn main() -> u8 {
     return report(exit_invalid_plan, "the plan has {count}, so nothing was written")
   }
 
+  found = routes.all_routes(plan)
+  if found.is_empty() {
+    return report(exit_invalid_plan, "the plan has no routes, so nothing was written")
+  }
+
   folder = options.out.path()
   is_at_risk = would_overwrite(options.plan.path(), folder) catch e {
     return report(exit_not_written, "{e}")
@@ -104,7 +109,7 @@ fn main() -> u8 {
     return cli.report(cli.invalid("signalbox", "the results would overwrite the plan"))
   }
 
-  table = RouteTable(routes.all_routes(plan))
+  table = RouteTable(found)
   listing = Listing(plan, table)
   save(folder, table, listing) catch e { return report(exit_not_written, "{e}") }
 
