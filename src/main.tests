@@ -187,6 +187,59 @@ test "a drawn plan is refused just if no train can get to a signal" (seed: u64) 
   })
 }
 
+const feld = "station Feld Feldbahn\nsignal A B\nbuffer West East\nconnect West.a A.in\n"
+
+// Returns the lines for passing loops in a row with no signal, which lead from one end to another.
+fn loops(from: Str, count: Int, to: Str) -> Text {
+  var text = "", end: Text = from
+  for n in 1..=count {
+    text.add("switch V{n} W{n}\nconnect {end} V{n}.tip\n")
+    text.add("connect V{n}.straight W{n}.straight\nconnect V{n}.branch W{n}.branch\n")
+    end = "W{n}.tip"
+  }
+
+  "{text}connect {end} {to}\n"
+}
+
+// Trains can run through the loops from A to B, and from C, which is declared on line 5, to D.
+fn loops_both_ways(count: Int) -> Text {
+  west = "{feld}signal C D\nconnect A.out D.out\n"
+  "{west}{loops("D.in", count, "C.out")}connect C.in B.in\nconnect B.out East.a\n"
+}
+
+test "256 routes may begin at a signal, and more than that in a plan" with scenarios {
+  with_tool(() => {
+    write_file("plan", "{feld}{loops("A.out", 8, "B.in")}connect B.out East.a\n")
+    expect run_command("plan --out out")
+      == CommandResult { stdout: "Wrote 256 routes, edition b895d857.\n" }
+
+    write_file("plan", loops_both_ways(8))
+    expect run_command("plan --out out")
+      == CommandResult { stdout: "Wrote 512 routes, edition 3150df4d.\n" }
+  })
+}
+
+test "257 routes from a signal are a mistake, even if they end at two signals" with scenarios {
+  with_tool(() => {
+    expect run_command("plan --out out").exit_code == 0
+    before = results_in("out")
+
+    yard = "switch X\nsignal E\nbuffer Yard\nconnect A.out X.tip\nconnect X.branch E.in\n"
+    line = "{loops("X.straight", 8, "B.in")}connect B.out East.a\n"
+    write_file("plan", "{feld}{yard}connect E.out Yard.a\n{line}")
+    expect run_command("plan --out out") == CommandResult {
+      exit_code: 1,
+      stderr: """
+        line 2: more than 256 routes begin at Feld/A, so a signal is probably missing or reversed
+        signalbox: the plan has 1 mistake, so nothing was written
+
+        """,
+    }
+
+    expect results_in("out") == before
+  })
+}
+
 test "whatever fails, a control file is never left beside other cards" with scenarios {
   with_tool(() => {
     expect run_command("plan --out out").exit_code == 0
