@@ -7,6 +7,7 @@ import ./cards { page_text }
 import ./conflict_sheet
 import ./conflicts { RouteTable }
 import ./listing { Listing, lists_table }
+import ./plan { PieceId }
 import ./plan_file { InvalidPlan }
 import ./routes { are_all_routes }
 
@@ -35,8 +36,12 @@ claim before save(_, table, listing) {
   }
 }
 
-// Earlier results are never replaced by empty ones.
-claim before save(_, _, listing) { listing.routes.size > 0 }
+// Earlier results are never replaced by empty ones, or by more routes than an operator could use.
+claim before save(_, table, listing) {
+  listing.routes.size > 0 and every signal: PieceId {
+    table.routes.count(route => route.path.start == signal) <= 256
+  }
+}
 
 claim never uses files except [files.read, save]
 

@@ -1,5 +1,6 @@
 // These tests run the real main on a simulated machine.
 import json
+import random
 import server/scenarios { CommandResult, check_concurrent, read_file, run_command, write_file }
 import ./layouts { random_plan_text }
 import ./listing { NamedSetting }
@@ -237,6 +238,58 @@ test "257 routes from a signal are a mistake, even if they end at two signals" w
     }
 
     expect results_in("out") == before
+  })
+}
+
+// Returns a station at whose signal A, declared on its second line, just `routes` routes begin. A
+// passing loop doubles their number, a siding with a signal adds one, and one without adds none.
+fn station_with(edit rng: random.Rng, name: Str, routes: Int) -> Text {
+  var text = "station {name}\nsignal A\nbuffer West East\nconnect West.a A.in\n"
+  var end: Text = "A.out", left = routes, n = 0
+  while left > 0 {
+    n += 1
+    text.add("switch V{n}\nconnect {end} V{n}.tip\n")
+    end = "V{n}.straight"
+    if rng.below(4) == 0 {
+      text.add("buffer P{n}\nconnect V{n}.branch P{n}.a\n")
+    } else if left % 2 == 1 {
+      text.add("signal Z{n}\nbuffer P{n}\nconnect V{n}.branch Z{n}.in\nconnect Z{n}.out P{n}.a\n")
+      left -= 1
+    } else {
+      text.add("switch W{n}\nconnect {end} W{n}.straight\nconnect V{n}.branch W{n}.branch\n")
+      end = "W{n}.tip"
+      left /= 2
+    }
+  }
+
+  "{text}connect {end} East.a\n"
+}
+
+test "just the signals with more than 256 routes are reported, in order" (seed: u64)
+    with scenarios {
+  var rng = random.new(seed), text = "", mistakes = List<Text>(), total = 0
+  for name in ["Wald", "Alt", "Berg"] {
+    count = [1 + rng.below(9), 255 + rng.below(4), 257 + rng.below(1 << 32)][rng.below(3)]
+    if count > 256 {
+      place = "line {text.lines().size + 2}: more than 256 routes begin at {name}/A"
+      mistakes.push("{place}, so a signal is probably missing or reversed")
+    }
+
+    text.add(station_with(edit rng, name, count))
+    total += count
+  }
+
+  with_tool(() => {
+    write_file("plan", text)
+    result = run_command("plan --out out")
+    if mistakes.is_empty() {
+      expect result.exit_code == 0 and control_file().routes.size == total
+    } else {
+      count = mistakes.size.with_noun("mistake", "mistakes")
+      summary = "signalbox: the plan has {count}, so nothing was written"
+      expect result == CommandResult { exit_code: 1, stderr: "{mistakes.join("\n")}\n{summary}\n" }
+      expect results_in("out") == [none, none, none]
+    }
   })
 }
 
