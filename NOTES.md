@@ -1,13 +1,11 @@
 # Notes
 
 ## Open questions
-- **Should a plan with a huge number of routes be refused?** The spec gives no limit, so it isn't. A
-  route against the signals of six stations with four tracks each can go 4,096 ways, which takes
-  1.6 GB of memory and 1.1 GB of files. A seventh station would need about 16 times that.
+None.
 
 ## Rules that must always hold
 1. No route reverses direction or passes from one branch of a switch to the other.
-2. Every way from a signal to the next one is listed, once.
+2. In a plan that's accepted, every way from a signal to the next one is listed, once.
 3. A route's settings lead the train along that route, and never ask for one switch both ways.
 4. A neighboring switch that could send a stray car into the side of a route is turned away from it,
    and a route sets no switch that it neither runs over nor needs for that. A route warns of every
@@ -16,8 +14,8 @@
    of the table.
 6. No route can be set from a signal that another route needs at stop.
 7. The cards and the control file list identical settings, even after a run that was cut short.
-8. A plan with a mistake in it, such as a forgotten connection, produces no tables. Nor does
-   one with no routes.
+8. A plan with a mistake in it, such as a forgotten connection, is refused. Any other is refused
+   just if it has no route, or a signal at which more than 256 begin. A refused plan changes no file.
 9. Every route number on a card has a row on that same card, with the signals that the control file
    gives it.
 
@@ -38,5 +36,7 @@
   number, with just their signals. If there's none, it says "None."
 - The cells of conflicts.csv are separated by semicolons.
 - A run that's cut short may leave the folder with no control.json. Running it again mends that.
-- A plan with mistakes leaves the results of earlier runs as they were.
+- Each signal with more than 256 routes is reported once, with the line that declares it, in the
+  order of the declarations. The refusal comes at once, however many ways there are.
+- A plan with any other mistake reports only those, and not that it has no routes or too many.
 - A run is refused, with exit code 2, if one of its three files would overwrite the plan.

@@ -82,10 +82,12 @@ Its one route leads from A to N, sets W1 straight, and turns W2 away by setting 
 - **The control file is JSON, with switches by name,** and has no decoder addresses. It's made anew
   on each run, so the control computer must read it as `control.json`, and not through a file that
   it was once linked to, which keeps the old settings. Its permissions aren't kept either.
+- **At most 256 routes may begin at one signal.** More are a mistake in the plan. Their number
+  doubles with each passing loop in a row that has no signal for that direction, so look for one
+  that's missing or reversed.
 
-A layout of 100 stations and 2,400 routes takes under a second, and ways that lead to no signal cost
-next to nothing. But the number of routes doubles with each passing loop in a row that has no signal
-for that direction, and the table grows with the square of that number.
+The plan's total has no limit, and the table grows with its square. A layout of 100 stations and
+2,400 routes takes under a second, and ways that lead to no signal cost next to nothing.
 
 ## What's proved, and what's tested
 
@@ -111,8 +113,11 @@ These are proved for every plan, from the pieces and joints that were read to th
 - **The cards** have the control file's edition, and each row has all the fields of one of its
   routes, under the right headings. A route is on the card of the station where it begins, and on
   that of each other station whose switch or signal at stop it needs, and on no other.
-- **Saving.** A plan with a loose end is refused, and a refused plan changes no file. A run removes
-  the old control file first, and saves the new one only after the cards and the table were saved.
+- **Refusals.** A plan with a loose end is refused. One that was read without mistakes is refused
+  just if it has no route, or a signal at which more than 256 begin. The search finds just those
+  signals, each once and in order. A refused plan changes no file.
+- **Saving.** A run removes the old control file first, and saves the new one only after the cards
+  and the table were saved.
 
 Where the proofs stop:
 - They take a car to stop at a signal that's at stop, and to keep its direction. They leave out one
@@ -122,8 +127,9 @@ Where the proofs stop:
 - They're about runs that finish, and don't limit time or memory.
 
 These are only tested:
-- That the pieces and joints are the ones that the plan's text names, that a correct plan is
-  accepted, and that mistakes other than a loose end are reported.
+- That the pieces and joints are the ones that the plan's text names, that a correct text is
+  read without mistakes, and that mistakes in it other than a loose end are reported.
+- The words and line numbers of each refusal.
 - That the search doesn't spend its time on ways that lead to no signal.
 - The text of conflicts.csv, which is read back on random plans.
 - The order of the routes and of their protection, that no piece is repeated in that protection,

@@ -7,9 +7,10 @@ import ./cards { page_text }
 import ./conflict_sheet
 import ./conflicts { RouteTable }
 import ./listing { Listing, lists_table }
-import ./plan { PieceId }
-import ./plan_file { InvalidPlan }
+import ./plan { PieceId, Plan }
+import ./plan_file { InvalidPlan, Mistake }
 import ./routes { are_all_routes }
+import ./tracing { TooManyPaths, has_too_many_paths, is_path, is_signal, max_paths }
 
 // Reads a model railway's track plan, and writes its routes.
 data Options {
@@ -88,19 +89,42 @@ fn report(exit_code: u8, message: Str) -> u8 {
   io.report(exit_code, "signalbox: {system.unquoted_line(message)}")
 }
 
-fn main() -> u8 {
-  options = cli.read<Options>("signalbox") catch e { return cli.report(e) }
-  text = io.read_text(options.plan.path()) catch e { return report(exit_unreadable, "{e}") }
-  plan = plan_file.parse(text) catch InvalidPlan { mistakes } {
-    for mistake in mistakes {
-      Log.line("line {mistake.line}: {system.unquoted_line(mistake.message)}")
-    }
-
-    count = mistakes.size.with_noun("mistake", "mistakes")
-    return report(exit_invalid_plan, "the plan has {count}, so nothing was written")
+fn report_mistakes(mistakes: [Mistake]) -> u8 {
+  for mistake in mistakes {
+    Log.line("line {mistake.line}: {system.unquoted_line(mistake.message)}")
   }
 
-  found = routes.all_routes(plan)
+  count = mistakes.size.with_noun("mistake", "mistakes")
+  report(exit_invalid_plan, "the plan has {count}, so nothing was written")
+}
+
+fn too_many_routes(plan: Plan, signal: PieceId) -> Mistake {
+  fault = "more than {max_paths} routes begin at {plan.full_name(signal)}"
+  Mistake {
+    line: plan.pieces[signal].line,
+    message: "{fault}, so a signal is probably missing or reversed",
+  }
+}
+
+fn main() -> u8 {
+  // A plan that was read without mistakes is refused if it has no route, or far too many. Any other
+  // goes on to be saved, unless that might overwrite it.
+  claim after plan_file.parse(_) returned plan {
+    has_a_route = any path: tracing.Path { is_signal(plan, path.start) and is_path(plan, path) }
+    if not has_a_route or any id: PieceId { has_too_many_paths(plan, id) } {
+      result == 1
+    } else {
+      save called or would_overwrite returned true or would_overwrite failed _
+    }
+  }
+
+  options = cli.read<Options>("signalbox") catch e { return cli.report(e) }
+  text = io.read_text(options.plan.path()) catch e { return report(exit_unreadable, "{e}") }
+  plan = plan_file.parse(text) catch InvalidPlan { mistakes } { return report_mistakes(mistakes) }
+  found = routes.all_routes(plan) catch TooManyPaths { signals } {
+    return report_mistakes(signals.map(signal => too_many_routes(plan, signal)))
+  }
+
   if found.is_empty() {
     return report(exit_invalid_plan, "the plan has no routes, so nothing was written")
   }

@@ -241,6 +241,35 @@ test "257 routes from a signal are a mistake, even if they end at two signals" w
   })
 }
 
+test "a billion ways are refused at once, for each signal in order" with scenarios {
+  with_tool(() => {
+    write_file("plan", loops_both_ways(30))
+    expect run_command("plan --out out") == CommandResult {
+      exit_code: 1,
+      stderr: """
+        line 2: more than 256 routes begin at Feld/A, so a signal is probably missing or reversed
+        line 5: more than 256 routes begin at Feld/C, so a signal is probably missing or reversed
+        signalbox: the plan has 2 mistakes, so nothing was written
+
+        """,
+    }
+  })
+}
+
+test "a loose end is reported alone, whether there are no routes or too many" with scenarios {
+  with_tool(() => {
+    write_file("plan", "station Alt\nbuffer P\n{each("", loops_both_ways(30))}")
+    expect run_command("plan --out out") == CommandResult {
+      exit_code: 1,
+      stderr: """
+        line 2: Alt/P.a isn't connected; if the track stops there, add a buffer
+        signalbox: the plan has 1 mistake, so nothing was written
+
+        """,
+    }
+  })
+}
+
 // Returns a station at whose signal A, declared on its second line, just `routes` routes begin. A
 // passing loop doubles their number, a siding with a signal adds one, and one without adds none.
 fn station_with(edit rng: random.Rng, name: Str, routes: Int) -> Text {

@@ -73,7 +73,7 @@ pub type StationId = index of Plan.stations
 pub type PieceId = index of Plan.pieces
 
 pub data Station { name: Text, title: Text }
-pub data Piece { station: StationId, name: Text, kind: Kind }
+pub data Piece { station: StationId, name: Text, kind: Kind, line: Int }
 pub data End { piece: PieceId, side: Side }
 pub data Setting { switch: PieceId, position: Position }
 
@@ -202,8 +202,8 @@ test "a car can pass through a piece backward wherever it can pass forward" {
 test "an end is loose until it's connected" {
   var plan = Plan.new()
   station = plan.add_station(Station { name: "Alt", title: "Altstadt" })
-  track = plan.add_piece(Piece { station, name: "G1", kind: :section })
-  buffer = plan.add_piece(Piece { station, name: "P1", kind: :buffer })
+  track = plan.add_piece(Piece { station, name: "G1", kind: :section, line: 2 })
+  buffer = plan.add_piece(Piece { station, name: "P1", kind: :buffer, line: 3 })
   plan.connect(End { piece: track, side: :b }, End { piece: buffer, side: :a })
 
   expect plan.loose_ends().map(end => plan.end_name(end)) == ["Alt/G1.a"]

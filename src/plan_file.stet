@@ -18,7 +18,6 @@ type Reader {
   current_station: StationId? = none,
   station_lines: Map<Text, Int> = Map(),
   pieces_by_name: Map<Text, PieceId> = Map(),
-  piece_lines: Map<PieceId, Int> = Map(),
   joint_lines: Map<End, Int> = Map(),
   connections: List<Connection> = [],
 }
@@ -62,7 +61,7 @@ pub fn parse(text: Str) -> Plan {
 
   for end in reader.plan.loose_ends() {
     message = "{reader.plan.end_name(end)} isn't connected; if the track stops there, add a buffer"
-    mistakes.push(Mistake { line: reader.line_of(end.piece), message })
+    mistakes.push(Mistake { line: reader.plan.pieces[end.piece].line, message })
   }
 
   if not mistakes.is_empty() { fail InvalidPlan { mistakes } }
@@ -78,10 +77,6 @@ fn lines_of(text: Str) -> List<Str> {
       c => c is '\r' | '\u{b}' | '\u{c}' | '\u{85}' | '\u{2028}' | '\u{2029}',
     )
   })
-}
-
-fn Reader.line_of(self, piece: PieceId) -> Int {
-  @piece_lines.get(piece) else panic("every piece is declared on a line")
 }
 
 fn Reader.read_line(edit self, line: Int, words: [Str]) {
@@ -137,12 +132,11 @@ fn Reader.declare(edit self, line: Int, kind: Kind, name: Str) {
 
   full_name = "{@plan.stations[station].name}/{name}"
   if @pieces_by_name.get(full_name) is some(earlier) {
-    fail BadLine { message: "{full_name} is already declared on line {@line_of(earlier)}" }
+    fail BadLine { message: "{full_name} is already declared on line {@plan.pieces[earlier].line}" }
   }
 
-  id = @plan.add_piece(Piece { station, name, kind })
+  id = @plan.add_piece(Piece { station, name, kind, line })
   @pieces_by_name[full_name] = id
-  @piece_lines[id] = line
 }
 
 fn Reader.connect(edit self, connection: Connection) {

@@ -1,7 +1,7 @@
 // A route is a path, together with every switch that has to be set before a train may take it.
 import ./flank { Flank, protects }
-import ./plan { Plan, Position, Setting, is_consistent, is_kind }
-import ./tracing { Pass, Path, is_path, is_signal }
+import ./plan { PieceId, Plan, Position, Setting, is_consistent, is_kind }
+import ./tracing { Pass, Path, has_too_many_paths, is_path, is_signal }
 
 pub data Route {
   path: Path,
@@ -72,7 +72,27 @@ fn route_along(plan: Plan, path: Path) -> Route {
 }
 
 pub fn all_routes(plan: Plan) -> List<Route> {
-  claim are_all_routes(plan, result)
+  claim fails == any id: PieceId { has_too_many_paths(plan, id) }
+  claim if succeeds { are_all_routes(plan, result) }
+  claim if succeeds {
+    every id: PieceId { result.count(route => route.path.start == id) <= 256 }
+  }
 
-  tracing.all_paths(plan).map(path => route_along(plan, path))
+  paths = tracing.all_paths(plan)
+  routes = paths.map(path => route_along(plan, path))
+  prove every id: PieceId {
+    routes.count(route => route.path.start == id) == paths.count(path => path.start == id)
+  } by {
+    same_starts(routes, paths, id)
+  }
+
+  routes
+}
+
+// As many routes as paths begin at a signal.
+proof fn same_starts(routes: [Route], paths: [Path], id: PieceId) {
+  require routes.size == paths.size and every i, route in routes { route.path == paths[i] }
+  claim routes.count(route => route.path.start == id) == paths.count(path => path.start == id)
+
+  if routes.size > 0 { same_starts(routes[1..], paths[1..], id) }
 }

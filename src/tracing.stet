@@ -4,6 +4,12 @@ part proofs/tracing
 import ./lookahead { can_reach_signal }
 import ./plan { End, Kind, PieceId, Plan, Side }
 
+// The most paths that may begin at one signal. This limit is the owner's.
+pub const max_paths = 256
+
+// The signals at which more than that begin, in the order in which they're declared.
+pub data TooManyPaths { signals: List<PieceId> }
+
 // A train's way through one piece.
 pub data Pass { piece: PieceId, entry: Side, exit: Side }
 
@@ -82,6 +88,17 @@ pub spec fn is_path(plan: Plan, path: Path) -> Bool {
       == End { piece: path.destination, side: :signal_in }
 }
 
+spec fn are_paths_from(plan: Plan, start: PieceId, paths: [Path]) -> Bool {
+  paths.all_distinct(path => path)
+    and every path in paths { path.start == start and is_path(plan, path) }
+}
+
+// It's a signal, and more than 256 different paths begin at it.
+pub spec fn has_too_many_paths(plan: Plan, id: PieceId) -> Bool {
+  is_signal(plan, id)
+    and any paths: List<Path> { paths.size > 256 and are_paths_from(plan, id, paths) }
+}
+
 // A train never leaves a piece the way it came, never goes from leg to leg, and never comes back
 // to any piece but a crossing, as it would after a reversing loop.
 pub proof fn no_path_reverses(plan: Plan, path: Path) {
@@ -120,14 +137,13 @@ fn next_passes(plan: Plan, passes: [Pass], ahead: End) -> List<Pass> {
     .filter(next => not passes.any(pass => pass.overlaps(next)))
 }
 
-// Returns every path from a signal. Where two part, the one that goes straight comes first.
-pub fn paths_from(plan: Plan, start: PieceId) -> List<Path> {
-  claim every path in result { path.start == start and is_path(plan, path) }
-  claim every path: Path {
+// Returns every path from a signal, or stops as soon as it has more than `max_paths`. Where two
+// part, the one that goes straight comes first.
+fn paths_from(plan: Plan, start: PieceId) -> List<Path> {
+  claim are_paths_from(plan, start, result)
+  claim result.size > max_paths or every path: Path {
     if path.start == start and is_path(plan, path) { result.has(path) }
   }
-
-  claim result.all_distinct(path => path)
 
   var paths = List<Path>(), unfinished: List<List<Pass>> = [[]]
   while unfinished.pop() is some(passes) {
@@ -139,6 +155,7 @@ pub fn paths_from(plan: Plan, start: PieceId) -> List<Path> {
     if ahead.side == :signal_in {
       proof run_ends(plan, paths, unfinished, Path { start, passes, destination: ahead.piece })
       paths.push(Path { start, passes, destination: ahead.piece })
+      if paths.size > max_paths { break }
       continue
     }
 
@@ -161,19 +178,42 @@ pub fn paths_from(plan: Plan, start: PieceId) -> List<Path> {
 
 // Returns the paths from every signal, in the order in which the signals are declared.
 pub fn all_paths(plan: Plan) -> List<Path> {
-  claim every path in result { is_path(plan, path) and is_signal(plan, path.start) }
-  claim every path: Path {
-    if is_signal(plan, path.start) and is_path(plan, path) { result.has(path) }
+  claim fails == any id: PieceId { has_too_many_paths(plan, id) }
+  claim if fails TooManyPaths { signals } {
+    (every id: PieceId { signals.has(id) == has_too_many_paths(plan, id) })
+      and every i in 1..signals.size { Int(signals[i - 1]) < Int(signals[i]) }
   }
 
-  claim result.all_distinct(path => path)
+  claim if succeeds {
+    result.all_distinct(path => path)
+      and (every path in result { is_path(plan, path) and is_signal(plan, path.start) })
+      and (every path: Path {
+        if is_signal(plan, path.start) and is_path(plan, path) { result.has(path) }
+      })
+      and every id: PieceId { result.count(path => path.start == id) <= 256 }
+  }
 
-  var paths = List<Path>()
+  var paths = List<Path>(), signals = List<PieceId>()
   for id: PieceId, piece in plan.pieces {
     invariant every path in paths { Int(path.start) < id }
+    invariant every other: PieceId { paths.count(path => path.start == other) <= 256 }
+    invariant every other: PieceId {
+      signals.has(other) == (Int(other) < id and has_too_many_paths(plan, other))
+    }
 
-    if piece.kind == :signal { paths.append(paths_from(plan, id)) }
+    invariant every i in 1..signals.size { Int(signals[i - 1]) < Int(signals[i]) }
+    invariant every path: Path {
+      if Int(path.start) < id and is_signal(plan, path.start) and is_path(plan, path) {
+        paths.has(path) or signals.has(path.start)
+      }
+    }
+
+    if piece.kind != :signal { continue }
+    found = paths_from(plan, id)
+    proof counts_the_paths(plan, id, found)
+    if found.size > max_paths { signals.push(id) } else { paths.append(found) }
   }
 
+  if not signals.is_empty() { fail TooManyPaths { signals } }
   paths
 }

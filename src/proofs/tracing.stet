@@ -99,3 +99,19 @@ proof fn run_goes_on(
     path_goes_on(plan, path, run)
   }
 }
+
+// A search that ended within the limit has every path, so no list of them can be longer.
+proof fn counts_the_paths(plan: Plan, start: PieceId, found: List<Path>) {
+  require is_signal(plan, start) and are_paths_from(plan, start, found)
+  require found.size > 256 or every path: Path {
+    if path.start == start and is_path(plan, path) { found.has(path) }
+  }
+
+  claim has_too_many_paths(plan, start) == (found.size > 256)
+
+  prove every paths: List<Path> {
+    if found.size <= 256 and are_paths_from(plan, start, paths) { paths.size <= found.size }
+  } by {
+    pigeonhole(paths, path => path, found)
+  }
+}
