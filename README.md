@@ -130,7 +130,8 @@ These are only tested:
 - That the pieces and joints are the ones that the plan's text names, that a correct text is
   read without mistakes, and that mistakes in it other than a loose end are reported.
 - The words and line numbers of each refusal.
-- That the search doesn't spend its time on ways that lead to no signal.
+- That the search doesn't spend its time on ways that lead to no signal, and that a plan with too
+  many routes is refused at once.
 - The text of conflicts.csv, which is read back on random plans.
 - The order of the routes and of their protection, that no piece is repeated in that protection,
   and that the edition changes with a setting.

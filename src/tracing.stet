@@ -146,6 +146,7 @@ fn paths_from(plan: Plan, start: PieceId) -> List<Path> {
   }
 
   var paths = List<Path>(), unfinished: List<List<Pass>> = [[]]
+  var steps_since_path = 0
   while unfinished.pop() is some(passes) {
     invariant is_sound(plan, start, paths, unfinished)
     invariant misses_none(plan, start, paths, unfinished)
@@ -156,11 +157,15 @@ fn paths_from(plan: Plan, start: PieceId) -> List<Path> {
       proof run_ends(plan, paths, unfinished, Path { start, passes, destination: ahead.piece })
       paths.push(Path { start, passes, destination: ahead.piece })
       if paths.size > max_paths { break }
+      steps_since_path = 0
       continue
     }
 
     // The ways only multiply at a tip, so that's the place to give up on those that lead nowhere.
-    if ahead.side == :tip and not can_reach_signal(plan, passes, ahead) { continue }
+    // Looking ahead is slow on a long line, so it waits until some end must have been tried twice.
+    steps_since_path += 1
+    is_lost = steps_since_path > plan.joints.size
+    if is_lost and ahead.side == :tip and not can_reach_signal(plan, passes, ahead) { continue }
 
     ways = next_passes(plan, passes, ahead)
     spec others = unfinished

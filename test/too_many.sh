@@ -1,0 +1,35 @@
+#!/bin/sh
+# Runs the built program on a line with no signal but its first and last: 1,000 passing loops, and
+# then 500 sidings that each of the ways through those has to pass. The refusal takes under a second.
+set -eu
+
+awk 'BEGIN {
+  print "station Feld"
+  print "signal A B"
+  print "buffer West East"
+  print "connect West.a A.in"
+  end = "A.out"
+  for (n = 1; n <= 1500; n++) {
+    print "switch V" n
+    print "connect " end " V" n ".tip"
+    if (n <= 1000) {
+      print "switch W" n
+      print "connect V" n ".straight W" n ".straight"
+      print "connect V" n ".branch W" n ".branch"
+      end = "W" n ".tip"
+    } else {
+      print "buffer P" n
+      print "connect V" n ".branch P" n ".a"
+      end = "V" n ".straight"
+    }
+  }
+  print "connect " end " B.in"
+  print "connect B.out East.a"
+}' > line.plan
+
+code=0
+timeout 10 "$PROGRAM" line.plan --out tables > out 2> err || code=$?
+test "$code" -eq 1
+grep -q '^line 2: more than 256 routes begin at Feld/A,' err
+test ! -s out
+test ! -e tables
