@@ -31,7 +31,7 @@ None.
 - A switch whose legs both lead into the same route is left alone, and protection is sought beyond
   its tip. If two different routes need it turned opposite ways, they conflict.
 - A route is on the card of the station where it begins, and on that of each other station whose
-  switch it sets or whose signal it keeps at stop. Each card has all of the route's settings.
+  switch it sets or whose signal it keeps at stop. Each of those cards has all of its settings.
 - A card ends with a table of the other routes that those lock out, each once and in order of
   number, with just their signals. If there's none, it says "None."
 - The cells of conflicts.csv are separated by semicolons.

@@ -70,6 +70,9 @@ Its one route leads from A to N, sets W1 straight, and turns W2 away by setting 
 | No protection from | `unprotected_from` | The sections and buffers from which a car would roll in, with no such switch or signal in its way |
 | Locks out | `locks_out` | The routes that can't be set at the same time |
 
+Each card ends with "Other routes that these lock out", which gives the two signals of each route
+that's under "Locks out" and has no row in the card's first two tables.
+
 ## Limits
 
 - **The search for protection stops at a signal that faces the route.** That signal is kept at stop,
@@ -110,9 +113,11 @@ These are proved for every plan, from the pieces and joints that were read to th
   can be set from a signal that another needs at stop.
 - **The control file** has just those routes, each with its own signals, track, settings, protection
   and conflicts. No two pieces have the same name in it.
-- **The cards** have the control file's edition, and each row has all the fields of one of its
-  routes, under the right headings. A route is on the card of the station where it begins, and on
-  that of each other station whose switch or signal at stop it needs, and on no other.
+- **The cards** have the control file's edition, and each row of their first two tables has all the
+  fields of one of its routes, under the right headings. A route is in those tables on the card of
+  the station where it begins, and on that of each other station whose switch or signal at stop it
+  needs, and on no other. The third table has just the other routes that those lock out, each once
+  and in order. So every route number on a card has a row there, with the control file's signals.
 - **Refusals.** A plan with a loose end is refused. One that was read without mistakes is refused
   just if it has no route, or a signal at which more than 256 begin. The search finds just those
   signals, each once and in order. A refused plan changes no file.

@@ -55,6 +55,64 @@ spec fn table_text(routes: [Entry], numbers: [Int]) -> [u8] {
     + "</table>\n"
 }
 
+spec fn short_row_text(route: Entry) -> [u8] {
+  opaque
+  "<tr><td><b>".bytes
+    + signed_decimal(route.number)
+    + "</b></td>"
+    + plain_text(route.from)
+    + plain_text(route.to)
+    + "</tr>\n"
+}
+
+spec fn numbered_short_row_text(routes: [Entry], number: Int) -> [u8] {
+  route = routes.get(number - 1) else return []
+  short_row_text(route)
+}
+
+spec fn short_table_text(routes: [Entry], numbers: [Int]) -> [u8] {
+  opaque
+  if numbers.size == 0 { return "<p>None.</p>\n".bytes }
+  "<table>\n<thead><tr><th>Route</th><th>From</th><th>To</th></tr></thead>\n".bytes
+    + numbers.flat_map(number => numbered_short_row_text(routes, number))
+    + "</table>\n"
+}
+
+// The number is under "Locks out" in the row of one of the `shown` routes.
+spec fn is_locked_out(routes: [Entry], shown: [Int], number: Int) -> Bool {
+  any each in shown {
+    routes.get(each - 1) is some(route) and route.locks_out.has(number)
+  }
+}
+
+spec fn third_table_numbers(routes: [Entry], station: StationRoutes) -> [Int] {
+  shown = station.own_routes + station.other_routes
+  range_list(1, routes.size + 1)
+    .filter(number => is_locked_out(routes, shown, number) and not shown.has(number))
+}
+
+// Nobody has to leave their card to look up a number: one of its tables has that route's row.
+pub proof fn every_number_has_a_row(
+  plan: Plan,
+  table: RouteTable,
+  listing: Listing,
+  id: Int,
+  number: Int,
+) {
+  require lists_table(plan, table, listing) and 0 <= id < listing.stations.size
+
+  spec station = listing.stations[id]
+  spec shown = station.own_routes + station.other_routes
+
+  require is_locked_out(listing.routes, shown, number)
+
+  claim (shown + third_table_numbers(listing.routes, station)).has(number)
+  claim listing.routes.get(number - 1) is some(route) and route.number == number
+
+  prove 1 <= number <= listing.routes.size
+  prove range_list(1, listing.routes.size + 1)[number - 1] == number
+}
+
 spec fn title_text(station: StationRoutes) -> [u8] {
   opaque
   title = station.title.bytes.html_escaped()
@@ -80,6 +138,12 @@ spec fn other_routes_text(listing: Listing, station: StationRoutes) -> [u8] {
     + table_text(listing.routes, station.other_routes)
 }
 
+spec fn locked_out_routes_text(listing: Listing, station: StationRoutes) -> [u8] {
+  opaque
+  "<h2>Other routes that these lock out</h2>\n".bytes
+    + short_table_text(listing.routes, third_table_numbers(listing.routes, station))
+}
+
 spec fn card_text(listing: Listing, station: StationRoutes) -> [u8] {
   opaque
   "<section>\n<h1>".bytes
@@ -88,6 +152,7 @@ spec fn card_text(listing: Listing, station: StationRoutes) -> [u8] {
     + edition_text(listing.edition)
     + own_routes_text(listing, station)
     + other_routes_text(listing, station)
+    + locked_out_routes_text(listing, station)
     + "</section>\n"
 }
 

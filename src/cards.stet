@@ -2,7 +2,9 @@
 part card_text
 
 import markup
-import ./listing { Entry, Listing, NamedSetting, StationRoutes }
+import ./conflicts { RouteTable }
+import ./listing { Entry, Listing, NamedSetting, StationRoutes, lists_table }
+import ./plan { Plan }
 
 const style: Html = embed "card_style.html"
 
@@ -77,6 +79,52 @@ fn route_table(listing: Listing, numbers: [Int]) -> Html {
   "<table>\n<thead><tr>{heading_cells()}</tr></thead>\n{joined(rows)}</table>\n"
 }
 
+fn short_row(route: Entry) -> Html {
+  claim result.text() == short_row_text(route)
+
+  "<tr><td><b>{route.number}</b></td>{plain_cell(route.from)}{plain_cell(route.to)}</tr>\n"
+}
+
+fn short_table(listing: Listing, numbers: [Int]) -> Html {
+  claim result.text() == short_table_text(listing.routes, numbers)
+
+  if numbers.is_empty() { return "<p>None.</p>\n" }
+
+  rows = numbers.map(number => short_row(listing.route(number)))
+  proof flat_map_same(
+    rows,
+    row => row.text().bytes,
+    numbers,
+    number => numbered_short_row_text(listing.routes, number),
+  )
+  headings: Html = "<th>Route</th><th>From</th><th>To</th>"
+  "<table>\n<thead><tr>{headings}</tr></thead>\n{joined(rows)}</table>\n"
+}
+
+// Returns the routes that the card's first two tables lock out and have no row for, in order.
+fn locked_out_numbers(listing: Listing, station: StationRoutes) -> List<Int> {
+  claim result == third_table_numbers(listing.routes, station)
+
+  shown = station.own_routes + station.other_routes
+  var locked_out = Set<Int>()
+  for at, number in shown {
+    invariant every other: Int {
+      locked_out.has(other) == is_locked_out(listing.routes, shown[..at], other)
+    }
+
+    locked_out.extend(listing.route(number).locks_out)
+  }
+
+  numbers = List.filled_by(listing.routes.size, row => row + 1)
+  prove numbers == range_list(1, listing.routes.size + 1)
+  proof filter_same(
+    numbers,
+    number => locked_out.has(number) and not shown.has(number),
+    number => is_locked_out(listing.routes, shown, number) and not shown.has(number),
+  )
+  numbers.filter(number => locked_out.has(number) and not shown.has(number))
+}
+
 fn card_title(station: StationRoutes) -> Html {
   claim result.text() == title_text(station)
 
@@ -102,6 +150,13 @@ fn other_routes(listing: Listing, station: StationRoutes) -> Html {
   "<h2>Other stations&#39; routes that need your switches or signals</h2>\n{table}"
 }
 
+fn locked_out_routes(listing: Listing, station: StationRoutes) -> Html {
+  claim result.text() == locked_out_routes_text(listing, station)
+
+  table = short_table(listing, locked_out_numbers(listing, station))
+  "<h2>Other routes that these lock out</h2>\n{table}"
+}
+
 fn card(listing: Listing, station: StationRoutes) -> Html {
   claim result.text() == card_text(listing, station)
 
@@ -109,7 +164,8 @@ fn card(listing: Listing, station: StationRoutes) -> Html {
   note = edition_note(listing.edition)
   own = own_routes(listing, station)
   others = other_routes(listing, station)
-  "<section>\n<h1>{title}</h1>\n{note}{own}{others}</section>\n"
+  locked_out = locked_out_routes(listing, station)
+  "<section>\n<h1>{title}</h1>\n{note}{own}{others}{locked_out}</section>\n"
 }
 
 pub fn render(listing: Listing) -> Html {

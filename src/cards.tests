@@ -12,6 +12,11 @@ fn elements(html: Str, tag: Str) -> List<Text> {
   html.split_text("<{tag}>").list()[1..].map(rest => copy rest.cut_text("</{tag}>").0)
 }
 
+// Returns each of a card's tables, with its heading.
+fn tables_in(card: Str) -> List<Text> {
+  card.split_text("<h2>").list()[1..].map(table => copy table)
+}
+
 // Returns the text in each cell of each route's row, as an operator reads it.
 fn rows_in(html: Str) -> List<List<Text>> {
   rows = elements(html, "tr").map(row => {
@@ -64,10 +69,43 @@ test "each card has the control file's settings for every route that concerns it
 
     own = rows.filter(row => row[1].starts_with(station))
     others = rows.filter(row => not own.has(row) and row[4..7].any(cell => cell.contains(station)))
-    (top, bottom) = cards[index].cut_text("Other stations")
-    expect rows_in(top) == own
-    expect rows_in(bottom else "") == others
+    expect tables_in(cards[index])[..2].map(table => rows_in(table)) == [own, others]
   }
+}
+
+test "each number on a card has one row there, with the control file's signals" (seed: u64) {
+  listing = listing_of(random_plan(seed))
+  signals =
+    json.parse(listing.control_file()).at("routes").items().map(route => copy row_for(route)[..3])
+  for card in elements(render(listing).text(), "section") {
+    [own, others, third] = tables_in(card) else panic("a card has three tables")
+    full_rows = rows_in(own) + rows_in(others)
+    shown = full_rows.map(row => copy row[0])
+    locked_out = full_rows.flat_map(row => row[8].split_text(", ").map(number => copy number))
+    expect rows_in(third) == signals.filter(row => locked_out.has(row[0]) and not shown.has(row[0]))
+    expect third.contains("<p>None.</p>") == rows_in(third).is_empty()
+
+    for number in shown + locked_out.filter(number => number != "") {
+      rows = rows_in(card).filter(row => row[0] == number).map(row => copy row[..3])
+      expect rows == signals.filter(row => row[0] == number) and rows.size == 1
+    }
+  }
+}
+
+const exhibition: Str = embed "../examples/exhibition.plan"
+
+test "the example's cards end with the other routes that theirs lock out" {
+  cards = elements(render(listing_of(plan_file.parse(exhibition))).text(), "section")
+  for card in cards {
+    expect elements(card, "h2").last() == "Other routes that these lock out"
+    expect elements(tables_in(card)[2], "th") == ["Route", "From", "To"]
+  }
+
+  expect cards.map(card => rows_in(tables_in(card)[2]).map(row => row.join(" ")).join(", ")) == [
+    "8 Alt/P1 Wald/Z, 9 Alt/P2 Wald/Z",
+    "1 Wald/N Alt/A, 12 Berg/P1 Alt/F, 13 Berg/P2 Alt/F",
+    "6 Alt/N1 Berg/A, 7 Alt/N2 Berg/A",
+  ]
 }
 
 const junction = """
@@ -92,5 +130,6 @@ test "a route is also on the card of the station whose switch it turns away" {
   cards = elements(render(listing_of(plan_file.parse(junction))).text(), "section")
   row: List<Text> = ["1", "Alt/A", "Alt/B", "Alt/W", "Alt/W straight", "Süd/W straight", "", "", ""]
   expect cards.map(card => rows_in(card)) == [[row], [row]]
+  expect cards.all(card => card.ends_with("these lock out</h2>\n<p>None.</p>\n"))
   expect cards.map(card => elements(card, "h1")[0]) == ["&lt;Alt&gt; &amp; Neu (Alt)", "Süd"]
 }
