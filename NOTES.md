@@ -34,7 +34,6 @@ None.
   switch it sets or whose signal it keeps at stop. Each of those cards has all of its settings.
 - A card ends with a table of the other routes that those lock out, each once and in order of
   number, with just their signals. If there's none, it says "None."
-- The cells of conflicts.csv are separated by semicolons.
 - A run that's cut short may leave the folder with no control.json. Running it again mends that.
 - Each signal with more than 256 routes is reported once, with the line that declares it, in the
   order of the declarations. The refusal comes at once, however many ways there are.

@@ -8,7 +8,7 @@ and the routes that it locks out.
 
 | File | What it has |
 |-|-|
-| `conflicts.csv` | A row and a column for each route. A cell says `track` if the two share track, `switch` if they only need a switch set differently, and nothing if both can be set. |
+| `conflicts.csv` | A row and a column for each route. A cell says `track` if the two share track, `switch` if they only need a switch set differently, and nothing if both can be set. Cells are separated by semicolons, for German spreadsheets. |
 | `control.json` | The same routes, settings and conflicts, for the control computer. |
 | `cards.html` | A card for each station. Print it from a browser, and each begins a new sheet. |
 

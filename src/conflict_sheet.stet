@@ -1,4 +1,4 @@
-// The table of conflicting routes, as CSV for a spreadsheet.
+// The table of conflicting routes, as CSV for a German spreadsheet, which expects semicolons.
 import csv
 import ./conflicts { Conflict, RouteTable }
 import ./listing { Listing }
@@ -66,7 +66,7 @@ pub fn render(table: RouteTable, listing: Listing) -> Text {
 
   claim csv.Writer.write_row.calls.size == listing.routes.size + 1
 
-  var sheet = csv.Writer.for_people(',')
+  var sheet = csv.Writer.for_people(';')
   sheet.write_row(heading_row(listing))
   for row in 0..listing.routes.size { sheet.write_row(route_row(table, listing, row)) }
 

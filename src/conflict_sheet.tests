@@ -5,7 +5,7 @@ import ./routes
 fn sheet_and_listing(plan: Plan) -> (List<List<Text>>, Listing) {
   table = RouteTable(routes.all_routes(plan))
   listing = Listing(plan, table)
-  (csv.rows(render(table, listing), ','), listing)
+  (csv.rows(render(table, listing), ';'), listing)
 }
 
 test "a cell says why its two routes conflict" {

@@ -64,6 +64,15 @@ test "the control file has the example's routes" with scenarios {
   })
 }
 
+test "the example keeps its edition, and its table has semicolons" with scenarios {
+  with_tool(() => {
+    expect run_command("plan --out out").stdout == "Wrote 14 routes, edition 8f203895.\n"
+    headings = "route;from;to;1;2;3;4;5;6;7;8;9;10;11;12;13;14"
+    first_route = "1;Wald/N;Alt/A;;;;;;;;track;track;;;;;"
+    expect written("conflicts.csv").starts_with("\u{feff}{headings}\r\n{first_route}\r\n")
+  })
+}
+
 fn edition_of(plan_text: Str) -> Text {
   write_file("plan", plan_text)
   expect run_command("plan --out out").exit_code == 0

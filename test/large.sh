@@ -42,4 +42,4 @@ test "$(grep -c '<section>' tables/cards.html)" -eq "${STATIONS:-100}"
 # A route in locks out the 5 others from its signal, the 6 out through the same throat, and the one
 # that enters its track from the far end. A route out locks out the 5 others out and the 6 in at
 # its throat, and the 6 that the next station sends toward it.
-test "$(tr ',' '\n' < tables/conflicts.csv | grep -c '^track')" -eq $((routes / 2 * (12 + 17)))
+test "$(tr ';' '\n' < tables/conflicts.csv | grep -c '^track')" -eq $((routes / 2 * (12 + 17)))

@@ -21,7 +21,7 @@ expect_text() {
 expect_exit 0 "$PROGRAM" "$(dirname "$0")/../examples/exhibition.plan" --out tables/spring
 expect_text out 'Wrote 14 routes'
 expect_text tables/spring/control.json '"switch": "Alt/W4"'
-expect_text tables/spring/conflicts.csv '1,Wald/N,Alt/A,,,,,,,,track,track,,,,,'
+expect_text tables/spring/conflicts.csv '1;Wald/N;Alt/A;;;;;;;;track;track;;;;;'
 expect_text tables/spring/cards.html 'Alt/W4 <b>straight</b>'
 
 printf 'station Alt\nsection G1\n' > loose.plan
