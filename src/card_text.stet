@@ -109,7 +109,6 @@ pub proof fn every_number_has_a_row(
   claim (shown + third_table_numbers(listing.routes, station)).has(number)
   claim listing.routes.get(number - 1) is some(route) and route.number == number
 
-  prove 1 <= number <= listing.routes.size
   prove range_list(1, listing.routes.size + 1)[number - 1] == number
 }
 

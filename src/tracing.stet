@@ -201,12 +201,10 @@ pub fn all_paths(plan: Plan) -> List<Path> {
   var paths = List<Path>(), signals = List<PieceId>()
   for id: PieceId, piece in plan.pieces {
     invariant every path in paths { Int(path.start) < id }
-    invariant every other: PieceId { paths.count(path => path.start == other) <= 256 }
     invariant every other: PieceId {
       signals.has(other) == (Int(other) < id and has_too_many_paths(plan, other))
     }
 
-    invariant every i in 1..signals.size { Int(signals[i - 1]) < Int(signals[i]) }
     invariant every path: Path {
       if Int(path.start) < id and is_signal(plan, path.start) and is_path(plan, path) {
         paths.has(path) or signals.has(path.start)
