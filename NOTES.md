@@ -32,8 +32,7 @@ None.
   its tip. If two different routes need it turned opposite ways, they conflict.
 - A route is on the card of the station where it begins, and on that of each other station whose
   switch it sets or whose signal it keeps at stop. Each of those cards has all of its settings.
-- A card ends with a table of the other routes that those lock out, each once and in order of
-  number, with just their signals. If there's none, it says "None."
+- A card's table that has no routes says "None."
 - A run that's cut short may leave the folder with no control.json. Running it again mends that.
 - Each signal with more than 256 routes is reported once, with the line that declares it, in the
   order of the declarations. The refusal comes at once, however many ways there are.
