@@ -146,7 +146,7 @@ fn paths_from(plan: Plan, start: PieceId) -> List<Path> {
   }
 
   var paths = List<Path>(), unfinished: List<List<Pass>> = [[]]
-  var steps_since_path = 0
+  var looks_ahead = false, steps_since_path = 0
   while unfinished.pop() is some(passes) {
     invariant is_sound(plan, start, paths, unfinished)
     invariant misses_none(plan, start, paths, unfinished)
@@ -161,11 +161,18 @@ fn paths_from(plan: Plan, start: PieceId) -> List<Path> {
       continue
     }
 
-    // The ways only multiply at a tip, so that's the place to give up on those that lead nowhere.
-    // Looking ahead is slow on a long line, so it waits until some end must have been tried twice.
+    // Looking ahead is slow on a long line, so the search first tries without. Once it must have
+    // tried some end twice in vain, it starts over, to give up on each dead end at its first tip.
     steps_since_path += 1
-    is_lost = steps_since_path > plan.joints.size
-    if is_lost and ahead.side == :tip and not can_reach_signal(plan, passes, ahead) { continue }
+    if not looks_ahead and steps_since_path > plan.joints.size {
+      looks_ahead = true
+      paths = []
+      unfinished = [[]]
+      continue
+    }
+
+    // The ways only multiply at a tip, so that's the place to give up on those that lead nowhere.
+    if looks_ahead and ahead.side == :tip and not can_reach_signal(plan, passes, ahead) { continue }
 
     ways = next_passes(plan, passes, ahead)
     spec others = unfinished

@@ -1,6 +1,6 @@
 #!/bin/sh
 # Runs the built program on a line with no signal but its first and last: 1,000 passing loops, and
-# then 500 sidings that each of the ways through those has to pass. The refusal takes under a second.
+# then 500 sidings that each of the ways through those has to pass. Each run takes under a second.
 set -eu
 
 awk 'BEGIN {
@@ -33,3 +33,10 @@ test "$code" -eq 1
 grep -q '^line 2: more than 256 routes begin at Feld/A,' err
 test ! -s out
 test ! -e tables
+
+# With B reversed, all of those ways lead nowhere.
+sed 's/ B\.in$/ B.out/; s/^connect B\.out /connect B.in /' line.plan > reversed.plan
+code=0
+timeout 10 "$PROGRAM" reversed.plan --out tables 2> err || code=$?
+test "$code" -eq 1
+grep -q 'the plan has no routes' err
