@@ -90,7 +90,9 @@ that's under "Locks out" and has no row in the card's first two tables.
   that's missing or reversed.
 
 The plan's total has no limit, and the table grows with its square. A layout of 100 stations and
-2,400 routes takes under a second, and ways that lead to no signal cost next to nothing.
+2,400 routes takes under a second, and ways that lead to no signal cost next to nothing. The search
+is only slow from a signal that has both a maze of such ways and hundreds of routes that each pass
+a very long row of switches: a second for 100 in a row, and over 20 for 300.
 
 ## What's proved, and what's tested
 
