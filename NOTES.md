@@ -5,11 +5,13 @@ None.
 
 ## Rules that must always hold
 1. No route reverses direction or passes from one branch of a switch to the other.
-2. In a plan that's accepted, every way from a signal to the next one is listed, once.
-3. A route's settings lead the train along that route, and never ask for one switch both ways.
+2. In a plan that's accepted, every way from a signal to the next one is listed, once for each
+   overlap of its last signal, or just once if that has none.
+3. A route's settings lead the train along that route, keep an overrunning train on its overlap, and
+   never ask for one switch both ways.
 4. A neighboring switch that could send a stray car into the side of a route is turned away from it,
-   and a route sets no switch that it neither runs over nor needs for that. A route warns of every
-   section and buffer from which a car could still roll into its side.
+   and a route sets no switch that it neither runs over nor needs for that or for its overlap. A
+   route warns of every section and buffer from which a car could still roll into its side.
 5. Routes that share a section or need a switch set differently always conflict, in both directions
    of the table.
 6. No route can be set from a signal that another route needs at stop.
@@ -18,23 +20,37 @@ None.
    just if it has no route, or a signal at which more than 256 begin. A refused plan changes no file.
 9. Every route number on a card has a row on that same card, with the signals that the control file
    gives it.
+10. Of two routes that can be set together, neither touches the other's overlap, unless it begins at
+    that overlap's signal.
+11. A plan without overlaps has the same routes, numbers, settings and conflicts as it had before
+    there were any.
 
 ## Other rules that a user would notice
 - A plan's lines may end in LF, CR LF, CR or any other of Unicode's line breaks. Byte-order marks
   are ignored anywhere, so modules' files can be joined into one plan.
 - Routes are numbered from 1, in the order in which their first signals are declared, and straight
-  before branch. So the numbers can change whenever the plan does.
+  before branch. A way's routes follow one another, in the order of the overlaps' lines. So the
+  numbers can change whenever the plan does.
 - Two ways between the same two signals are two routes, and a route may end at its own signal.
 - A route can't turn around in a reversing loop. A signal in the loop splits that move into two.
-- A route doesn't lock out itself, or the route that goes on from its last signal.
+- A route doesn't lock out itself. It locks out one that goes on from its last signal only for
+  another reason, such as a switch that its overlap needs the other way.
+- A signal that an overlap passes from behind is held clear like its other pieces, but isn't listed.
+- An overlap can't name a buffer, since no train leaves one. It ends with the piece before that.
+- A switch that's both turned away and set for the overlap, the same way, is listed under both.
 - The search for protection passes signals that face away from the route.
 - A switch whose legs both lead into the same route is left alone, and protection is sought beyond
   its tip. If two different routes need it turned opposite ways, they conflict.
 - A route is on the card of the station where it begins, and on that of each other station whose
-  switch it sets or whose signal it keeps at stop. Each of those cards has all of its settings.
+  switch it sets, even for its overlap, or whose signal it keeps at stop. Each of those cards has
+  all of its settings.
 - A card's table that has no routes says "None."
 - A run that's cut short may leave the folder with no control.json. Running it again mends that.
 - Each signal with more than 256 routes is reported once, with the line that declares it, in the
   order of the declarations. The refusal comes at once, however many ways there are.
-- A plan with any other mistake reports only those, and not that it has no routes or too many.
+- A plan with any other mistake reports only those, and not that it has no routes or too many. But
+  the ways from a signal that has more than 256 aren't traced, so an overlap isn't checked against
+  their settings.
+- An overlap's names and ends are checked once every end of the plan is connected, and its switches
+  once all overlaps have been read. If several would be needed both ways, its first is named.
 - A run is refused, with exit code 2, if one of its three files would overwrite the plan.
