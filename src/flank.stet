@@ -1,12 +1,12 @@
 // Flank protection: keeps stray cars from rolling into a path from the side.
 part proofs/flank
 
-import ./plan { End, PieceId, Plan, Setting, Side, is_consistent, is_end_of }
+import ./plan { End, Pass, PieceId, Plan, Setting, Side, is_consistent, is_end_of }
 import ./stray_cars {
   Distance, has_rails, holds_cars, is_beside, leads_in, lets_through, roll_one_piece, rolls_in,
   rolls_in_within, runs_through,
 }
-import ./tracing { Pass, Path }
+import ./tracing { Path }
 
 // Each list is in the order of the search, so the nearest come first.
 pub data Flank {

@@ -2,9 +2,9 @@
 // go. Their number doubles with each passing loop, even if all of them lead nowhere.
 part proofs/lookahead
 
-import ./plan { End, PieceId, Plan, Side, is_kind }
+import ./plan { End, Pass, PieceId, Plan, Side, is_kind }
 import ./stray_cars { has_rails }
-import ./tracing { Pass, Path, end_ahead, is_path }
+import ./tracing { Path, end_ahead, is_path }
 
 // Has each end that the train may get to, with the switches that it has passed on every way there.
 // It can't pass those again, which is how a reversing loop is seen to be a dead end.

@@ -77,6 +77,17 @@ pub data Piece { station: StationId, name: Text, kind: Kind, line: Int }
 pub data End { piece: PieceId, side: Side }
 pub data Setting { switch: PieceId, position: Position }
 
+// A train's way through one piece.
+pub data Pass { piece: PieceId, entry: Side, exit: Side }
+
+fn Pass.has_side(self, side: Side) -> Bool { @entry == side or @exit == side }
+
+// A path never uses an end twice. That rules out passing a switch twice, as in a reversing loop,
+// but lets a figure of eight use both tracks of its crossing.
+pub fn Pass.shares_an_end_with(self, other: Pass) -> Bool {
+  @piece == other.piece and (@has_side(other.entry) or @has_side(other.exit))
+}
+
 // No switch is asked to lie both ways.
 pub spec fn is_consistent(settings: [Setting]) -> Bool {
   every one in settings {

@@ -1,7 +1,7 @@
 // A route is a path, together with every switch that has to be set before a train may take it.
 import ./flank { Flank, protects }
-import ./plan { PieceId, Plan, Position, Setting, is_consistent, is_kind }
-import ./tracing { Pass, Path, has_too_many_paths, is_path, is_signal }
+import ./plan { Pass, PieceId, Plan, Position, Setting, is_consistent, is_kind }
+import ./tracing { Path, has_too_many_paths, is_path, is_signal }
 
 pub data Route {
   path: Path,

@@ -2,7 +2,7 @@
 part proofs/tracing
 
 import ./lookahead { can_reach_signal }
-import ./plan { End, Kind, PieceId, Plan, Side }
+import ./plan { End, Kind, Pass, PieceId, Plan, Side }
 
 // The most paths that may begin at one signal. This limit is the owner's.
 pub const max_paths = 256
@@ -10,23 +10,12 @@ pub const max_paths = 256
 // The signals at which more than that begin, in the order in which they're declared.
 pub data TooManyPaths { signals: List<PieceId> }
 
-// A train's way through one piece.
-pub data Pass { piece: PieceId, entry: Side, exit: Side }
-
 // `passes` has every piece between the two signals, including signals that face the other way.
 pub data Path { start: PieceId, passes: List<Pass>, destination: PieceId }
 
 // Returns true if the path passes this piece, or begins or ends at it.
 pub fn Path.includes(self, piece: PieceId) -> Bool {
   piece == @start or piece == @destination or @passes.any(pass => pass.piece == piece)
-}
-
-fn Pass.has_side(self, side: Side) -> Bool { @entry == side or @exit == side }
-
-// A path never uses an end twice. That rules out passing a switch twice, as in a reversing loop,
-// but lets a figure of eight use both tracks of its crossing.
-fn Pass.overlaps(self, other: Pass) -> Bool {
-  @piece == other.piece and (@has_side(other.entry) or @has_side(other.exit))
 }
 
 // Returns the end that a train leaves by, after it has passed `start` and then `passes`.
@@ -134,7 +123,7 @@ fn next_passes(plan: Plan, passes: [Pass], ahead: End) -> List<Pass> {
   exits = plan.pieces[ahead.piece].kind.exits(ahead.side)
   exits
     .map(exit => Pass { piece: ahead.piece, entry: ahead.side, exit })
-    .filter(next => not passes.any(pass => pass.overlaps(next)))
+    .filter(next => not passes.any(pass => pass.shares_an_end_with(next)))
 }
 
 // Returns every path from a signal, or stops as soon as it has more than `max_paths`. Where two
