@@ -1,6 +1,6 @@
 // Plans that several modules' tests share.
 import random
-import ./plan { Plan }
+import ./plan { End, PieceId, Plan }
 import ./plan_file
 
 // Makes a plan of one station from its declarations and a list such as "A.out G.a, G.b B.in".
@@ -22,6 +22,41 @@ pub fn passing_loop() -> Plan {
       W1.branch P2.out, P2.in G2.a, G2.b N2.in, N2.out W2.branch
       """.replace("\n", " "),
   )
+}
+
+// The same, but with a stub beyond N2 and a line beyond F. It has 22 lines.
+//
+//                                       /- Stub - End
+//                  /- <P2 - G2 - N2> - W3 -\
+//     West - A> - W1 - <P1 - G1 - N1> ----- W2 - <F - Line - Z> - East
+pub const stub_station = """
+  station Au
+  section G1 G2 Stub Line
+  switch W1 W2 W3
+  signal A F N1 N2 P1 P2 Z
+  buffer West East End
+  connect West.a A.in
+  connect A.out W1.tip
+  connect W1.straight P1.out
+  connect P1.in G1.a
+  connect G1.b N1.in
+  connect N1.out W2.straight
+  connect W1.branch P2.out
+  connect P2.in G2.a
+  connect G2.b N2.in
+  connect N2.out W3.tip
+  connect W3.straight Stub.a
+  connect Stub.b End.a
+  connect W3.branch W2.branch
+  connect W2.tip F.out
+  connect F.in Line.a
+  connect Line.b Z.in
+  connect Z.out East.a
+
+  """
+
+pub fn overlap_line(plan: Plan, signal: PieceId, exits: [End]) -> Text {
+  "overlap {plan.full_name(signal)} {exits.map(end => plan.end_name(end)).join(" ")}\n"
 }
 
 // Returns the text of a plan with two stations, whose pieces are joined at random. It's full of

@@ -1,4 +1,4 @@
-// The track plan: pieces of track, and how their ends are joined.
+// The track plan: pieces of track, how their ends are joined, and the signals' overlaps.
 
 // The ends that a piece can have. `word` is how a plan file spells each.
 pub table Side | word: Str {
@@ -88,6 +88,9 @@ pub fn Pass.shares_an_end_with(self, other: Pass) -> Bool {
   @piece == other.piece and (@has_side(other.entry) or @has_side(other.exit))
 }
 
+// The track beyond a signal that's held clear in case a train overruns it (Durchrutschweg).
+pub data Overlap { signal: PieceId, passes: List<Pass>, line: Int }
+
 // No switch is asked to lie both ways.
 pub spec fn is_consistent(settings: [Setting]) -> Bool {
   every one in settings {
@@ -101,6 +104,7 @@ pub type Plan {
   pub readonly stations: List<Station> = [],
   pub readonly pieces: List<Piece> = [],
   pub readonly joints: Map<End, End> = Map(),
+  pub readonly overlaps: List<Overlap> = [],  // in the order of their lines
 }
   // A joint links two different ends, and is the same from either side.
   claim every end, other in @joints { end != other and @joints.get(other) == end }
@@ -108,6 +112,8 @@ pub type Plan {
   claim every end, _ in @joints { is_end_of(@pieces, end) }
   // Every piece belongs to a station, and so to a card.
   claim every piece in @pieces { Int(piece.station) < @stations.size }
+  // No overlap is given twice.
+  claim @overlaps.all_distinct(overlap => (overlap.signal, overlap.passes))
 
 // These say again which ends each piece has, without `Kind.sides`.
 pub spec fn has_side(kind: Kind, side: Side) -> Bool {
@@ -152,6 +158,16 @@ pub fn Plan.connect(edit self, first: End, second: End) {
 
   @joints[first] = second
   @joints[second] = first
+}
+
+pub fn Plan.find_overlap(self, signal: PieceId, passes: [Pass]) -> read Overlap? {
+  @overlaps.first_where(overlap => overlap.signal == signal and overlap.passes == passes)
+}
+
+pub fn Plan.add_overlap(edit self, take overlap: Overlap) {
+  require @find_overlap(overlap.signal, overlap.passes) is none
+
+  @overlaps.push(overlap)
 }
 
 pub fn Plan.loose_ends(self) -> List<End> {

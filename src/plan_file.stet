@@ -1,8 +1,10 @@
 // Reads the text of a track plan. README.md describes the format.
 import unicode
 import ./plan {
-  End, Kind, Piece, PieceId, Plan, Station, StationId, has_unique_names, is_end_of, name_of,
+  End, Kind, Overlap, Piece, PieceId, Plan, Station, StationId, has_unique_names, is_end_of,
+  name_of,
 }
+import ./tracing { has_sound_overlaps }
 
 pub data Mistake { line: Int, message: Text }
 pub data InvalidPlan { mistakes: List<Mistake> }
@@ -13,6 +15,9 @@ type BadLine { message: Text }
 // A `connect` line, kept until every piece has been declared.
 type Connection { line: Int, station: Text?, first: Text, second: Text }
 
+// An `overlap` line, kept until every end has been connected.
+type OverlapLine { line: Int, station: Text?, signal: Text, exits: List<Text> }
+
 type Reader {
   plan: Plan = Plan.new(),
   current_station: StationId? = none,
@@ -20,6 +25,7 @@ type Reader {
   pieces_by_name: Map<Text, PieceId> = Map(),
   joint_lines: Map<End, Int> = Map(),
   connections: List<Connection> = [],
+  overlap_lines: List<OverlapLine> = [],
 }
   // Each piece is found by its name, so no two have the same one.
   claim every id: PieceId {
@@ -36,6 +42,7 @@ pub fn parse(text: Str) -> Plan {
   }
 
   claim if succeeds { has_unique_names(result) }
+  claim if succeeds { has_sound_overlaps(result) }
 
   var reader = Reader {}, mistakes = List<Mistake>()
 
@@ -65,6 +72,14 @@ pub fn parse(text: Str) -> Plan {
   }
 
   if not mistakes.is_empty() { fail InvalidPlan { mistakes } }
+
+  for given in copy reader.overlap_lines {
+    reader.add_overlap(given) catch BadLine { message } {
+      mistakes.push(Mistake { line: given.line, message })
+    }
+  }
+
+  if not mistakes.is_empty() { fail InvalidPlan { mistakes } }
   reader.plan
 }
 
@@ -87,8 +102,16 @@ fn Reader.read_line(edit self, line: Int, words: [Str]) {
   } else if keyword == "connect" {
     [first, second] = operands
       else fail BadLine { message: "connect takes two ends, as in: connect W1.tip G1.a" }
-    station = @current_station.map(id => copy @plan.stations[id].name)
-    @connections.push(Connection { line, station, first, second })
+    @connections.push(Connection { line, station: @station_name(), first, second })
+  } else if keyword == "overlap" {
+    if operands.size < 2 {
+      fail BadLine {
+        message: "overlap takes a signal and at least one end, as in: overlap N W1.tip",
+      }
+    }
+
+    exits = operands[1..].map(word => copy word)
+    @overlap_lines.push(OverlapLine { line, station: @station_name(), signal: operands[0], exits })
   } else if Kind.from_name(keyword) is some(kind) {
     if operands.is_empty() {
       fail BadLine { message: "{keyword} needs at least one name" }
@@ -96,10 +119,12 @@ fn Reader.read_line(edit self, line: Int, words: [Str]) {
 
     for name in operands { @declare(line, kind, name) }
   } else {
-    keywords = "station, {Kind.all.map(kind => kind.name).join(", ")} or connect"
+    keywords = "station, {Kind.all.map(kind => kind.name).join(", ")}, connect or overlap"
     fail BadLine { message: "a line begins with {keywords}, and not with '{keyword}'" }
   }
 }
+
+fn Reader.station_name(self) -> Text? { @current_station.map(id => copy @plan.stations[id].name) }
 
 fn check_name(name: Str) {
   for c in name.chars {
@@ -151,13 +176,35 @@ fn Reader.connect(edit self, connection: Connection) {
   @joint_lines[second] = connection.line
 }
 
-// Finds the end that a word such as W1.tip or Alt/W1.tip names, unless it's connected already.
-fn Reader.find_free_end(self, station: Text?, word: Str) -> End {
-  (name, side_word) = word.cut('.')
-  full_name = if station is some(here) and not name.has('/') { "{here}/{name}" } else { copy name }
-  piece = @pieces_by_name.get(full_name)
-    else fail BadLine { message: "'{full_name}' isn't declared" }
+fn Reader.add_overlap(edit self, given: OverlapLine) {
+  signal = @find_piece(given.station, given.signal)
+  if @plan.pieces[signal].kind != :signal {
+    fail BadLine { message: "{@plan.full_name(signal)} isn't a signal" }
+  }
 
+  exits = given.exits.map(word => @find_end(given.station, word))
+  passes = tracing.follow(@plan, signal, exits)
+  if exits.get(passes.size) is some(wrong) {
+    fail BadLine { message: "the overlap can't go on to {@plan.end_name(wrong)}" }
+  }
+
+  if @plan.find_overlap(signal, passes) is some(earlier) {
+    fail BadLine { message: "this overlap is already given on line {earlier.line}" }
+  }
+
+  @plan.add_overlap(Overlap { signal, passes, line: given.line })
+}
+
+// Finds the piece that a name such as W1 or Alt/W1 means, on a line below `station`.
+fn Reader.find_piece(self, station: Text?, name: Str) -> PieceId {
+  full_name = if station is some(here) and not name.has('/') { "{here}/{name}" } else { copy name }
+  @pieces_by_name.get(full_name) else fail BadLine { message: "'{full_name}' isn't declared" }
+}
+
+// Finds the end that a word such as W1.tip or Alt/W1.tip names.
+fn Reader.find_end(self, station: Text?, word: Str) -> End {
+  (name, side_word) = word.cut('.')
+  piece = @find_piece(station, name)
   kind = @plan.pieces[piece].kind
   sides = kind.sides()
   side = sides.first_where(side => side_word == side.word) else {
@@ -165,7 +212,11 @@ fn Reader.find_free_end(self, station: Text?, word: Str) -> End {
     fail BadLine { message: "'{word}' isn't an end; this {kind.name} has {choices}" }
   }
 
-  end = End { piece, side }
+  End { piece, side }
+}
+
+fn Reader.find_free_end(self, station: Text?, word: Str) -> End {
+  end = @find_end(station, word)
   if @joint_lines.get(end) is some(earlier) {
     fail BadLine { message: "{@plan.end_name(end)} is already connected on line {earlier}" }
   }

@@ -1,5 +1,6 @@
 import random
-import ./layouts { random_plan_text }
+import ./layouts { overlap_line, random_plan_text, stub_station }
+import ./railway_model as model
 
 fn mistakes_in(text: Str) -> List<Text> {
   _ = parse(text) catch InvalidPlan { mistakes } {
@@ -136,7 +137,7 @@ test "each wrong declaration is reported with its line" {
   expect mistakes_in(text) == [
     "1: a station line has to come before the first section",
     "2: station needs a name, as in: station Alt Altstadt",
-    "4: a line begins with station, section, switch, crossing, signal, buffer or connect, and not with 'weiche'",
+    "4: a line begins with station, section, switch, crossing, signal, buffer, connect or overlap, and not with 'weiche'",
     "5: switch needs at least one name",
     "6: the name 'W.1' may only have letters, digits, _ and -",
     "8: Alt/W1 is already declared on line 7",
@@ -187,4 +188,108 @@ test "a damaged plan is refused, or has no loose ends" (position: u16, new_byte:
   }
 
   expect plan.loose_ends().is_empty()
+}
+
+fn overlaps_in(text: Str) -> List<Text> {
+  plan = parse(text)
+  plan.overlaps.map(overlap => {
+    exits = overlap.passes.map(pass => End { piece: pass.piece, side: pass.exit })
+    overlap_line(plan, overlap.signal, exits)
+  })
+}
+
+test "an overlap's names are looked up as in connect, and may be declared later" {
+  early = "overlap Au/N1 Au/W2.tip\n"
+  late = "overlap N2 W3.branch W2.tip F.in\nstation Berg\noverlap Au/P1 Au/W1.tip\n"
+  expect overlaps_in("{early}{stub_station}{late}") == [
+    "overlap Au/N1 Au/W2.tip\n",
+    "overlap Au/N2 Au/W3.branch Au/W2.tip Au/F.in\n",
+    "overlap Au/P1 Au/W1.tip\n",
+  ]
+}
+
+test "an overlap with no end is a mistake" {
+  expect mistakes_in("{stub_station}{each("overlap", "overlap N1")}")
+    == ["23: overlap takes a signal and at least one end, as in: overlap N W1.tip"]
+}
+
+test "each wrong overlap is reported with its line" {
+  overlaps = """
+    overlap N3 W2.tip
+    overlap N1 W4.tip
+    overlap N1 W2
+    overlap G1 N1.out
+    overlap N1 W2.tip Line.b
+    overlap N1 W2.straight
+    overlap N1 W2.branch W3.tip
+    overlap N1 W2.tip F.in Line.b Z.out
+    overlap N2 W3.straight Stub.b End.a
+    overlap N1 W2.tip
+    overlap N1 W2.tip F.in
+    overlap Au/N1 Au/W2.tip
+    overlap N1 W2.tip
+    """
+  expect mistakes_in("{stub_station}{overlaps}") == [
+    "23: 'Au/N3' isn't declared",
+    "24: 'Au/W4' isn't declared",
+    "25: 'W2' isn't an end; this switch has W2.tip, W2.straight, W2.branch",
+    "26: Au/G1 isn't a signal",
+    "27: the overlap can't go on to Au/Line.b",
+    "28: the overlap can't go on to Au/W2.straight",
+    "29: the overlap can't go on to Au/W2.branch",
+    "30: the overlap can't go on to Au/Z.out",
+    "31: the overlap can't go on to Au/End.a",
+    "34: this overlap is already given on line 32",
+    "35: this overlap is already given on line 32",
+  ]
+}
+
+test "an overlap may use both tracks of a crossing, but can't come out of a reversing loop" {
+  text = """
+    station S
+    signal A
+    switch W
+    crossing K
+    buffer P
+    connect P.a A.in
+    connect A.out W.tip
+    connect W.straight K.a1
+    connect K.a2 K.b1
+    connect K.b2 W.branch
+    overlap A W.straight K.a2 K.b2
+    """
+  expect mistakes_in(text).is_empty()
+  expect mistakes_in("{text} W.tip") == ["11: the overlap can't go on to S/W.tip"]
+}
+
+test "a loose end is reported, and no overlap is followed over it" {
+  text = stub_station.replace("connect N1.out W2.straight", "overlap N1 W2.tip")
+  expect mistakes_in(text).map(mistake => copy mistake.cut(';').0)
+    == ["3: Au/W2.straight isn't connected", "4: Au/N1.out isn't connected"]
+}
+
+// Each line follows a train for a while, and then names one more end, which may be any at all.
+test "an overlap is read just if an overrunning train can take it" (seed: u64) {
+  var rng = random.new(seed)
+  text = random_plan_text(seed)
+  plan = parse(text)
+  lies = model.all_lies(plan)
+  for signal in model.pieces_of_kind(plan, "signal") {
+    runs = lies.map(lie => model.overrun(plan, lie, signal))
+    run = runs[rng.below(runs.size)]
+    begun = run[..rng.below(run.size + 1)]
+    ahead = plan.joints[begun.last() else End { piece: signal, side: :signal_out }]
+    ends = plan.joints.keys()
+    near = ends.filter(end => end.piece == ahead.piece)
+    for end in near + [ends[rng.below(ends.size)]] {
+      exits = begun + [end]
+      line = overlap_line(plan, signal, exits)
+      if runs.any(other => other.first_items(exits.size) == exits) {
+        expect overlaps_in("{text}{line}") == [line]
+      } else {
+        expect mistakes_in("{text}{line}")
+          == ["{text.lines().size + 1}: the overlap can't go on to {plan.end_name(end)}"]
+      }
+    }
+  }
 }

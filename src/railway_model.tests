@@ -77,6 +77,20 @@ pub fn all_drives(plan: Plan) -> Set<(PieceId, List<End>)> {
   driven
 }
 
+// A train overruns a signal. Returns the end by which it leaves each piece, until it meets a
+// buffer, a signal that faces it or an end that it has used. It forces a switch that's set against
+// it.
+pub fn overrun(plan: Plan, lie: Lie, signal: PieceId) -> List<End> {
+  var exits = List<End>(), used = Set<End>(), leaving = End { piece: signal, side: :signal_out }
+  loop {
+    entry = plan.joints[leaving]
+    leaving = roll_through(plan, lie, entry) else return exits
+    if entry.side == :signal_in or used.has(entry) or used.has(leaving) { return exits }
+    used.extend([entry, leaving])
+    exits.push(leaving)
+  }
+}
+
 // Returns true if a car that rolls out of `from` runs into one of the `track` pieces. It's stopped
 // by a buffer, by a signal that faces it, and by either of the route's own `signals`.
 pub fn strays_into(plan: Plan, lie: Lie, from: End, track: [PieceId], signals: [PieceId]) -> Bool {

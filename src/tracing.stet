@@ -126,6 +126,37 @@ fn next_passes(plan: Plan, passes: [Pass], ahead: End) -> List<Pass> {
     .filter(next => not passes.any(pass => pass.shares_an_end_with(next)))
 }
 
+// Each overlap leads on from its signal as a path would, over at least one piece.
+pub spec fn has_sound_overlaps(plan: Plan) -> Bool {
+  every overlap in plan.overlaps {
+    is_signal(plan, overlap.signal)
+      and overlap.passes.size > 0
+      and is_run(plan, overlap.signal, overlap.passes)
+  }
+}
+
+spec fn leaves_by(passes: [Pass], exits: [End]) -> Bool {
+  passes.size == exits.size
+    and every i, pass in passes { pass.piece == exits[i].piece and pass.exit == exits[i].side }
+}
+
+// Follows a train from a signal, as it leaves each piece by the next of `exits`. Stops before the
+// first one that it can't go on to.
+pub fn follow(plan: Plan, start: PieceId, exits: [End]) -> List<Pass> {
+  claim result.size <= exits.size and leaves_by(result, exits[..result.size])
+  claim is_run(plan, start, result)
+
+  var passes = List<Pass>()
+  for exit in exits {
+    ahead = plan.across(front_end(start, passes))
+    next = Pass { piece: exit.piece, entry: ahead.side, exit: exit.side }
+    if ahead.side == :signal_in or not next_passes(plan, passes, ahead).has(next) { break }
+    passes.push(next)
+  }
+
+  passes
+}
+
 // Returns every path from a signal, or stops as soon as it has more than `max_paths`. Where two
 // part, the one that goes straight comes first.
 fn paths_from(plan: Plan, start: PieceId) -> List<Path> {
