@@ -30,8 +30,8 @@ pub spec fn share_a_piece(first: Route, second: Route) -> Bool {
 }
 
 pub spec fn disagree_on_a_switch(first: Route, second: Route) -> Bool {
-  any one in first.switches + first.flank.switches {
-    any other in second.switches + second.flank.switches {
+  any one in first.switches + first.flank.switches + first.overlap_switches {
+    any other in second.switches + second.flank.switches + second.overlap_switches {
       one.switch == other.switch and one.position != other.position
     }
   }
@@ -44,7 +44,8 @@ pub spec fn passes_a_signal_of(route: Route, other: Route) -> Bool {
 }
 
 pub spec fn share_track(first: Route, second: Route) -> Bool {
-  share_a_piece(first, second)
+  first.path == second.path
+    or share_a_piece(first, second)
     or passes_a_signal_of(first, second)
     or passes_a_signal_of(second, first)
 }
@@ -58,6 +59,8 @@ fn conflict_between(first: Route, second: Route) -> Conflict? {
   claim (result is not none) == must_conflict(first, second)
   claim (result == :shared_track) == share_track(first, second)
 
+  // Two routes may differ only in their overlaps, and have no piece between their signals.
+  if first.path == second.path { return :shared_track }
   if runs_over(first, second) or runs_over(second, first) { return :shared_track }
   if needs_opposite_setting(first, second) { return :opposite_settings }
   none

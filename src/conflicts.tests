@@ -1,5 +1,6 @@
 import ./layouts { passing_loop, random_plan, small_plan }
 import ./plan { End, PieceId, Plan }
+import ./plan_file
 import ./railway_model as model
 
 // Draws each route's row, with T for shared track and S for opposite settings.
@@ -51,6 +52,23 @@ test "routes that set off toward each other conflict, even with no section betwe
     "P.a West.out, West.in A.in, A.out B.out, B.in East.in, East.out Q.a",
   )
   expect rows(plan) == ["A-East .T", "B-West T."]
+}
+
+test "two routes over one way conflict, even with no section between its signals" {
+  plan = plan_file.parse("""
+    station S
+    signal A B
+    section G H
+    buffer P Q
+    connect P.a A.in
+    connect A.out B.in
+    connect B.out G.a
+    connect G.b H.a
+    connect H.b Q.a
+    overlap B G.b
+    overlap B G.b H.b
+    """)
+  expect rows(plan) == ["A-B .T", "A-B T."]
 }
 
 // Returns the pieces that a train runs through, and both ends of each joint that it runs over.

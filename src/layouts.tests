@@ -2,6 +2,7 @@
 import random
 import ./plan { End, PieceId, Plan }
 import ./plan_file
+import ./railway_model as model
 
 // Makes a plan of one station from its declarations and a list such as "A.out G.a, G.b B.in".
 pub fn small_plan(declarations: [Str], joints: Str) -> Plan {
@@ -55,6 +56,9 @@ pub const stub_station = """
 
   """
 
+// One overlap lets trains cross, and the other is for running through.
+pub const stub_overlaps = "overlap N2 W3.straight Stub.b\noverlap N2 W3.branch W2.tip F.in\n"
+
 pub fn overlap_line(plan: Plan, signal: PieceId, exits: [End]) -> Text {
   "overlap {plan.full_name(signal)} {exits.map(end => plan.end_name(end)).join(" ")}\n"
 }
@@ -91,3 +95,33 @@ pub fn random_plan_text(seed: u64) -> Text {
 }
 
 pub fn random_plan(seed: u64) -> Plan { plan_file.parse(random_plan_text(seed)) }
+
+// Returns up to three different overlaps for each signal, shuffled, as the ends that they leave by.
+pub fn random_overlaps(plan: Plan, seed: u64) -> List<(PieceId, List<End>)> {
+  var rng = random.new(~seed), overlaps = List<(PieceId, List<End>)>()
+  lies = model.all_lies(plan)
+  for signal in model.pieces_of_kind(plan, "signal") {
+    for _ in 0..rng.below(4) {
+      exits = model.overrun(plan, lies[rng.below(lies.size)], signal)
+      if exits.size > 0 {
+        overlaps.push_unique((signal, copy exits[..1 + rng.below(exits.size)]))
+      }
+    }
+  }
+
+  rng.shuffle(edit overlaps)
+  overlaps
+}
+
+// Leaves out each overlap that would need a switch both ways, since that's a mistake.
+pub fn random_plan_with_overlaps(seed: u64) -> Plan {
+  var text = random_plan_text(seed)
+  plan = plan_file.parse(text)
+  for (signal, exits) in random_overlaps(plan, seed) {
+    if model.needed_both_ways(plan, signal, exits) is none {
+      text.add(overlap_line(plan, signal, exits))
+    }
+  }
+
+  plan_file.parse(text)
+}

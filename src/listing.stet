@@ -123,7 +123,7 @@ spec fn stands_in(plan: Plan, id: PieceId, station: Int) -> Bool {
 }
 
 spec fn needs_station(plan: Plan, route: Route, station: Int) -> Bool {
-  (any setting in route.switches + route.flank.switches {
+  (any setting in route.switches + route.flank.switches + route.overlap_switches {
     stands_in(plan, setting.switch, station)
   }) or any signal in route.flank.signals { stands_in(plan, signal, station) }
 }

@@ -104,3 +104,28 @@ pub fn strays_into(plan: Plan, lie: Lie, from: End, track: [PieceId], signals: [
 
   false
 }
+
+// Returns the first switch that an overlap leaves by a leg, where a route to its signal runs over
+// the other leg, or has to turn the switch away from this one.
+pub fn needed_both_ways(plan: Plan, signal: PieceId, exits: [End]) -> PieceId? {
+  legs = exits.filter(end => end.side is :straight | :branch)
+  if legs.is_empty() { return none }
+
+  lies = all_lies(plan)
+  arrivals = all_drives(plan).filter(((_, entered)) => entered[entered.size - 1].piece == signal)
+  for leg in legs {
+    other = End { piece: leg.piece, side: if leg.side == :branch { :straight } else { :branch } }
+    for (start, entered) in arrivals {
+      if entered.has(other) or entered.has(plan.joints[other]) { return leg.piece }
+
+      track = entered[..entered.size - 1].map(end => end.piece)
+      if not track.has(leg.piece)
+          and lies.all(lie => strays_into(plan, lie, leg, track, [start, signal]))
+          and not lies.all(lie => strays_into(plan, lie, other, track, [start, signal])) {
+        return leg.piece
+      }
+    }
+  }
+
+  none
+}

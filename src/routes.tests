@@ -1,5 +1,8 @@
-import ./layouts { passing_loop, random_plan }
+import ./layouts {
+  passing_loop, random_plan, random_plan_with_overlaps, stub_overlaps, stub_station,
+}
 import ./plan { End }
+import ./plan_file
 import ./railway_model as model
 
 test "a route sets the switches that it runs over" {
@@ -21,6 +24,47 @@ test "with a route's settings a train takes that route, however other switches l
     for lie in lies {
       is_set = route.switches.all(setting => lie[setting.switch].name == setting.position.name)
       expect is_set == (model.drive(plan, lie, route.path.start) == entered)
+    }
+  }
+}
+
+test "a way has a route for each overlap, which sets the switches that it meets at the tip" {
+  plan = plan_file.parse("{stub_station}{stub_overlaps}overlap N1 W2.tip")
+  rows = all_routes(plan)[..3].map(route => {
+    ids = [route.path.destination] + route.overlap.map(pass => pass.piece)
+    settings =
+      route.overlap_switches.map(each => "{plan.full_name(each.switch)} {each.position.name}")
+    "{ids.map(id => copy plan.pieces[id].name).join(" ")} | {settings.join(", ")}"
+  })
+
+  expect rows == ["N1 W2 | ", "N2 W3 Stub | Au/W3 straight", "N2 W3 W2 F | Au/W3 branch"]
+}
+
+test "overlaps repeat a route in the order of their lines, and change nothing else" (seed: u64) {
+  plan = random_plan_with_overlaps(seed)
+  var expected = List<Route>()
+  for route in all_routes(random_plan(seed)) {
+    overlaps = plan.overlaps.filter(overlap => overlap.signal == route.path.destination)
+    if overlaps.is_empty() { expected.push(route) }
+    for overlap in overlaps.sorted_by(overlap => overlap.line) {
+      expected.push(Route { ..route, overlap: overlap.passes })
+    }
+  }
+
+  expect all_routes(plan).map(route => Route { ..route, overlap_switches: [] }) == expected
+}
+
+test "an overrunning train stays on the overlap just if its switches are set" (seed: u64) {
+  plan = random_plan_with_overlaps(seed)
+  lies = model.all_lies(plan)
+  for route in all_routes(plan) {
+    expect lies.any(lie => route.settings().all(each => lie[each.switch] == each.position.leg))
+
+    exits = route.overlap.map(pass => End { piece: pass.piece, side: pass.exit })
+    for lie in lies {
+      is_set = route.overlap_switches.all(each => lie[each.switch].name == each.position.name)
+      overrun = model.overrun(plan, lie, route.path.destination)
+      expect is_set == (overrun.first_items(exits.size) == exits)
     }
   }
 }
