@@ -10,7 +10,7 @@ import ./listing { Listing, lists_table }
 import ./plan { PieceId, Plan }
 import ./plan_file { InvalidPlan, Mistake }
 import ./routes { are_all_routes }
-import ./tracing { TooManyPaths, has_too_many_paths, is_path, is_signal, max_paths }
+import ./tracing { TooManyRoutes, has_too_many_routes, is_path, is_signal, max_routes }
 
 // Reads a model railway's track plan, and writes its routes.
 data Options {
@@ -99,7 +99,7 @@ fn report_mistakes(mistakes: [Mistake]) -> u8 {
 }
 
 fn too_many_routes(plan: Plan, signal: PieceId) -> Mistake {
-  fault = "more than {max_paths} routes begin at {plan.full_name(signal)}"
+  fault = "more than {max_routes} routes begin at {plan.full_name(signal)}"
   Mistake {
     line: plan.pieces[signal].line,
     message: "{fault}, so a signal is probably missing or reversed",
@@ -111,7 +111,7 @@ fn main() -> u8 {
   // goes on to be saved, unless that might overwrite it.
   claim after plan_file.parse(_) returned plan {
     has_a_route = any path: tracing.Path { is_signal(plan, path.start) and is_path(plan, path) }
-    if not has_a_route or any id: PieceId { has_too_many_paths(plan, id) } {
+    if not has_a_route or any id: PieceId { has_too_many_routes(plan, id) } {
       result == 1
     } else {
       save called or would_overwrite returned true or would_overwrite failed _
@@ -121,7 +121,7 @@ fn main() -> u8 {
   options = cli.read<Options>("signalbox") catch e { return cli.report(e) }
   text = io.read_text(options.plan.path()) catch e { return report(exit_unreadable, "{e}") }
   plan = plan_file.parse(text) catch InvalidPlan { mistakes } { return report_mistakes(mistakes) }
-  found = routes.all_routes(plan) catch TooManyPaths { signals } {
+  found = routes.all_routes(plan) catch TooManyRoutes { signals } {
     return report_mistakes(signals.map(signal => too_many_routes(plan, signal)))
   }
 

@@ -229,6 +229,15 @@ test "256 routes may begin at a signal, and more than that in a plan" with scena
   })
 }
 
+const too_many_at_a = CommandResult {
+  exit_code: 1,
+  stderr: """
+    line 2: more than 256 routes begin at Feld/A, so a signal is probably missing or reversed
+    signalbox: the plan has 1 mistake, so nothing was written
+
+    """,
+}
+
 test "257 routes from a signal are a mistake, even if they end at two signals" with scenarios {
   with_tool(() => {
     expect run_command("plan --out out").exit_code == 0
@@ -237,16 +246,34 @@ test "257 routes from a signal are a mistake, even if they end at two signals" w
     yard = "switch X\nsignal E\nbuffer Yard\nconnect A.out X.tip\nconnect X.branch E.in\n"
     line = "{loops("X.straight", 8, "B.in")}connect B.out East.a\n"
     write_file("plan", "{feld}{yard}connect E.out Yard.a\n{line}")
-    expect run_command("plan --out out") == CommandResult {
-      exit_code: 1,
-      stderr: """
-        line 2: more than 256 routes begin at Feld/A, so a signal is probably missing or reversed
-        signalbox: the plan has 1 mistake, so nothing was written
-
-        """,
-    }
-
+    expect run_command("plan --out out") == too_many_at_a
     expect results_in("out") == before
+  })
+}
+
+// Trains can run through the loops from A to B, which has this many overlaps.
+fn loops_with_overlaps(loop_count: Int, overlap_count: Int) -> Text {
+  var text = "{feld}{loops("A.out", loop_count, "B.in")}", end: Text = "B.out", exits = ""
+  for n in 1..=overlap_count {
+    exits.add(" G{n}.b")
+    text.add("section G{n}\nconnect {end} G{n}.a\noverlap B{exits}\n")
+    end = "G{n}.b"
+  }
+
+  "{text}connect {end} East.a\n"
+}
+
+test "each of a way's overlaps counts toward the 256" with scenarios {
+  (loop_count, overlap_count) = each((8, 1), (8, 2), (7, 2), (7, 3), (0, 256), (0, 257))
+  with_tool(() => {
+    write_file("plan", loops_with_overlaps(loop_count, overlap_count))
+    result = run_command("plan --out out")
+    if (1 << loop_count) * overlap_count == 256 {
+      expect result.exit_code == 0 and control_file().routes.size == 256
+    } else {
+      expect result == too_many_at_a
+      expect results_in("out") == [none, none, none]
+    }
   })
 }
 

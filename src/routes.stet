@@ -2,7 +2,7 @@
 // may take it.
 import ./flank { Flank, protects }
 import ./plan { Overlap, Pass, PieceId, Plan, Position, Setting, is_consistent, is_kind }
-import ./tracing { Path, has_too_many_paths, is_path, is_signal }
+import ./tracing { Path, has_too_many_routes, is_path, is_signal }
 
 pub data Route {
   path: Path,
@@ -118,7 +118,7 @@ fn routes_along(plan: Plan, path: Path) -> List<Route> {
 }
 
 pub fn all_routes(plan: Plan) -> List<Route> {
-  claim fails == any id: PieceId { has_too_many_paths(plan, id) }
+  claim fails == any id: PieceId { has_too_many_routes(plan, id) }
   claim if succeeds { are_all_routes(plan, result) }
   claim if succeeds {
     every id: PieceId { result.count(route => route.path.start == id) <= 256 }

@@ -4,11 +4,11 @@ part proofs/tracing
 import ./lookahead { can_reach_signal }
 import ./plan { End, Kind, Pass, PieceId, Plan, Side }
 
-// The most paths that may begin at one signal. This limit is the owner's.
-pub const max_paths = 256
+// The most routes that may begin at one signal. This limit is the owner's.
+pub const max_routes = 256
 
 // The signals at which more than that begin, in the order in which they're declared.
-pub data TooManyPaths { signals: List<PieceId> }
+pub data TooManyRoutes { signals: List<PieceId> }
 
 // `passes` has every piece between the two signals, including signals that face the other way.
 pub data Path { start: PieceId, passes: List<Pass>, destination: PieceId }
@@ -82,10 +82,17 @@ spec fn are_paths_from(plan: Plan, start: PieceId, paths: [Path]) -> Bool {
     and every path in paths { path.start == start and is_path(plan, path) }
 }
 
-// It's a signal, and more than 256 different paths begin at it.
-pub spec fn has_too_many_paths(plan: Plan, id: PieceId) -> Bool {
-  is_signal(plan, id)
-    and any paths: List<Path> { paths.size > 256 and are_paths_from(plan, id, paths) }
+// A path gives a route for each overlap at its last signal, or just one if there are none.
+pub spec fn routes_per_path(plan: Plan, path: Path) -> Int {
+  count = plan.overlaps.count(overlap => overlap.signal == path.destination)
+  if count == 0 { 1 } else { count }
+}
+
+// It's a signal, and the different paths that begin at it give more than 256 routes.
+pub spec fn has_too_many_routes(plan: Plan, id: PieceId) -> Bool {
+  is_signal(plan, id) and any paths: List<Path> {
+    are_paths_from(plan, id, paths) and paths.sum(path => routes_per_path(plan, path)) > 256
+  }
 }
 
 // A train never leaves a piece the way it came, never goes from leg to leg, and never comes back
@@ -157,11 +164,11 @@ pub fn follow(plan: Plan, start: PieceId, exits: [End]) -> List<Pass> {
   passes
 }
 
-// Returns every path from a signal, or stops as soon as it has more than `max_paths`. Where two
+// Returns every path from a signal, or stops as soon as it has more than `max_routes`. Where two
 // part, the one that goes straight comes first.
 fn paths_from(plan: Plan, start: PieceId) -> List<Path> {
   claim are_paths_from(plan, start, result)
-  claim result.size > max_paths or every path: Path {
+  claim result.size > max_routes or every path: Path {
     if path.start == start and is_path(plan, path) { result.has(path) }
   }
 
@@ -176,7 +183,7 @@ fn paths_from(plan: Plan, start: PieceId) -> List<Path> {
     if ahead.side == :signal_in {
       proof run_ends(plan, paths, unfinished, Path { start, passes, destination: ahead.piece })
       paths.push(Path { start, passes, destination: ahead.piece })
-      if paths.size > max_paths { break }
+      if paths.size > max_routes { break }
       steps_since_path = 0
       continue
     }
@@ -208,11 +215,17 @@ fn paths_from(plan: Plan, start: PieceId) -> List<Path> {
   paths
 }
 
+fn count_routes(plan: Plan, paths: [Path]) -> Int {
+  claim result == paths.sum(path => routes_per_path(plan, path))
+
+  paths.sum(path => max(1, plan.overlaps.count(overlap => overlap.signal == path.destination)))
+}
+
 // Returns the paths from every signal, in the order in which the signals are declared.
 pub fn all_paths(plan: Plan) -> List<Path> {
-  claim fails == any id: PieceId { has_too_many_paths(plan, id) }
-  claim if fails TooManyPaths { signals } {
-    (every id: PieceId { signals.has(id) == has_too_many_paths(plan, id) })
+  claim fails == any id: PieceId { has_too_many_routes(plan, id) }
+  claim if fails TooManyRoutes { signals } {
+    (every id: PieceId { signals.has(id) == has_too_many_routes(plan, id) })
       and every i in 1..signals.size { Int(signals[i - 1]) < Int(signals[i]) }
   }
 
@@ -222,14 +235,16 @@ pub fn all_paths(plan: Plan) -> List<Path> {
       and (every path: Path {
         if is_signal(plan, path.start) and is_path(plan, path) { result.has(path) }
       })
-      and every id: PieceId { result.count(path => path.start == id) <= 256 }
+      and every id: PieceId {
+        result.filter(path => path.start == id).sum(path => routes_per_path(plan, path)) <= 256
+      }
   }
 
   var paths = List<Path>(), signals = List<PieceId>()
   for id: PieceId, piece in plan.pieces {
     invariant every path in paths { Int(path.start) < id }
     invariant every other: PieceId {
-      signals.has(other) == (Int(other) < id and has_too_many_paths(plan, other))
+      signals.has(other) == (Int(other) < id and has_too_many_routes(plan, other))
     }
 
     invariant every path: Path {
@@ -241,9 +256,9 @@ pub fn all_paths(plan: Plan) -> List<Path> {
     if piece.kind != :signal { continue }
     found = paths_from(plan, id)
     proof counts_the_paths(plan, id, found)
-    if found.size > max_paths { signals.push(id) } else { paths.append(found) }
+    if count_routes(plan, found) > max_routes { signals.push(id) } else { paths.append(found) }
   }
 
-  if not signals.is_empty() { fail TooManyPaths { signals } }
+  if not signals.is_empty() { fail TooManyRoutes { signals } }
   paths
 }

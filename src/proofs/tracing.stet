@@ -107,7 +107,7 @@ proof fn counts_the_paths(plan: Plan, start: PieceId, found: List<Path>) {
     if path.start == start and is_path(plan, path) { found.has(path) }
   }
 
-  claim has_too_many_paths(plan, start) == (found.size > 256)
+  claim has_too_many_routes(plan, start) == (found.sum(path => routes_per_path(plan, path)) > 256)
 
   prove every paths: List<Path> {
     if found.size <= 256 and are_paths_from(plan, start, paths) { paths.size <= found.size }
