@@ -11,7 +11,7 @@ fn described(plan: Plan, flank: Flank) -> List<Text> {
 
 // Describes the protection of the first path of the first signal.
 fn first_flank(plan: Plan) -> List<Text> {
-  described(plan, protect(plan, tracing.all_paths(plan)[0]))
+  described(plan, protect(plan, tracing.all_paths(plan).paths[0]))
 }
 
 // Describes the protection of a path over W.straight, when `joints` go on from W.branch.
@@ -92,7 +92,7 @@ test "a switch can be turned to a leg that leads back in through the route's las
 test "a switch is turned away just when that's what keeps a rolling car out" (seed: u64) {
   plan = random_plan(seed)
   lies = model.all_lies(plan)
-  for path in tracing.all_paths(plan) {
+  for path in tracing.all_paths(plan).paths {
     track = path.passes.map(pass => pass.piece)
     signals = [path.start, path.destination]
 

@@ -9,8 +9,8 @@ import ./conflicts { RouteTable }
 import ./listing { Listing, lists_table }
 import ./plan { PieceId, Plan }
 import ./plan_file { InvalidPlan, Mistake }
-import ./routes { are_all_routes }
-import ./tracing { TooManyRoutes, has_too_many_routes, is_path, is_signal, max_routes }
+import ./routes { Clash, are_all_routes, has_a_clash }
+import ./tracing { has_sound_overlaps, has_too_many_routes, is_path, is_signal, max_routes }
 
 // Reads a model railway's track plan, and writes its routes.
 data Options {
@@ -32,6 +32,7 @@ fn control_path(folder: Path) -> Path { "{folder}/control.json" }
 claim before save(_, table, listing) {
   any plan_file.parse(text) returned plan {
     (any io.read_text(_, _) returned contents { contents == text })
+      and has_sound_overlaps(plan)
       and are_all_routes(plan, table.routes)
       and lists_table(plan, table, listing)
   }
@@ -106,12 +107,20 @@ fn too_many_routes(plan: Plan, signal: PieceId) -> Mistake {
   }
 }
 
+fn needed_both_ways(plan: Plan, clash: Clash) -> Mistake {
+  signal = plan.full_name(clash.overlap.signal)
+  Mistake {
+    line: clash.overlap.line,
+    message: "a route to {signal} would need {plan.full_name(clash.switch)} both ways",
+  }
+}
+
 fn main() -> u8 {
-  // A plan that was read without mistakes is refused if it has no route, or far too many. Any other
-  // goes on to be saved, unless that might overwrite it.
+  // A plan that was read without mistakes is refused if it has no route, far too many, or one that
+  // would need a switch both ways. Any other goes on to be saved, unless that might overwrite it.
   claim after plan_file.parse(_) returned plan {
     has_a_route = any path: tracing.Path { is_signal(plan, path.start) and is_path(plan, path) }
-    if not has_a_route or any id: PieceId { has_too_many_routes(plan, id) } {
+    if not has_a_route or has_a_clash(plan) or any id: PieceId { has_too_many_routes(plan, id) } {
       result == 1
     } else {
       save called or would_overwrite returned true or would_overwrite failed _
@@ -121,8 +130,11 @@ fn main() -> u8 {
   options = cli.read<Options>("signalbox") catch e { return cli.report(e) }
   text = io.read_text(options.plan.path()) catch e { return report(exit_unreadable, "{e}") }
   plan = plan_file.parse(text) catch InvalidPlan { mistakes } { return report_mistakes(mistakes) }
-  found = routes.all_routes(plan) catch TooManyRoutes { signals } {
-    return report_mistakes(signals.map(signal => too_many_routes(plan, signal)))
+  found = routes.all_routes(plan) catch refusal {
+    return report_mistakes(match refusal {
+      :clashes(clashes) => clashes.map(clash => needed_both_ways(plan, clash))
+      :too_many_routes(signals) => signals.map(signal => too_many_routes(plan, signal))
+    })
   }
 
   if found.is_empty() {

@@ -2,7 +2,7 @@
 import json
 import random
 import server/scenarios { CommandResult, check_concurrent, read_file, run_command, write_file }
-import ./layouts { random_plan_text }
+import ./layouts { overlap_line, random_overlaps, random_plan_text }
 import ./listing { NamedSetting }
 import ./railway_model as model
 
@@ -306,6 +306,86 @@ test "a loose end is reported alone, whether there are no routes or too many" wi
   })
 }
 
+fn refusal_for(mistakes: [Text]) -> CommandResult {
+  count = mistakes.size.with_noun("mistake", "mistakes")
+  summary = "signalbox: the plan has {count}, so nothing was written"
+  CommandResult { exit_code: 1, stderr: "{mistakes.join("\n")}\n{summary}\n" }
+}
+
+// The route from A to N turns W2 away, by setting it straight. The next line is the 15th.
+const ring = """
+  station Ring
+  section G1 G2 Back
+  switch W1 W2
+  signal A N
+  buffer West Spur
+  connect West.a A.in
+  connect A.out W1.straight
+  connect W1.tip G1.a
+  connect G1.b N.in
+  connect N.out G2.a
+  connect G2.b W2.tip
+  connect W2.straight Spur.a
+  connect W2.branch Back.a
+  connect Back.b W1.branch
+  """
+
+const both_ways_in_ring = CommandResult {
+  exit_code: 1,
+  stderr: """
+    line 15: a route to Ring/N would need Ring/W2 both ways
+    signalbox: the plan has 1 mistake, so nothing was written
+
+    """,
+}
+
+// The first goes against the route from A, and the second against that from N round to N.
+test "an overlap can't need a switch that a route turns away or sets otherwise" with scenarios {
+  with_tool(() => {
+    expect run_command("plan --out out").exit_code == 0
+    before = results_in("out")
+
+    write_file("plan", "{ring}\noverlap N G2.b {each("W2.branch", "W2.straight")}\n")
+    expect run_command("plan --out out") == both_ways_in_ring
+    expect results_in("out") == before
+  })
+}
+
+test "a switch that's needed both ways is reported alone, even with too many routes"
+    with scenarios {
+  with_tool(() => {
+    crowded = each(loops_both_ways(30), loops_with_overlaps(8, 2))
+    write_file("plan", "{ring}\noverlap N G2.b W2.branch\n{crowded}")
+    expect run_command("plan --out out") == both_ways_in_ring
+  })
+}
+
+test "just the overlaps that need a switch both ways are reported, in order" (seed: u64)
+    with scenarios {
+  var text = random_plan_text(seed), mistakes = List<Text>()
+  plan = plan_file.parse(text)
+  for (signal, exits) in random_overlaps(plan, seed) {
+    text.add(overlap_line(plan, signal, exits))
+    if model.needed_both_ways(plan, signal, exits) is some(switch) {
+      fault = "a route to {plan.full_name(signal)} would need {plan.full_name(switch)} both ways"
+      mistakes.push("line {text.lines().size}: {fault}")
+    }
+  }
+
+  with_tool(() => {
+    write_file("plan", text)
+    result = run_command("plan --out out")
+    if not mistakes.is_empty() {
+      expect result == refusal_for(mistakes)
+      expect results_in("out") == [none, none, none]
+    } else if model.all_drives(plan).is_empty() {
+      expect result == no_routes
+    } else {
+      expect result.exit_code == 0
+    }
+  })
+}
+
 // Returns a station at whose signal A, declared on its second line, just `routes` routes begin. A
 // passing loop doubles their number, a siding with a signal adds one, and one without adds none.
 fn station_with(edit rng: random.Rng, name: Str, routes: Int) -> Text {
@@ -350,9 +430,7 @@ test "just the signals with more than 256 routes are reported, in order" (seed: 
     if mistakes.is_empty() {
       expect result.exit_code == 0 and control_file().routes.size == total
     } else {
-      count = mistakes.size.with_noun("mistake", "mistakes")
-      summary = "signalbox: the plan has {count}, so nothing was written"
-      expect result == CommandResult { exit_code: 1, stderr: "{mistakes.join("\n")}\n{summary}\n" }
+      expect result == refusal_for(mistakes)
       expect results_in("out") == [none, none, none]
     }
   })

@@ -1,8 +1,9 @@
 // A route is a path and an overlap, together with every switch that has to be set before a train
 // may take it.
 import ./flank { Flank, protects }
-import ./plan { Overlap, Pass, PieceId, Plan, Position, Setting, is_consistent, is_kind }
-import ./tracing { Path, has_too_many_routes, is_path, is_signal }
+import ./plan { End, Overlap, Pass, PieceId, Plan, Position, Setting, is_consistent, is_kind }
+import ./stray_cars { rolls_in }
+import ./tracing { Path, has_sound_overlaps, has_too_many_routes, is_path, is_signal }
 
 pub data Route {
   path: Path,
@@ -12,6 +13,13 @@ pub data Route {
   // those that an overrunning train meets at the tip, in order
   overlap_switches: List<Setting> = [],
 }
+
+// An overlap needs `switch` one way, and a route to its signal needs it the other way.
+pub data Clash { overlap: Overlap, switch: PieceId }
+
+pub type Refusal =
+  | clashes(List<Clash>)            // one for each such overlap, in the order of their lines
+  | too_many_routes(List<PieceId>)  // the signals, in the order in which they're declared
 
 // Returns all that the route asks of the switches: on its path, beside it and beyond it.
 pub fn Route.settings(self) -> List<Setting> { @switches + @flank.switches + @overlap_switches }
@@ -73,7 +81,7 @@ pub spec fn is_route(plan: Plan, route: Route) -> Bool {
     and protects(plan, route.path, route.flank)
     and is_overlap_at(plan, route.path.destination, route.overlap)
     and sets_its_overlap(route)
-    and is_consistent(route.switches + route.flank.switches)
+    and is_consistent(route.switches + route.flank.switches + route.overlap_switches)
 }
 
 // There's a route for every way from a signal to the next with each overlap there, and only one.
@@ -89,6 +97,32 @@ pub spec fn are_all_routes(plan: Plan, routes: [Route]) -> Bool {
         }
       }
     }
+}
+
+// A route along the path runs over this leg of the switch, or turns the switch away from the other.
+pub spec fn needs_setting(plan: Plan, path: Path, setting: Setting) -> Bool {
+  leg = End { piece: setting.switch, side: setting.position.leg }
+  other = End { piece: setting.switch, side: if leg.side == :branch { :straight } else { :branch } }
+  (any pass in path.passes {
+    pass.piece == leg.piece and (pass.entry == leg.side or pass.exit == leg.side)
+  }) or (rolls_in(plan, path, other) and not rolls_in(plan, path, leg))
+}
+
+// The overlap meets a switch at its tip, and takes the leg that a route along the path rules out.
+pub spec fn clashes_with(plan: Plan, overlap: Overlap, path: Path) -> Bool {
+  path.destination == overlap.signal and any pass in overlap.passes {
+    other: Position = if pass.exit == :branch { :straight } else { :branch }
+    pass.entry == :tip
+      and needs_setting(plan, path, Setting { switch: pass.piece, position: other })
+  }
+}
+
+pub spec fn has_a_clash(plan: Plan) -> Bool {
+  any path: Path {
+    is_signal(plan, path.start)
+      and is_path(plan, path)
+      and any overlap in plan.overlaps { clashes_with(plan, overlap, path) }
+  }
 }
 
 // Returns the route as it is without an overlap.
@@ -117,12 +151,37 @@ fn routes_along(plan: Plan, path: Path) -> List<Route> {
   })
 }
 
+// Names the first switch of each overlap that a route along one of the paths needs the other way.
+fn find_clashes(plan: Plan, paths: [Path]) -> List<Clash> {
+  proved require every path in paths { is_signal(plan, path.start) and is_path(plan, path) }
+
+  // Has each signal with every setting of a route that ends there.
+  var needed = Set<(PieceId, Setting)>()
+  for path in paths {
+    if not plan.overlaps.any(overlap => overlap.signal == path.destination) { continue }
+    for setting in route_along(plan, path).settings() { needed.add((path.destination, setting)) }
+  }
+
+  plan.overlaps.filter_map(overlap => {
+    setting = try overlap_settings(overlap).first_where(each => {
+      needed.has((overlap.signal, Setting { ..each, position: each.position.opposite() }))
+    })
+
+    Clash { overlap, switch: setting.switch }
+  })
+}
+
 pub fn all_routes(plan: Plan) -> List<Route> {
-  claim fails == any id: PieceId { has_too_many_routes(plan, id) }
+  proved require has_sound_overlaps(plan)
+  claim fails == (has_a_clash(plan) or any id: PieceId { has_too_many_routes(plan, id) })
   claim if succeeds { are_all_routes(plan, result) }
   claim if succeeds {
     every id: PieceId { result.count(route => route.path.start == id) <= 256 }
   }
 
-  tracing.all_paths(plan).flat_map(path => routes_along(plan, path))
+  traced = tracing.all_paths(plan)
+  clashes = find_clashes(plan, traced.paths)
+  if not clashes.is_empty() { fail Refusal.clashes(clashes) }
+  if not traced.crowded.is_empty() { fail Refusal.too_many_routes(traced.crowded) }
+  traced.paths.flat_map(path => routes_along(plan, path))
 }

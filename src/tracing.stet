@@ -7,11 +7,14 @@ import ./plan { End, Kind, Pass, PieceId, Plan, Side }
 // The most routes that may begin at one signal. This limit is the owner's.
 pub const max_routes = 256
 
-// The signals at which more than that begin, in the order in which they're declared.
-pub data TooManyRoutes { signals: List<PieceId> }
-
 // `passes` has every piece between the two signals, including signals that face the other way.
 pub data Path { start: PieceId, passes: List<Pass>, destination: PieceId }
+
+// Both lists are in the order in which the signals are declared.
+pub data Traced {
+  paths: List<Path>,       // from each signal that has no more than `max_routes` of them
+  crowded: List<PieceId>,  // the signals at which too many routes begin
+}
 
 // Returns true if the path passes this piece, or begins or ends at it.
 pub fn Path.includes(self, piece: PieceId) -> Bool {
@@ -221,44 +224,37 @@ fn count_routes(plan: Plan, paths: [Path]) -> Int {
   paths.sum(path => max(1, plan.overlaps.count(overlap => overlap.signal == path.destination)))
 }
 
-// Returns the paths from every signal, in the order in which the signals are declared.
-pub fn all_paths(plan: Plan) -> List<Path> {
-  claim fails == any id: PieceId { has_too_many_routes(plan, id) }
-  claim if fails TooManyRoutes { signals } {
-    (every id: PieceId { signals.has(id) == has_too_many_routes(plan, id) })
-      and every i in 1..signals.size { Int(signals[i - 1]) < Int(signals[i]) }
+pub fn all_paths(plan: Plan) -> Traced {
+  claim every id: PieceId { result.crowded.has(id) == has_too_many_routes(plan, id) }
+  claim every i in 1..result.crowded.size { Int(result.crowded[i - 1]) < Int(result.crowded[i]) }
+
+  claim result.paths.all_distinct(path => path)
+  claim every path in result.paths { is_path(plan, path) and is_signal(plan, path.start) }
+  claim every path: Path {
+    if is_signal(plan, path.start) and is_path(plan, path) {
+      result.paths.has(path) or result.crowded.has(path.start)
+    }
   }
 
-  claim if succeeds {
-    result.all_distinct(path => path)
-      and (every path in result { is_path(plan, path) and is_signal(plan, path.start) })
-      and (every path: Path {
-        if is_signal(plan, path.start) and is_path(plan, path) { result.has(path) }
-      })
-      and every id: PieceId {
-        result.filter(path => path.start == id).sum(path => routes_per_path(plan, path)) <= 256
-      }
-  }
-
-  var paths = List<Path>(), signals = List<PieceId>()
+  var paths = List<Path>(), crowded = List<PieceId>()
   for id: PieceId, piece in plan.pieces {
     invariant every path in paths { Int(path.start) < id }
     invariant every other: PieceId {
-      signals.has(other) == (Int(other) < id and has_too_many_routes(plan, other))
+      crowded.has(other) == (Int(other) < id and has_too_many_routes(plan, other))
     }
 
     invariant every path: Path {
       if Int(path.start) < id and is_signal(plan, path.start) and is_path(plan, path) {
-        paths.has(path) or signals.has(path.start)
+        paths.has(path) or crowded.has(path.start)
       }
     }
 
     if piece.kind != :signal { continue }
     found = paths_from(plan, id)
     proof counts_the_paths(plan, id, found)
-    if count_routes(plan, found) > max_routes { signals.push(id) } else { paths.append(found) }
+    if count_routes(plan, found) > max_routes { crowded.push(id) }
+    if found.size <= max_routes { paths.append(found) }
   }
 
-  if not signals.is_empty() { fail TooManyRoutes { signals } }
-  paths
+  Traced { paths, crowded }
 }

@@ -7,7 +7,7 @@ fn spelled(plan: Plan, path: Path) -> Text {
   ids.map(id => copy plan.pieces[id].name).join(" ")
 }
 
-fn traced(plan: Plan) -> List<Text> { all_paths(plan).map(path => spelled(plan, path)) }
+fn traced(plan: Plan) -> List<Text> { all_paths(plan).paths.map(path => spelled(plan, path)) }
 
 test "a path passes signals that face away, and a way that ends at a buffer isn't one" {
   expect traced(passing_loop())
@@ -129,7 +129,7 @@ test "looking ahead sees through every dead end" (seed: u64) {
 test "the paths are just the ones that a train can drive, however the switches lie" (seed: u64) {
   plan = random_plan(seed)
   driven = model.all_drives(plan)
-  found = all_paths(plan).map(path => {
+  found = all_paths(plan).paths.map(path => {
     entered = path.passes.map(pass => End { piece: pass.piece, side: pass.entry })
     (path.start, entered + [End { piece: path.destination, side: :signal_in }])
   })
