@@ -5,6 +5,7 @@ import ./listing { Listing }
 
 table mark(conflict: Conflict?) -> Str {
   some(:shared_track)      => "track"
+  some(:overlap)           => "overlap"
   some(:opposite_settings) => "switch"
   none                     => ""
 }
@@ -12,6 +13,7 @@ table mark(conflict: Conflict?) -> Str {
 spec fn is_mark(text: Str, conflict: Conflict?) -> Bool {
   match conflict {
     some(:shared_track) => text == "track"
+    some(:overlap) => text == "overlap"
     some(:opposite_settings) => text == "switch"
     none => text == ""
   }

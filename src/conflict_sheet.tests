@@ -1,5 +1,6 @@
-import ./layouts { random_plan, small_plan }
+import ./layouts { random_plan_with_overlaps, small_plan, stub_station }
 import ./plan { Plan }
+import ./plan_file
 import ./routes
 
 fn sheet_and_listing(plan: Plan) -> (List<List<Text>>, Listing) {
@@ -21,8 +22,13 @@ test "a cell says why its two routes conflict" {
     == ["route,from,to,1,2", "1,S/A,S/B,,switch", "2,S/C,S/D,switch,"]
 }
 
+test "a cell says overlap, unless its routes share track too" {
+  sheet = sheet_and_listing(plan_file.parse("{stub_station}overlap N1 W2.tip")).0
+  expect sheet[1].join(",") == "1,Au/A,Au/N1,,track,track,overlap,,overlap"
+}
+
 test "the sheet reads the same both ways, and agrees with the control file" (seed: u64) {
-  (sheet, listing) = sheet_and_listing(random_plan(seed))
+  (sheet, listing) = sheet_and_listing(random_plan_with_overlaps(seed))
   expect sheet.size == listing.routes.size + 1
   for route in listing.routes {
     row = sheet[route.number]

@@ -6,12 +6,18 @@ import ./routes { Route, is_route }
 import ./stray_cars { rolls_in, runs_through }
 import ./tracing { Path, end_ahead, is_path }
 
-pub type Conflict = shared_track | opposite_settings
+pub type Conflict = shared_track | overlap | opposite_settings
 
 // The other's signals count too. Two routes that run head-on between signals with no section
 // declared between them share nothing else.
 fn runs_over(route: Route, other: Route) -> Bool {
   route.path.passes.any(pass => other.path.includes(pass.piece))
+}
+
+// A route that goes on from the overlap's own signal may use it, so that a train can run through.
+fn fouls_overlap(route: Route, other: Route) -> Bool {
+  route.path.start != other.path.destination
+    and other.overlap.any(pass => route.path.includes(pass.piece))
 }
 
 fn needs_opposite_setting(route: Route, other: Route) -> Bool {
@@ -50,18 +56,37 @@ pub spec fn share_track(first: Route, second: Route) -> Bool {
     or passes_a_signal_of(second, first)
 }
 
+// The route passes, begins at or ends at a piece of the other's overlap, and doesn't begin at that
+// overlap's signal.
+pub spec fn touches_overlap_of(route: Route, other: Route) -> Bool {
+  route.path.start != other.path.destination and any held in other.overlap {
+    held.piece == route.path.start
+      or held.piece == route.path.destination
+      or runs_through(route.path, held.piece)
+  }
+}
+
+pub spec fn meet_on_an_overlap(first: Route, second: Route) -> Bool {
+  touches_overlap_of(first, second) or touches_overlap_of(second, first)
+}
+
 pub spec fn must_conflict(first: Route, second: Route) -> Bool {
-  share_track(first, second) or disagree_on_a_switch(first, second)
+  share_track(first, second)
+    or meet_on_an_overlap(first, second)
+    or disagree_on_a_switch(first, second)
 }
 
 // Returns why two routes can't be set at the same time, or none if they can.
 fn conflict_between(first: Route, second: Route) -> Conflict? {
   claim (result is not none) == must_conflict(first, second)
   claim (result == :shared_track) == share_track(first, second)
+  claim (result == :overlap)
+    == (meet_on_an_overlap(first, second) and not share_track(first, second))
 
   // Two routes may differ only in their overlaps, and have no piece between their signals.
   if first.path == second.path { return :shared_track }
   if runs_over(first, second) or runs_over(second, first) { return :shared_track }
+  if fouls_overlap(first, second) or fouls_overlap(second, first) { return :overlap }
   if needs_opposite_setting(first, second) { return :opposite_settings }
   none
 }
@@ -81,6 +106,15 @@ pub type RouteTable { pub readonly routes: List<Route>, pub readonly cells: List
     every column in 0..@routes.size {
       (@cells[row][column] == :shared_track)
         == (row != column and share_track(@routes[row], @routes[column]))
+    }
+  }
+  // Otherwise it's an overlap, whenever one is in the way.
+  claim every row in 0..@routes.size {
+    every column in 0..@routes.size {
+      (@cells[row][column] == :overlap)
+        == (row != column
+          and meet_on_an_overlap(@routes[row], @routes[column])
+          and not share_track(@routes[row], @routes[column]))
     }
   }
   // The table reads the same in both directions.

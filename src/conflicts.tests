@@ -1,15 +1,18 @@
-import ./layouts { passing_loop, random_plan, small_plan }
-import ./plan { End, PieceId, Plan }
+import ./layouts {
+  passing_loop, random_plan, random_plan_with_overlaps, small_plan, stub_overlaps, stub_station,
+}
+import ./plan { End, PieceId, Plan, Side }
 import ./plan_file
 import ./railway_model as model
 
-// Draws each route's row, with T for shared track and S for opposite settings.
+// Draws each route's row, with T for shared track, O for an overlap and S for opposite settings.
 fn rows(plan: Plan) -> List<Text> {
   table = RouteTable(routes.all_routes(plan))
   List.filled_by(table.routes.size, row => {
     path = table.routes[row].path
     marks = table.cells[row].map(conflict => match conflict {
       some(:shared_track) => "T"
+      some(:overlap) => "O"
       some(:opposite_settings) => "S"
       none => "."
     })
@@ -71,6 +74,32 @@ test "two routes over one way conflict, even with no section between its signals
   expect rows(plan) == ["A-B .T", "A-B T."]
 }
 
+// With the stub, a train can come in from F or leave from N1 meanwhile, but none can run through.
+test "one overlap lets trains cross, and the other lets a train run through" {
+  expect rows(plan_file.parse("{stub_station}{stub_overlaps}"))[1..3]
+    == ["A-N2 T.T.T.S", "A-N2 TT.OTO."]
+}
+
+//     West - A> - B> - G - <C - <D - East
+test "a signal that an overlap passes from behind is held too, but overlaps may share track" {
+  text = """
+    station S
+    signal A B C D
+    section G
+    buffer West East
+    connect West.a A.in
+    connect A.out B.in
+    connect B.out G.a
+    connect G.b C.out
+    connect C.in D.out
+    connect D.in East.a
+    overlap C G.a
+    overlap B G.b
+    """
+  expect rows(plan_file.parse(text)) == ["A-B ..", "D-C .."]
+  expect rows(plan_file.parse("{text} C.in")) == ["A-B .O", "D-C O."]
+}
+
 // Returns the pieces that a train runs through, and both ends of each joint that it runs over.
 fn footprint(plan: Plan, route: Route) -> (Set<PieceId>, Set<End>) {
   lie = Map.of(route.switches, setting => (setting.switch, setting.position.leg))
@@ -98,8 +127,49 @@ test "two routes are allowed just if both can be set, and the trains never meet"
   }
 }
 
+// Returns true if the first train is anywhere that the second may slide to, unless it's that train
+// going on. Each is driven with its own settings, and with any other switch straight.
+fn is_in_the_way(plan: Plan, route: Route, other: Route) -> Bool {
+  var lie = Map.of(model.pieces_of_kind(plan, "switch"), id => (id, Side.straight))
+  for setting in other.overlap_switches { lie[setting.switch] = setting.position.leg }
+  slide = model.overrun(plan, lie, other.path.destination)
+
+  var occupied = footprint(plan, route).0
+  occupied.extend([route.path.start, route.path.destination])
+  route.path.start != other.path.destination
+    and slide[..other.overlap.size].any(end => occupied.has(end.piece))
+}
+
+test "with overlaps too, each cell has the first reason that the trains give it" (seed: u64) {
+  plan = random_plan_with_overlaps(seed)
+  table = RouteTable(routes.all_routes(plan))
+  lies = model.all_lies(plan)
+  footprints = table.routes.map(route => footprint(plan, route))
+  for row, first in table.routes {
+    for column, second in table.routes {
+      (ours, theirs) = (footprints[row], footprints[column])
+      needed = [first, second].flat_map(
+        each => each.switches + each.flank.switches + each.overlap_switches
+      )
+      expected: Conflict? = if row == column {
+        none
+      } else if ours.0.has_any(theirs.0) or ours.1.has_any(theirs.1) {
+        :shared_track
+      } else if is_in_the_way(plan, first, second) or is_in_the_way(plan, second, first) {
+        :overlap
+      } else if lies.any(lie => needed.all(each => lie[each.switch] == each.position.leg)) {
+        none
+      } else {
+        :opposite_settings
+      }
+
+      expect table.cells[row][column] == expected
+    }
+  }
+}
+
 test "no route can be set from a signal that another route needs at stop" (seed: u64) {
-  table = RouteTable(routes.all_routes(random_plan(seed)))
+  table = RouteTable(routes.all_routes(random_plan_with_overlaps(seed)))
   for row, route in table.routes {
     for column, other in table.routes {
       if route.flank.signals.has(other.path.start) { expect table.cells[row][column] is not none }
