@@ -12,6 +12,14 @@ spec fn settings_text(settings: [NamedSetting]) -> [u8] {
   "<td>".bytes + settings.flat_map(setting => setting_text(setting)) + "</td>"
 }
 
+// The overlap's track has a line of its own, above its settings.
+spec fn overlap_text(route: Entry) -> [u8] {
+  opaque
+  settings = route.overlap_switches.flat_map(setting => setting_text(setting))
+  if route.overlap.size == 0 { return "<td>".bytes + settings + "</td>" }
+  "<td><div>".bytes + route.overlap.join(", ").html_escaped() + "</div>" + settings + "</td>"
+}
+
 spec fn plain_text(text: [u8]) -> [u8] {
   opaque
   "<td>".bytes + text.html_escaped() + "</td>"
@@ -19,8 +27,8 @@ spec fn plain_text(text: [u8]) -> [u8] {
 
 spec fn headings_text() -> [u8] {
   opaque
-  "<th>Route</th><th>From</th><th>To</th><th>Over</th><th>Set</th><th>Turn away</th>".bytes
-    + "<th>Keep at stop</th><th>No protection from</th><th>Locks out</th>"
+  "<th>Route</th><th>From</th><th>To</th><th>Over</th><th>Set</th><th>Overlap</th>".bytes
+    + "<th>Turn away</th><th>Keep at stop</th><th>No protection from</th><th>Locks out</th>"
 }
 
 // A row has every field of the control file's route, in the order of those headings.
@@ -33,6 +41,7 @@ spec fn row_text(route: Entry) -> [u8] {
     + plain_text(route.to)
     + plain_text(route.track.join(", "))
     + settings_text(route.switches)
+    + overlap_text(route)
     + settings_text(route.flank_switches)
     + plain_text(route.signals_at_stop.join(", "))
     + plain_text(route.unprotected_from.join(", "))

@@ -20,12 +20,25 @@ fn setting_line(setting: NamedSetting) -> Html {
   "<div>{setting.switch} <b>{setting.position.name}</b></div>"
 }
 
-fn settings_cell(settings: [NamedSetting]) -> Html {
-  claim result.text() == settings_text(settings)
+fn setting_lines(settings: [NamedSetting]) -> Html {
+  claim result.text() == settings.flat_map(setting => setting_text(setting))
 
   lines = settings.map(setting => setting_line(setting))
   proof flat_map_same(lines, line => line.text().bytes, settings, setting => setting_text(setting))
-  "<td>{joined(lines)}</td>"
+  joined(lines)
+}
+
+fn settings_cell(settings: [NamedSetting]) -> Html {
+  claim result.text() == settings_text(settings)
+
+  "<td>{setting_lines(settings)}</td>"
+}
+
+fn overlap_cell(route: Entry) -> Html {
+  claim result.text() == overlap_text(route)
+
+  track: Html = if route.overlap.is_empty() { "" } else { "<div>{route.overlap.join(", ")}</div>" }
+  "<td>{track}{setting_lines(route.overlap_switches)}</td>"
 }
 
 fn plain_cell(text: Str) -> Html {
@@ -48,6 +61,7 @@ fn route_row(route: Entry) -> Html {
     plain_cell(route.to),
     plain_cell(route.track.join(", ")),
     settings_cell(route.switches),
+    overlap_cell(route),
     settings_cell(route.flank_switches),
     plain_cell(route.signals_at_stop.join(", ")),
     plain_cell(route.unprotected_from.join(", ")),
@@ -60,7 +74,7 @@ fn heading_cells() -> Html {
   claim result.text() == headings_text()
 
   route: Html = "<th>Route</th><th>From</th><th>To</th><th>Over</th>"
-  settings: Html = "<th>Set</th><th>Turn away</th><th>Keep at stop</th>"
+  settings: Html = "<th>Set</th><th>Overlap</th><th>Turn away</th><th>Keep at stop</th>"
   "{route}{settings}<th>No protection from</th><th>Locks out</th>"
 }
 

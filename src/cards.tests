@@ -1,6 +1,6 @@
 import json
 import ./conflicts { RouteTable }
-import ./layouts { random_plan }
+import ./layouts { random_plan_with_overlaps, two_junctions }
 import ./plan { Plan }
 import ./plan_file
 import ./routes
@@ -33,24 +33,25 @@ fn rows_in(html: Str) -> List<List<Text>> {
   rows.filter(cells => not cells.is_empty())
 }
 
+// Returns the names or the settings in one of a route's lists.
+fn items_in(route: json.Node, key: Str) -> List<Text> {
+  route.at(key).items().map(item => {
+    if key.ends_with("switches") {
+      "{item.at("switch").text()} {item.at("position").text()}"
+    } else {
+      copy item.text()
+    }
+  })
+}
+
 // Returns the row that a card should have for one of the control file's routes.
 fn row_for(route: json.Node) -> List<Text> {
   var cells: List<Text> = ["{route.at("number").int()}"]
   for key in ["from", "to"] { cells.push(route.at(key).text()) }
-  for key in ["track", "switches", "flank_switches", "signals_at_stop", "unprotected_from"] {
-    var items = List<Text>()
-    for item in route.at(key).items() {
-      is_setting = key.ends_with("switches")
-      items.push(
-        if is_setting {
-          "{item.at("switch").text()} {item.at("position").text()}"
-        } else {
-          item.text()
-        }
-      )
-    }
-
-    cells.push(items.join(", "))
+  for key in ["track", "switches"] { cells.push(items_in(route, key).join(", ")) }
+  cells.push((items_in(route, "overlap") + items_in(route, "overlap_switches")).join(", "))
+  for key in ["flank_switches", "signals_at_stop", "unprotected_from"] {
+    cells.push(items_in(route, key).join(", "))
   }
 
   cells.push(route.at("locks_out").items().map(number => "{number.int()}").join(", "))
@@ -58,7 +59,7 @@ fn row_for(route: json.Node) -> List<Text> {
 }
 
 test "each card has the control file's settings for every route that concerns it" (seed: u64) {
-  listing = listing_of(random_plan(seed))
+  listing = listing_of(random_plan_with_overlaps(seed))
   control = json.parse(listing.control_file())
   rows = control.at("routes").items().map(route => row_for(route))
 
@@ -68,20 +69,27 @@ test "each card has the control file's settings for every route that concerns it
     expect cards[index].contains("Edition <b>{control.at("edition").text()}</b>")
 
     own = rows.filter(row => row[1].starts_with(station))
-    others = rows.filter(row => not own.has(row) and row[4..7].any(cell => cell.contains(station)))
+    needs = ["switches", "overlap_switches", "flank_switches", "signals_at_stop"]
+    others = control.at("routes")
+      .items()
+      .filter(
+        route => needs.any(key => items_in(route, key).any(item => item.starts_with(station)))
+      )
+      .map(route => row_for(route))
+      .filter(row => not own.has(row))
     expect tables_in(cards[index])[..2].map(table => rows_in(table)) == [own, others]
   }
 }
 
 test "each number on a card has one row there, with the control file's signals" (seed: u64) {
-  listing = listing_of(random_plan(seed))
+  listing = listing_of(random_plan_with_overlaps(seed))
   signals =
     json.parse(listing.control_file()).at("routes").items().map(route => copy row_for(route)[..3])
   for card in elements(render(listing).text(), "section") {
     [own, others, third] = tables_in(card) else panic("a card has three tables")
     full_rows = rows_in(own) + rows_in(others)
     shown = full_rows.map(row => copy row[0])
-    locked_out = full_rows.flat_map(row => row[8].split_text(", ").map(number => copy number))
+    locked_out = full_rows.flat_map(row => row[9].split_text(", ").map(number => copy number))
     expect rows_in(third) == signals.filter(row => locked_out.has(row[0]) and not shown.has(row[0]))
     expect third.contains("<p>None.</p>") == rows_in(third).is_empty()
 
@@ -128,8 +136,19 @@ const junction = """
 
 test "a route is also on the card of the station whose switch it turns away" {
   cards = elements(render(listing_of(plan_file.parse(junction))).text(), "section")
-  row: List<Text> = ["1", "Alt/A", "Alt/B", "Alt/W", "Alt/W straight", "Süd/W straight", "", "", ""]
+  row: List<Text> = [
+    "1", "Alt/A", "Alt/B", "Alt/W", "Alt/W straight", "", "Süd/W straight", "", "", "",
+  ]
   expect cards.map(card => rows_in(card)) == [[row], [row]]
   expect cards.all(card => card.ends_with("these lock out</h2>\n<p>None.</p>\n"))
   expect cards.map(card => elements(card, "h1")[0]) == ["&lt;Alt&gt; &amp; Neu (Alt)", "Süd"]
+}
+
+test "a route is also on the card of the station whose switch it sets for its overlap" {
+  cards = elements(render(listing_of(plan_file.parse(two_junctions))).text(), "section")
+  for table in [tables_in(cards[0])[0], tables_in(cards[1])[1]] {
+    expect elements(table, "th")[4..7] == ["Set", "Overlap", "Turn away"]
+    expect rows_in(table)[0][..6]
+      == ["1", "Nord/A1", "Nord/N1", "Nord/G1", "", "Nord/W1, Ost/W2, Ost/W2 straight"]
+  }
 }

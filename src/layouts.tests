@@ -59,6 +59,34 @@ pub const stub_station = """
 // One overlap lets trains cross, and the other is for running through.
 pub const stub_overlaps = "overlap N2 W3.straight Stub.b\noverlap N2 W3.branch W2.tip F.in\n"
 
+// Two lines join at Nord/W1, and part again at Ost/W2. Both overlaps lead over those switches.
+pub const two_junctions = """
+  station Nord
+  overlap N1 W1.tip Ost/W2.straight
+  overlap N2 W1.tip Ost/W2.straight
+  section G1 G2
+  switch W1
+  signal A1 A2 N1 N2
+  buffer B1 B2
+  connect B1.a A1.in
+  connect A1.out G1.a
+  connect G1.b N1.in
+  connect N1.out W1.straight
+  connect B2.a A2.in
+  connect A2.out G2.a
+  connect G2.b N2.in
+  connect N2.out W1.branch
+  station Ost
+  switch W2
+  signal Z1 Z2
+  buffer B1 B2
+  connect Nord/W1.tip W2.tip
+  connect W2.straight Z1.in
+  connect Z1.out B1.a
+  connect W2.branch Z2.in
+  connect Z2.out B2.a
+  """
+
 pub fn overlap_line(plan: Plan, signal: PieceId, exits: [End]) -> Text {
   "overlap {plan.full_name(signal)} {exits.map(end => plan.end_name(end)).join(" ")}\n"
 }

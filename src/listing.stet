@@ -3,7 +3,7 @@ import codec
 import json { Json }
 import sha256
 import ./conflicts { RouteTable }
-import ./plan { PieceId, Plan, Position, Setting, StationId, is_kind, name_of }
+import ./plan { Pass, PieceId, Plan, Position, Setting, StationId, is_kind, name_of }
 import ./routes { Route, is_route }
 
 pub data NamedSetting { switch: Text, position: Position }
@@ -18,6 +18,8 @@ pub data Entry {
   signals_at_stop: List<Text>,
   unprotected_from: List<Text>,
   locks_out: List<Int>,
+  overlap: List<Text>,
+  overlap_switches: List<NamedSetting>,
 }
 
 // The numbers of the routes on a station's card.
@@ -41,6 +43,12 @@ pub fn Listing.route(self, number: Int) -> read Entry { @routes[number - 1] }
 
 fn names(plan: Plan, pieces: [PieceId]) -> List<Text> { pieces.map(id => plan.full_name(id)) }
 
+fn track_names(plan: Plan, passes: [Pass]) -> List<Text> {
+  claim lists_pieces(plan, result, track_of(plan, passes))
+
+  names(plan, passes.map(pass => pass.piece).filter(id => plan.pieces[id].kind != :signal))
+}
+
 fn named_settings(plan: Plan, settings: [Setting]) -> List<NamedSetting> {
   settings.map(each => NamedSetting {
     switch: plan.full_name(each.switch),
@@ -61,8 +69,8 @@ spec fn lists_pieces(plan: Plan, listed: [Text], pieces: [PieceId]) -> Bool {
 }
 
 // The sections, switches and crossings that the train passes, in order.
-spec fn track_of(plan: Plan, route: Route) -> [PieceId] {
-  route.path.passes.map(pass => pass.piece).filter(id => not is_kind(plan, id, :signal))
+spec fn track_of(plan: Plan, passes: [Pass]) -> [PieceId] {
+  passes.map(pass => pass.piece).filter(id => not is_kind(plan, id, :signal))
 }
 
 // Each is the number of one of `count` routes, and they're in ascending order.
@@ -84,29 +92,32 @@ pub spec fn lists_route(plan: Plan, table: RouteTable, row: Int, entry: Entry) -
   entry.number == row + 1
     and entry.from.bytes == name_of(plan, route.path.start)
     and entry.to.bytes == name_of(plan, route.path.destination)
-    and lists_pieces(plan, entry.track, track_of(plan, route))
+    and lists_pieces(plan, entry.track, track_of(plan, route.path.passes))
     and lists_settings(plan, entry.switches, route.switches)
     and lists_settings(plan, entry.flank_switches, route.flank.switches)
     and lists_pieces(plan, entry.signals_at_stop, route.flank.signals)
     and lists_pieces(plan, entry.unprotected_from, route.flank.unprotected_from)
     and lists_conflicts(table, row, entry.locks_out)
+    and lists_pieces(plan, entry.overlap, track_of(plan, route.overlap))
+    and lists_settings(plan, entry.overlap_switches, route.overlap_switches)
 }
 
 fn entry(plan: Plan, table: RouteTable, row: Int) -> Entry {
   claim lists_route(plan, table, row, result)
 
   route = table.routes[row]
-  passed = route.path.passes.map(pass => pass.piece)
   Entry {
     number: route_number(row),
     from: plan.full_name(route.path.start),
     to: plan.full_name(route.path.destination),
-    track: names(plan, passed.filter(id => plan.pieces[id].kind != :signal)),
+    track: track_names(plan, route.path.passes),
     switches: named_settings(plan, route.switches),
     flank_switches: named_settings(plan, route.flank.switches),
     signals_at_stop: names(plan, route.flank.signals),
     unprotected_from: names(plan, route.flank.unprotected_from),
     locks_out: table.locked_out_by(row).map(column => route_number(column)),
+    overlap: track_names(plan, route.overlap),
+    overlap_switches: named_settings(plan, route.overlap_switches),
   }
 }
 

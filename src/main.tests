@@ -1,8 +1,12 @@
 // These tests run the real main on a simulated machine.
+import codec
 import json
 import random
+import sha256
 import server/scenarios { CommandResult, check_concurrent, read_file, run_command, write_file }
-import ./layouts { overlap_line, random_overlaps, random_plan_text }
+import ./layouts {
+  overlap_line, random_overlaps, random_plan_text, stub_overlaps, stub_station, two_junctions,
+}
 import ./listing { NamedSetting }
 import ./railway_model as model
 
@@ -64,12 +68,36 @@ test "the control file has the example's routes" with scenarios {
   })
 }
 
-test "the example keeps its edition, and its table has semicolons" with scenarios {
+test "the example has its edition, and its table has semicolons" with scenarios {
   with_tool(() => {
-    expect run_command("plan --out out").stdout == "Wrote 14 routes, edition 8f203895.\n"
+    expect run_command("plan --out out").stdout == "Wrote 14 routes, edition 042da6ba.\n"
     headings = "route;from;to;1;2;3;4;5;6;7;8;9;10;11;12;13;14"
     first_route = "1;Wald/N;Alt/A;;;;;;;;track;track;;;;;"
     expect written("conflicts.csv").starts_with("\u{feff}{headings}\r\n{first_route}\r\n")
+  })
+}
+
+test "a route ends with its overlap's track and settings" with scenarios {
+  with_tool(() => {
+    write_file("plan", "{stub_station}{stub_overlaps}")
+    expect run_command("plan --out out")
+      == CommandResult { stdout: "Wrote 7 routes, edition d29afc01.\n" }
+
+    routes = control_file().routes
+    expect json.encode(routes[0]).ends_with(`,"overlap":[],"overlap_switches":[]}`)
+    expect json.encode(routes[2]).ends_with(
+      `,"overlap":["Au/W3","Au/W2"],"overlap_switches":[{"switch":"Au/W3","position":"branch"}]}`
+    )
+  })
+}
+
+test "two overlaps may share track, but their settings lock out a route that goes on"
+    with scenarios {
+  with_tool(() => {
+    write_file("plan", two_junctions)
+    expect run_command("plan --out out")
+      == CommandResult { stdout: "Wrote 6 routes, edition d602b9c4.\n" }
+    expect written("conflicts.csv").lines()[1] == "1;Nord/A1;Nord/N1;;;;switch;overlap;overlap"
   })
 }
 
@@ -221,11 +249,22 @@ test "256 routes may begin at a signal, and more than that in a plan" with scena
   with_tool(() => {
     write_file("plan", "{feld}{loops("A.out", 8, "B.in")}connect B.out East.a\n")
     expect run_command("plan --out out")
-      == CommandResult { stdout: "Wrote 256 routes, edition b895d857.\n" }
+      == CommandResult { stdout: "Wrote 256 routes, edition f63529ac.\n" }
 
     write_file("plan", loops_both_ways(8))
     expect run_command("plan --out out")
-      == CommandResult { stdout: "Wrote 512 routes, edition 3150df4d.\n" }
+      == CommandResult { stdout: "Wrote 512 routes, edition 40babf59.\n" }
+  })
+}
+
+// These are the editions that the program gave before a route had the overlap's two fields.
+test "a plan without overlaps has the routes that it always had" with scenarios {
+  (text, earlier) = each((copy exhibition, "8f203895"), (loops_both_ways(8), "3150df4d"))
+  with_tool(() => {
+    write_file("plan", text)
+    expect run_command("plan --out out").exit_code == 0
+    routes = json.encode(control_file().routes).replace(`,"overlap":[],"overlap_switches":[]`, "")
+    expect codec.hex(sha256.sha256(routes)[..4]) == earlier
   })
 }
 
