@@ -38,6 +38,12 @@ station Alt Altstadt
   connect W4.tip      Goods.a
   connect Goods.b     Ramp.a
 
+  # A train that slides past an exit signal runs onto the next switch.
+  overlap N1 W2.tip
+  overlap N2 W2.tip
+  overlap P1 W1.tip
+  overlap P2 W1.tip
+
 # A quarry line crosses the main line: Quarry - Q> - K - R> - Dump
 #
 #                     /- <P2 - G2 - Z2> - Stop2

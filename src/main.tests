@@ -17,6 +17,10 @@ fn rebuilt() -> Text {
   exhibition.replace("W4.branch", "W4.straight").replace("W4.straight Trap.a", "W4.branch Trap.a")
 }
 
+fn without_overlaps() -> Text {
+  exhibition.lines().filter(line => not line.trim().starts_with("overlap")).join("\n")
+}
+
 fn with_tool(scene: fn()) {
   scenarios.run(
     main,
@@ -51,14 +55,14 @@ test "the control file has the example's routes" with scenarios {
 
     expect rows == [
       "1 Wald/N Alt/A | Wald/Line |  |  | [8, 9]",
-      "2 Alt/A Alt/N1 | Alt/W1, Alt/G1 | Alt/W1 straight | Alt/P2 | [3, 4, 8, 9]",
-      "3 Alt/A Alt/N2 | Alt/W1, Alt/G2, Alt/W3 | Alt/W1 branch, Alt/W3 straight | Alt/W4 straight, Alt/P1 | [2, 5, 8, 9]",
-      "4 Alt/F Alt/P1 | Alt/W2, Alt/G1 | Alt/W2 straight | Alt/N2 | [2, 5, 6, 7]",
-      "5 Alt/F Alt/P2 | Alt/W2, Alt/W3, Alt/G2 | Alt/W2 branch, Alt/W3 straight | Alt/W4 straight, Alt/N1 | [3, 4, 6, 7]",
-      "6 Alt/N1 Berg/A | Alt/W2, Berg/Line | Alt/W2 straight | Alt/N2 | [4, 5, 7, 12, 13]",
-      "7 Alt/N2 Berg/A | Alt/W2, Berg/Line | Alt/W2 branch | Alt/N1 | [4, 5, 6, 12, 13]",
-      "8 Alt/P1 Wald/Z | Alt/W1, Wald/Line, Wald/G1 | Alt/W1 straight | Alt/P2 | [1, 2, 3, 9]",
-      "9 Alt/P2 Wald/Z | Alt/W1, Wald/Line, Wald/G1 | Alt/W1 branch | Alt/P1 | [1, 2, 3, 8]",
+      "2 Alt/A Alt/N1 | Alt/W1, Alt/G1 | Alt/W1 straight | Alt/P2 | [3, 4, 5, 7, 8, 9]",
+      "3 Alt/A Alt/N2 | Alt/W1, Alt/G2, Alt/W3 | Alt/W1 branch, Alt/W3 straight | Alt/W4 straight, Alt/P1 | [2, 4, 5, 6, 8, 9]",
+      "4 Alt/F Alt/P1 | Alt/W2, Alt/G1 | Alt/W2 straight | Alt/N2 | [2, 3, 5, 6, 7, 9]",
+      "5 Alt/F Alt/P2 | Alt/W2, Alt/W3, Alt/G2 | Alt/W2 branch, Alt/W3 straight | Alt/W4 straight, Alt/N1 | [2, 3, 4, 6, 7, 8]",
+      "6 Alt/N1 Berg/A | Alt/W2, Berg/Line | Alt/W2 straight | Alt/N2 | [3, 4, 5, 7, 12, 13]",
+      "7 Alt/N2 Berg/A | Alt/W2, Berg/Line | Alt/W2 branch | Alt/N1 | [2, 4, 5, 6, 12, 13]",
+      "8 Alt/P1 Wald/Z | Alt/W1, Wald/Line, Wald/G1 | Alt/W1 straight | Alt/P2 | [1, 2, 3, 5, 9]",
+      "9 Alt/P2 Wald/Z | Alt/W1, Wald/Line, Wald/G1 | Alt/W1 branch | Alt/P1 | [1, 2, 3, 4, 8]",
       "10 Berg/A Berg/Z1 | Berg/K, Berg/W1, Berg/G1 | Berg/W1 straight | Berg/Q, Berg/P2, Berg/Dump | [11, 12, 13, 14]",
       "11 Berg/A Berg/Z2 | Berg/K, Berg/W1, Berg/G2 | Berg/W1 branch | Berg/Q, Berg/P1, Berg/Dump | [10, 12, 13, 14]",
       "12 Berg/P1 Alt/F | Berg/W1, Berg/K, Berg/Line | Berg/W1 straight | Berg/P2, Berg/Q, Berg/Dump | [6, 7, 10, 11, 13, 14]",
@@ -70,10 +74,12 @@ test "the control file has the example's routes" with scenarios {
 
 test "the example has its edition, and its table has semicolons" with scenarios {
   with_tool(() => {
-    expect run_command("plan --out out").stdout == "Wrote 14 routes, edition 042da6ba.\n"
+    expect run_command("plan --out out").stdout == "Wrote 14 routes, edition 2aed8bdd.\n"
     headings = "route;from;to;1;2;3;4;5;6;7;8;9;10;11;12;13;14"
     first_route = "1;Wald/N;Alt/A;;;;;;;;track;track;;;;;"
     expect written("conflicts.csv").starts_with("\u{feff}{headings}\r\n{first_route}\r\n")
+    expect written("conflicts.csv").lines()[2]
+      == "2;Alt/A;Alt/N1;;;track;track;overlap;;overlap;track;track;;;;;"
   })
 }
 
@@ -107,11 +113,12 @@ fn edition_of(plan_text: Str) -> Text {
   control_file().edition
 }
 
-test "the edition changes with a setting, but not with a comment" with scenarios {
+test "the edition changes with a setting or an overlap, but not with a comment" with scenarios {
   with_tool(() => {
     edition = edition_of(exhibition)
     expect edition_of("# A remark\n{exhibition}") == edition
     expect edition_of(rebuilt()) != edition
+    expect edition_of(without_overlaps()) == "042da6ba"
   })
 }
 
@@ -259,7 +266,7 @@ test "256 routes may begin at a signal, and more than that in a plan" with scena
 
 // These are the editions that the program gave before a route had the overlap's two fields.
 test "a plan without overlaps has the routes that it always had" with scenarios {
-  (text, earlier) = each((copy exhibition, "8f203895"), (loops_both_ways(8), "3150df4d"))
+  (text, earlier) = each((without_overlaps(), "8f203895"), (loops_both_ways(8), "3150df4d"))
   with_tool(() => {
     write_file("plan", text)
     expect run_command("plan --out out").exit_code == 0
@@ -349,6 +356,28 @@ fn refusal_for(mistakes: [Text]) -> CommandResult {
   count = mistakes.size.with_noun("mistake", "mistakes")
   summary = "signalbox: the plan has {count}, so nothing was written"
   CommandResult { exit_code: 1, stderr: "{mistakes.join("\n")}\n{summary}\n" }
+}
+
+test "a wrong overlap is reported as other mistakes are" with scenarios {
+  (lines, mistake) = each(
+    ("overlap N1 W2.branch W3.tip", "line 23: the overlap can't go on to Au/W2.branch"),
+    ("overlap N1 W2.tip F.in Line.b Z.out", "line 23: the overlap can't go on to Au/Z.out"),
+    (
+      "overlap N1 W2.tip\noverlap Au/N1 Au/W2.tip",
+      "line 24: this overlap is already given on line 23",
+    ),
+  )
+  with_tool(() => {
+    write_file("plan", "{stub_station}{lines}\n")
+    expect run_command("plan --out out") == refusal_for([mistake])
+    expect results_in("out") == [none, none, none]
+  })
+}
+
+test "an overlap for a signal at which no route ends changes nothing" with scenarios {
+  with_tool(
+    () => expect edition_of("{stub_station}overlap A W1.branch") == edition_of(stub_station)
+  )
 }
 
 // The route from A to N turns W2 away, by setting it straight. The next line is the 15th.

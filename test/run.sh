@@ -22,6 +22,7 @@ expect_exit 0 "$PROGRAM" "$(dirname "$0")/../examples/exhibition.plan" --out tab
 expect_text out 'Wrote 14 routes'
 expect_text tables/spring/control.json '"switch": "Alt/W4"'
 expect_text tables/spring/conflicts.csv '1;Wald/N;Alt/A;;;;;;;;track;track;;;;;'
+expect_text tables/spring/conflicts.csv '2;Alt/A;Alt/N1;;;track;track;overlap;;overlap;track;track;;;;;'
 expect_text tables/spring/cards.html 'Alt/W4 <b>straight</b>'
 
 printf 'station Alt\nsection G1\n' > loose.plan
