@@ -43,3 +43,26 @@ test "$(grep -c '<section>' tables/cards.html)" -eq "${STATIONS:-100}"
 # that enters its track from the far end. A route out locks out the 5 others out and the 6 in at
 # its throat, and the 6 that the next station sends toward it.
 test "$(tr ';' '\n' < tables/conflicts.csv | grep -c '^track')" -eq $((routes / 2 * (12 + 17)))
+
+# Now each exit signal gets an overlap through its throat, as far as the line.
+awk -v stations="${STATIONS:-100}" -v tracks=6 'BEGIN {
+  for (s = 1; s <= stations; s++) {
+    west = east = ""
+    for (t = 1; t <= tracks; t++) {
+      if (t < tracks) {
+        west = " S" s "/W" t ".tip" west
+        east = " S" s "/E" t ".tip" east
+      }
+      print "overlap S" s "/P" t west
+      print "overlap S" s "/N" t east
+    }
+  }
+}' | cat ring.plan - > overlaps.plan
+
+"$PROGRAM" overlaps.plan --out tables > printed
+tr -d , < printed | grep -q "^Wrote $routes routes"
+test "$(tr ';' '\n' < tables/conflicts.csv | grep -c '^track')" -eq $((routes / 2 * (12 + 17)))
+
+# A route in now also locks out the 5 other routes in at the far throat, and the 5 out there from
+# other tracks. Each of those 5 out locks it out in turn.
+test "$(tr ';' '\n' < tables/conflicts.csv | grep -c '^overlap')" -eq $((routes / 2 * (10 + 5)))

@@ -34,6 +34,15 @@ grep -q '^line 2: more than 256 routes begin at Feld/A,' err
 test ! -s out
 test ! -e tables
 
+# The refusal is as quick if all of those ways end at an overlap that sets a switch.
+grep -v '^connect B\.out ' line.plan > overlap.plan
+printf '%s\n' 'switch X' 'buffer Stub' 'connect B.out X.tip' 'connect X.straight East.a' \
+  'connect X.branch Stub.a' 'overlap B X.straight' 'overlap B X.branch' >> overlap.plan
+code=0
+timeout 10 "$PROGRAM" overlap.plan --out tables 2> err || code=$?
+test "$code" -eq 1
+grep -q '^line 2: more than 256 routes begin at Feld/A,' err
+
 # With B reversed, all of those ways lead nowhere.
 sed 's/ B\.in$/ B.out/; s/^connect B\.out /connect B.in /' line.plan > reversed.plan
 code=0
