@@ -1,9 +1,9 @@
 // Decides which routes lock each other out.
 part proofs/conflicts
 
-import ./plan { End, Plan }
-import ./routes { Route, is_route }
-import ./stray_cars { rolls_in, runs_through }
+import ./plan { End, Pass, Plan }
+import ./routes { Route, are_all_routes, is_route }
+import ./stray_cars { is_beside, rolls_in, runs_through }
 import ./tracing { Path, end_ahead, is_path }
 
 pub type Conflict = shared_track | overlap | opposite_settings
@@ -164,4 +164,36 @@ pub proof fn signals_at_stop_are_locked(plan: Plan, table: RouteTable, row: Int,
   guarded = table.routes[row].path
   other = table.routes[column].path
   train_runs_in(plan, guarded, other, 0, End { piece: other.start, side: :signal_out })
+}
+
+// A train that overruns its signal, and stays on its overlap, can't hit one whose route is set at
+// the same time, even while that stands at either of its signals.
+// - This leaves out a route that begins at the overrun signal, which is the same train's.
+pub proof fn overlaps_are_clear(table: RouteTable, row: Int, column: Int, held: Pass) {
+  require 0 <= row < table.routes.size and 0 <= column < table.routes.size and row != column
+  require table.cells[row][column] is none and table.routes[row].overlap.has(held)
+
+  spec other = table.routes[column].path
+
+  claim other.start == table.routes[row].path.destination or is_beside(other, held.piece)
+}
+
+// Without overlaps, each way has one route, which has no more settings than its own and its
+// flank's. Two routes then conflict just if one runs over the other, or they disagree on one of
+// those.
+pub proof fn no_overlaps_add_nothing(plan: Plan, table: RouteTable, row: Int, column: Int) {
+  require plan.overlaps.is_empty() and are_all_routes(plan, table.routes)
+  require 0 <= row < table.routes.size and 0 <= column < table.routes.size
+
+  spec first = table.routes[row]
+  spec second = table.routes[column]
+
+  claim first.overlap.is_empty() and first.overlap_switches.is_empty()
+  claim (first.path == second.path) == (row == column)
+  claim (table.cells[row][column] is not none)
+    == (row != column
+      and (share_a_piece(first, second)
+        or passes_a_signal_of(first, second)
+        or passes_a_signal_of(second, first)
+        or disagree_on_a_switch(first, second)))
 }

@@ -77,6 +77,10 @@ pub data Piece { station: StationId, name: Text, kind: Kind, line: Int }
 pub data End { piece: PieceId, side: Side }
 pub data Setting { switch: PieceId, position: Position }
 
+pub fn Setting.opposite(self) -> Setting {
+  Setting { switch: @switch, position: @position.opposite() }
+}
+
 // A train's way through one piece.
 pub data Pass { piece: PieceId, entry: Side, exit: Side }
 

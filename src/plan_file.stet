@@ -16,7 +16,7 @@ type BadLine { message: Text }
 type Connection { line: Int, station: Text?, first: Text, second: Text }
 
 // An `overlap` line, kept until every end has been connected.
-type OverlapLine { line: Int, station: Text?, signal: Text, exits: List<Text> }
+type OverlapLine { line: Int, station: Text?, signal: Text, exits: List<Text> } where exits.size > 0
 
 type Reader {
   plan: Plan = Plan.new(),
@@ -50,6 +50,8 @@ pub fn parse(text: Str) -> Plan {
   // that was joined from several files may have one for each.
   normalized = unicode.nfc(text.replace("\u{feff}", ""))
   for index, content in lines_of(normalized) {
+    invariant reader.plan.overlaps.is_empty()
+
     line = index + 1
     reader.read_line(line, unicode.words(content.cut('#').0)) catch BadLine { message } {
       mistakes.push(Mistake { line, message })
@@ -59,6 +61,8 @@ pub fn parse(text: Str) -> Plan {
   if not mistakes.is_empty() { fail InvalidPlan { mistakes } }
 
   for connection in copy reader.connections {
+    invariant reader.plan.overlaps.is_empty()
+
     reader.connect(connection) catch BadLine { message } {
       mistakes.push(Mistake { line: connection.line, message })
     }
@@ -74,6 +78,8 @@ pub fn parse(text: Str) -> Plan {
   if not mistakes.is_empty() { fail InvalidPlan { mistakes } }
 
   for given in copy reader.overlap_lines {
+    invariant has_sound_overlaps(reader.plan)
+
     reader.add_overlap(given) catch BadLine { message } {
       mistakes.push(Mistake { line: given.line, message })
     }
@@ -177,6 +183,10 @@ fn Reader.connect(edit self, connection: Connection) {
 }
 
 fn Reader.add_overlap(edit self, given: OverlapLine) {
+  claim identical(@plan.pieces, old @plan.pieces) and identical(@plan.joints, old @plan.joints)
+  claim identical(@plan.stations, old @plan.stations)
+  claim if has_sound_overlaps(old @plan) { has_sound_overlaps(@plan) }
+
   signal = @find_piece(given.station, given.signal)
   if @plan.pieces[signal].kind != :signal {
     fail BadLine { message: "{@plan.full_name(signal)} isn't a signal" }

@@ -1,9 +1,14 @@
 // A route is a path and an overlap, together with every switch that has to be set before a train
 // may take it.
+part proofs/routes
+
 import ./flank { Flank, protects }
 import ./plan { End, Overlap, Pass, PieceId, Plan, Position, Setting, is_consistent, is_kind }
 import ./stray_cars { rolls_in }
-import ./tracing { Path, has_sound_overlaps, has_too_many_routes, is_path, is_signal }
+import ./tracing {
+  Path, has_sound_overlaps, has_too_many_routes, is_path, is_run, is_signal, routes_per_path,
+  count_of_routes,
+}
 
 pub data Route {
   path: Path,
@@ -32,7 +37,11 @@ fn setting_for(pass: Pass) -> Setting? {
 
 // A switch that's met from a leg is held clear, but not set.
 fn overlap_settings(overlap: Overlap) -> List<Setting> {
-  overlap.passes.filter(pass => pass.entry == :tip).filter_map(pass => setting_for(pass))
+  claim are_overlap_settings(overlap.passes, result)
+
+  overlap.passes.filter(pass => pass.entry == :tip).map(pass => {
+    setting_for(pass) else panic("a train that enters by the tip leaves by a leg")
+  })
 }
 
 // Wherever the train uses a leg of a switch, the route sets the switch to that leg.
@@ -58,9 +67,9 @@ pub spec fn sets_only_its_path(plan: Plan, route: Route) -> Bool {
 
 // The overlap's settings are one for each switch that's met at the tip, in order, and each is the
 // leg that the overlap takes.
-pub spec fn sets_its_overlap(route: Route) -> Bool {
-  at_tips = route.overlap.filter(pass => pass.entry == :tip)
-  route.overlap_switches.size == at_tips.size and every i, setting in route.overlap_switches {
+pub spec fn are_overlap_settings(overlap: [Pass], settings: [Setting]) -> Bool {
+  at_tips = overlap.filter(pass => pass.entry == :tip)
+  settings.size == at_tips.size and every i, setting in settings {
     setting.switch == at_tips[i].piece and setting.position.leg == at_tips[i].exit
   }
 }
@@ -80,7 +89,7 @@ pub spec fn is_route(plan: Plan, route: Route) -> Bool {
     and sets_only_its_path(plan, route)
     and protects(plan, route.path, route.flank)
     and is_overlap_at(plan, route.path.destination, route.overlap)
-    and sets_its_overlap(route)
+    and are_overlap_settings(route.overlap, route.overlap_switches)
     and is_consistent(route.switches + route.flank.switches + route.overlap_switches)
 }
 
@@ -131,6 +140,11 @@ fn route_along(plan: Plan, path: Path) -> Route {
   claim result.path == path and sets_its_path(result) and sets_only_its_path(plan, result)
   claim protects(plan, path, result.flank)
   claim is_consistent(result.switches + result.flank.switches)
+  claim result.overlap.is_empty() and result.overlap_switches.is_empty()
+  claim every setting: Setting {
+    (result.switches.has(setting) or result.flank.switches.has(setting))
+      == needs_setting(plan, path, setting)
+  }
 
   Route {
     path,
@@ -141,39 +155,94 @@ fn route_along(plan: Plan, path: Path) -> Route {
 
 // Returns a route for each overlap at the path's last signal, in the order of their lines.
 fn routes_along(plan: Plan, path: Path) -> List<Route> {
-  proved require is_signal(plan, path.start) and is_path(plan, path)
+  proved require is_signal(plan, path.start) and is_path(plan, path) and has_sound_overlaps(plan)
+  proved require every overlap in plan.overlaps { not clashes_with(plan, overlap, path) }
+  claim are_routes_along(plan, path, result)
 
   route = route_along(plan, path)
   overlaps = plan.overlaps.filter(overlap => overlap.signal == path.destination)
   if overlaps.is_empty() { return [route] }
-  overlaps.map(overlap => {
+  routes = overlaps.map(overlap => {
     Route { ..route, overlap: overlap.passes, overlap_switches: overlap_settings(overlap) }
   })
+
+  prove routes.size == routes_per_path(plan, path)
+  prove every i, each in routes {
+    each.path == path and each.overlap == overlaps[i].passes and is_route(plan, each)
+  } by {
+    prove plan.overlaps.has(overlaps[i]) and overlaps[i].signal == path.destination
+    overlap_fits(plan, overlaps[i], each)
+  }
+
+  prove overlaps.all_distinct(overlap => (overlap.signal, overlap.passes))
+  prove routes.all_distinct(each => each.overlap)
+  routes
 }
 
 // Names the first switch of each overlap that a route along one of the paths needs the other way.
 fn find_clashes(plan: Plan, paths: [Path]) -> List<Clash> {
   proved require every path in paths { is_signal(plan, path.start) and is_path(plan, path) }
+  proved require has_sound_overlaps(plan)
+  claim result.is_empty() == every path in paths {
+    every overlap in plan.overlaps { not clashes_with(plan, overlap, path) }
+  }
 
   // Has each signal with every setting of a route that ends there.
   var needed = Set<(PieceId, Setting)>()
-  for path in paths {
+  for at, path in paths {
+    invariant are_needed(plan, paths[..at], needed)
+
     if not plan.overlaps.any(overlap => overlap.signal == path.destination) { continue }
-    for setting in route_along(plan, path).settings() { needed.add((path.destination, setting)) }
+    settings = route_along(plan, path).settings()
+    prove every setting: Setting { settings.has(setting) == needs_setting(plan, path, setting) }
+    spec before = needed
+    for count, setting in settings {
+      invariant every signal: PieceId {
+        every each: Setting {
+          needed.has((signal, each))
+            == (before.has((signal, each))
+              or (signal == path.destination and settings[..count].has(each)))
+        }
+      }
+
+      needed.add((path.destination, setting))
+    }
   }
 
-  plan.overlaps.filter_map(overlap => {
-    setting = try overlap_settings(overlap).first_where(each => {
-      needed.has((overlap.signal, Setting { ..each, position: each.position.opposite() }))
-    })
+  var clashes = List<Clash>()
+  for at, overlap in plan.overlaps {
+    invariant clashes.is_empty() == every done in plan.overlaps[..at] {
+      every path in paths { not clashes_with(plan, done, path) }
+    }
 
-    Clash { overlap, switch: setting.switch }
-  })
+    settings = overlap_settings(overlap)
+    proof clashes_by_a_setting(plan, paths, needed, overlap, settings)
+    if settings.first_where(each => needed.has((overlap.signal, each.opposite())))
+        is some(setting) {
+      clashes.push(Clash { overlap, switch: setting.switch })
+    }
+  }
+
+  clashes
 }
 
 pub fn all_routes(plan: Plan) -> List<Route> {
   proved require has_sound_overlaps(plan)
   claim fails == (has_a_clash(plan) or any id: PieceId { has_too_many_routes(plan, id) })
+  claim if fails Refusal(refusal) {
+    match refusal {
+      :clashes(clashes) => clashes.size > 0 and has_a_clash(plan)
+      :too_many_routes(signals) => (every id: PieceId {
+        signals.has(id) == has_too_many_routes(plan, id)
+      }) and every i in 1..signals.size { Int(signals[i - 1]) < Int(signals[i]) }
+    }
+  }
+
+  claim if succeeds {
+    result.is_empty()
+      == every path: Path { not (is_signal(plan, path.start) and is_path(plan, path)) }
+  }
+
   claim if succeeds { are_all_routes(plan, result) }
   claim if succeeds {
     every id: PieceId { result.count(route => route.path.start == id) <= 256 }
@@ -183,5 +252,34 @@ pub fn all_routes(plan: Plan) -> List<Route> {
   clashes = find_clashes(plan, traced.paths)
   if not clashes.is_empty() { fail Refusal.clashes(clashes) }
   if not traced.crowded.is_empty() { fail Refusal.too_many_routes(traced.crowded) }
-  traced.paths.flat_map(path => routes_along(plan, path))
+
+  var routes = List<Route>()
+  for at, path in traced.paths {
+    invariant are_routes_of(plan, traced.paths[..at], routes)
+
+    along = routes_along(plan, path)
+    proof one_more_path(plan, traced.paths[..at], routes, path, along)
+    prove traced.paths[..at + 1] == traced.paths[..at] + [path]
+    routes.append(along)
+  }
+
+  routes
+}
+
+// A train that overruns the route's last signal, and goes where the route's settings send it, stays
+// on the overlap for as far as that reaches. Any other switch may lie either way.
+pub proof fn overrun_stays_on_overlap(plan: Plan, route: Route, overrun: [Pass], count: Int) {
+  require has_sound_overlaps(plan) and is_route(plan, route)
+  require is_run(plan, route.path.destination, overrun)
+  require every pass in overrun {
+    every setting in route.overlap_switches {
+      if setting.switch == pass.piece and pass.entry == :tip { pass.exit == setting.position.leg }
+    }
+  }
+
+  require 0 <= count < overrun.size and count < route.overlap.size
+  claim overrun[count] == route.overlap[count]
+  decreases count
+
+  if count > 0 { overrun_stays_on_overlap(plan, route, overrun, count - 1) }
 }

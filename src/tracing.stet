@@ -91,10 +91,14 @@ pub spec fn routes_per_path(plan: Plan, path: Path) -> Int {
   if count == 0 { 1 } else { count }
 }
 
+pub spec fn count_of_routes(plan: Plan, paths: [Path]) -> Int {
+  paths.sum(path => routes_per_path(plan, path))
+}
+
 // It's a signal, and the different paths that begin at it give more than 256 routes.
 pub spec fn has_too_many_routes(plan: Plan, id: PieceId) -> Bool {
   is_signal(plan, id) and any paths: List<Path> {
-    are_paths_from(plan, id, paths) and paths.sum(path => routes_per_path(plan, path)) > 256
+    are_paths_from(plan, id, paths) and count_of_routes(plan, paths) > 256
   }
 }
 
@@ -155,6 +159,11 @@ spec fn leaves_by(passes: [Pass], exits: [End]) -> Bool {
 pub fn follow(plan: Plan, start: PieceId, exits: [End]) -> List<Pass> {
   claim result.size <= exits.size and leaves_by(result, exits[..result.size])
   claim is_run(plan, start, result)
+  claim if exits.get(result.size) is some(wrong) {
+    every entry: Side {
+      not is_run(plan, start, result + [Pass { piece: wrong.piece, entry, exit: wrong.side }])
+    }
+  }
 
   var passes = List<Pass>()
   for exit in exits {
@@ -219,7 +228,7 @@ fn paths_from(plan: Plan, start: PieceId) -> List<Path> {
 }
 
 fn count_routes(plan: Plan, paths: [Path]) -> Int {
-  claim result == paths.sum(path => routes_per_path(plan, path))
+  claim result == count_of_routes(plan, paths)
 
   paths.sum(path => max(1, plan.overlaps.count(overlap => overlap.signal == path.destination)))
 }
@@ -236,6 +245,11 @@ pub fn all_paths(plan: Plan) -> Traced {
     }
   }
 
+  claim every id: PieceId {
+    result.crowded.has(id)
+      or count_of_routes(plan, result.paths.filter(path => path.start == id)) <= 256
+  }
+
   var paths = List<Path>(), crowded = List<PieceId>()
   for id: PieceId, piece in plan.pieces {
     invariant every path in paths { Int(path.start) < id }
@@ -249,9 +263,19 @@ pub fn all_paths(plan: Plan) -> Traced {
       }
     }
 
+    invariant every other: PieceId {
+      crowded.has(other) or count_of_routes(plan, paths.filter(path => path.start == other)) <= 256
+    }
+
     if piece.kind != :signal { continue }
     found = paths_from(plan, id)
     proof counts_the_paths(plan, id, found)
+    prove paths.filter(path => path.start == id).size == 0
+    prove found.filter(path => path.start == id) == found
+    prove every other: PieceId {
+      other == id or found.filter(path => path.start == other).size == 0
+    }
+
     if count_routes(plan, found) > max_routes { crowded.push(id) }
     if found.size <= max_routes { paths.append(found) }
   }

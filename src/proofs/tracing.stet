@@ -107,11 +107,26 @@ proof fn counts_the_paths(plan: Plan, start: PieceId, found: List<Path>) {
     if path.start == start and is_path(plan, path) { found.has(path) }
   }
 
-  claim has_too_many_routes(plan, start) == (found.sum(path => routes_per_path(plan, path)) > 256)
+  claim has_too_many_routes(plan, start) == (count_of_routes(plan, found) > 256)
 
+  prove count_of_routes(plan, found) >= found.size
   prove every paths: List<Path> {
-    if found.size <= 256 and are_paths_from(plan, start, paths) { paths.size <= found.size }
+    if found.size <= 256 and are_paths_from(plan, start, paths) {
+      count_of_routes(plan, paths) <= count_of_routes(plan, found)
+    }
   } by {
-    pigeonhole(paths, path => path, found)
+    some_paths_give_fewer_routes(plan, paths, found)
+  }
+}
+
+proof fn some_paths_give_fewer_routes(plan: Plan, paths: [Path], found: [Path]) {
+  require paths.all_distinct(path => path) and every path in paths { found.has(path) }
+  claim count_of_routes(plan, paths) <= count_of_routes(plan, found)
+  decreases paths.size
+
+  if paths.first() is some(first) and found.find(first) is some(at) {
+    sum_without(found, at, path => routes_per_path(plan, path))
+    prove every path in paths[1..] { path != first and found.without(at).has(path) }
+    some_paths_give_fewer_routes(plan, paths[1..], found.without(at))
   }
 }

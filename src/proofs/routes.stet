@@ -1,0 +1,131 @@
+// Why each path gives a route for each of its overlaps, and no more.
+part of routes
+
+spec fn are_routes_along(plan: Plan, path: Path, routes: [Route]) -> Bool {
+  routes.size == routes_per_path(plan, path)
+    and (every route in routes { route.path == path and is_route(plan, route) })
+    and routes.all_distinct(route => route.overlap)
+    and every overlap: List<Pass> {
+      if is_overlap_at(plan, path.destination, overlap) {
+        routes.any(route => route.overlap == overlap)
+      }
+    }
+}
+
+spec fn are_routes_of(plan: Plan, paths: [Path], routes: [Route]) -> Bool {
+  (every route in routes { paths.has(route.path) and is_route(plan, route) })
+    and routes.all_distinct(route => (route.path, route.overlap))
+    and routes.size >= paths.size
+    and (every path in paths {
+      every overlap: List<Pass> {
+        if is_overlap_at(plan, path.destination, overlap) {
+          routes.any(route => route.path == path and route.overlap == overlap)
+        }
+      }
+    })
+    and every id: PieceId {
+      routes.count(route => route.path.start == id)
+        == count_of_routes(plan, paths.filter(path => path.start == id))
+    }
+}
+
+proof fn one_more_path(plan: Plan, paths: [Path], routes: [Route], next: Path, along: [Route]) {
+  require are_routes_of(plan, paths, routes) and not paths.has(next)
+  require are_routes_along(plan, next, along)
+  claim are_routes_of(plan, paths + [next], routes + along)
+
+  prove every id: PieceId {
+    along.count(route => route.path.start == id) == if next.start == id { along.size } else { 0 }
+  }
+
+  prove every id: PieceId {
+    (routes + along).count(route => route.path.start == id)
+      == count_of_routes(plan, (paths + [next]).filter(path => path.start == id))
+  }
+}
+
+// `needed` has each signal that has an overlap, with what the paths to it need of the switches.
+spec fn are_needed(plan: Plan, paths: [Path], needed: Set<(PieceId, Setting)>) -> Bool {
+  every signal: PieceId {
+    every setting: Setting {
+      needed.has((signal, setting))
+        == ((any overlap in plan.overlaps { overlap.signal == signal }) and any path in paths {
+          path.destination == signal and needs_setting(plan, path, setting)
+        })
+    }
+  }
+}
+
+proof fn clashes_by_a_setting(
+  plan: Plan,
+  paths: [Path],
+  needed: Set<(PieceId, Setting)>,
+  overlap: Overlap,
+  settings: [Setting],
+) {
+  require are_needed(plan, paths, needed) and plan.overlaps.has(overlap)
+  require are_overlap_settings(overlap.passes, settings)
+  claim (any setting in settings { needed.has((overlap.signal, setting.opposite())) })
+    == any path in paths { clashes_with(plan, overlap, path) }
+
+  prove every path in paths {
+    clashes_with(plan, overlap, path)
+      == (path.destination == overlap.signal
+        and any setting in settings { needs_setting(plan, path, setting.opposite()) })
+  } by {
+    clashes_if_opposed(plan, path, overlap, settings)
+  }
+}
+
+proof fn clashes_if_opposed(plan: Plan, path: Path, overlap: Overlap, settings: [Setting]) {
+  require are_overlap_settings(overlap.passes, settings)
+  claim clashes_with(plan, overlap, path)
+    == (path.destination == overlap.signal
+      and any setting in settings { needs_setting(plan, path, setting.opposite()) })
+
+  settings_are_at_tips(overlap.passes, settings)
+}
+
+proof fn settings_are_at_tips(overlap: [Pass], settings: [Setting]) {
+  require are_overlap_settings(overlap, settings)
+  claim every setting in settings {
+    overlap.has(Pass { piece: setting.switch, entry: :tip, exit: setting.position.leg })
+  }
+
+  claim every pass in overlap {
+    if pass.entry == :tip {
+      any setting in settings {
+        setting.switch == pass.piece and setting.position.leg == pass.exit
+      }
+    }
+  }
+
+  spec at_tips = overlap.filter(pass => pass.entry == :tip)
+  prove every i in 0..settings.size { overlap.has(at_tips[i]) and at_tips[i].entry == :tip }
+  prove every pass in overlap {
+    if pass.entry == :tip { at_tips.has(pass) }
+  }
+}
+
+// An overlap that doesn't clash with a path makes a route with it.
+proof fn overlap_fits(plan: Plan, overlap: Overlap, route: Route) {
+  require has_sound_overlaps(plan) and plan.overlaps.has(overlap)
+  require overlap.signal == route.path.destination and not clashes_with(plan, overlap, route.path)
+  require route.overlap == overlap.passes
+    and are_overlap_settings(overlap.passes, route.overlap_switches)
+  require is_consistent(route.switches + route.flank.switches)
+  require every setting in route.switches + route.flank.switches {
+    needs_setting(plan, route.path, setting)
+  }
+
+  claim is_overlap_at(plan, route.path.destination, route.overlap)
+  claim is_consistent(route.switches + route.flank.switches + route.overlap_switches)
+
+  settings_are_at_tips(overlap.passes, route.overlap_switches)
+  clashes_if_opposed(plan, route.path, overlap, route.overlap_switches)
+  prove is_run(plan, overlap.signal, overlap.passes)
+  prove is_consistent(route.overlap_switches)
+  prove every setting in route.overlap_switches {
+    not (route.switches + route.flank.switches).has(setting.opposite())
+  }
+}
