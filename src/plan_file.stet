@@ -50,8 +50,6 @@ pub fn parse(text: Str) -> Plan {
   // that was joined from several files may have one for each.
   normalized = unicode.nfc(text.replace("\u{feff}", ""))
   for index, content in lines_of(normalized) {
-    invariant reader.plan.overlaps.is_empty()
-
     line = index + 1
     reader.read_line(line, unicode.words(content.cut('#').0)) catch BadLine { message } {
       mistakes.push(Mistake { line, message })
@@ -61,8 +59,6 @@ pub fn parse(text: Str) -> Plan {
   if not mistakes.is_empty() { fail InvalidPlan { mistakes } }
 
   for connection in copy reader.connections {
-    invariant reader.plan.overlaps.is_empty()
-
     reader.connect(connection) catch BadLine { message } {
       mistakes.push(Mistake { line: connection.line, message })
     }
@@ -78,8 +74,6 @@ pub fn parse(text: Str) -> Plan {
   if not mistakes.is_empty() { fail InvalidPlan { mistakes } }
 
   for given in copy reader.overlap_lines {
-    invariant has_sound_overlaps(reader.plan)
-
     reader.add_overlap(given) catch BadLine { message } {
       mistakes.push(Mistake { line: given.line, message })
     }

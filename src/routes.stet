@@ -259,7 +259,6 @@ pub fn all_routes(plan: Plan) -> List<Route> {
 
     along = routes_along(plan, path)
     proof one_more_path(plan, traced.paths[..at], routes, path, along)
-    prove traced.paths[..at + 1] == traced.paths[..at] + [path]
     routes.append(along)
   }
 

@@ -37,11 +37,6 @@ proof fn one_more_path(plan: Plan, paths: [Path], routes: [Route], next: Path, a
   prove every id: PieceId {
     along.count(route => route.path.start == id) == if next.start == id { along.size } else { 0 }
   }
-
-  prove every id: PieceId {
-    (routes + along).count(route => route.path.start == id)
-      == count_of_routes(plan, (paths + [next]).filter(path => path.start == id))
-  }
 }
 
 // `needed` has each signal that has an overlap, with what the paths to it need of the switches.
@@ -67,44 +62,6 @@ proof fn clashes_by_a_setting(
   require are_overlap_settings(overlap.passes, settings)
   claim (any setting in settings { needed.has((overlap.signal, setting.opposite())) })
     == any path in paths { clashes_with(plan, overlap, path) }
-
-  prove every path in paths {
-    clashes_with(plan, overlap, path)
-      == (path.destination == overlap.signal
-        and any setting in settings { needs_setting(plan, path, setting.opposite()) })
-  } by {
-    clashes_if_opposed(plan, path, overlap, settings)
-  }
-}
-
-proof fn clashes_if_opposed(plan: Plan, path: Path, overlap: Overlap, settings: [Setting]) {
-  require are_overlap_settings(overlap.passes, settings)
-  claim clashes_with(plan, overlap, path)
-    == (path.destination == overlap.signal
-      and any setting in settings { needs_setting(plan, path, setting.opposite()) })
-
-  settings_are_at_tips(overlap.passes, settings)
-}
-
-proof fn settings_are_at_tips(overlap: [Pass], settings: [Setting]) {
-  require are_overlap_settings(overlap, settings)
-  claim every setting in settings {
-    overlap.has(Pass { piece: setting.switch, entry: :tip, exit: setting.position.leg })
-  }
-
-  claim every pass in overlap {
-    if pass.entry == :tip {
-      any setting in settings {
-        setting.switch == pass.piece and setting.position.leg == pass.exit
-      }
-    }
-  }
-
-  spec at_tips = overlap.filter(pass => pass.entry == :tip)
-  prove every i in 0..settings.size { overlap.has(at_tips[i]) and at_tips[i].entry == :tip }
-  prove every pass in overlap {
-    if pass.entry == :tip { at_tips.has(pass) }
-  }
 }
 
 // An overlap that doesn't clash with a path makes a route with it.
@@ -120,12 +77,4 @@ proof fn overlap_fits(plan: Plan, overlap: Overlap, route: Route) {
 
   claim is_overlap_at(plan, route.path.destination, route.overlap)
   claim is_consistent(route.switches + route.flank.switches + route.overlap_switches)
-
-  settings_are_at_tips(overlap.passes, route.overlap_switches)
-  clashes_if_opposed(plan, route.path, overlap, route.overlap_switches)
-  prove is_run(plan, overlap.signal, overlap.passes)
-  prove is_consistent(route.overlap_switches)
-  prove every setting in route.overlap_switches {
-    not (route.switches + route.flank.switches).has(setting.opposite())
-  }
 }

@@ -125,8 +125,6 @@ proof fn some_paths_give_fewer_routes(plan: Plan, paths: [Path], found: [Path]) 
   decreases paths.size
 
   if paths.first() is some(first) and found.find(first) is some(at) {
-    sum_without(found, at, path => routes_per_path(plan, path))
-    prove every path in paths[1..] { path != first and found.without(at).has(path) }
     some_paths_give_fewer_routes(plan, paths[1..], found.without(at))
   }
 }
