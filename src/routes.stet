@@ -6,17 +6,16 @@ import ./flank { Flank, protects }
 import ./plan { End, Overlap, Pass, PieceId, Plan, Position, Setting, is_consistent, is_kind }
 import ./stray_cars { rolls_in }
 import ./tracing {
-  Path, has_sound_overlaps, has_too_many_routes, is_path, is_run, is_signal, routes_per_path,
-  count_of_routes,
+  Path, count_of_routes, has_sound_overlaps, has_too_many_routes, is_path, is_run, is_signal,
+  routes_per_path,
 }
 
 pub data Route {
   path: Path,
   switches: List<Setting>,  // those that the train runs over, in order
   flank: Flank,
-  overlap: List<Pass> = [],  // held clear beyond its last signal
-  // those that an overrunning train meets at the tip, in order
-  overlap_switches: List<Setting> = [],
+  overlap: List<Pass> = [],              // held clear beyond its last signal
+  overlap_switches: List<Setting> = [],  // those that the overlap meets at the tip, in order
 }
 
 // An overlap needs `switch` one way, and a route to its signal needs it the other way.

@@ -233,6 +233,7 @@ fn count_routes(plan: Plan, paths: [Path]) -> Int {
   paths.sum(path => max(1, plan.overlaps.count(overlap => overlap.signal == path.destination)))
 }
 
+// Returns the paths from the plan's signals, and the signals that have too many routes.
 pub fn all_paths(plan: Plan) -> Traced {
   claim every id: PieceId { result.crowded.has(id) == has_too_many_routes(plan, id) }
   claim every i in 1..result.crowded.size { Int(result.crowded[i - 1]) < Int(result.crowded[i]) }
