@@ -17,7 +17,8 @@ None.
 6. No route can be set from a signal that another route needs at stop.
 7. The cards and the control file list identical settings, even after a run that was cut short.
 8. A plan with a mistake in it, such as a forgotten connection, is refused. Any other is refused
-   just if it has no route, or a signal at which more than 256 begin. A refused plan changes no file.
+   just if it has no route, or a signal at which more than 256 begin. A refused plan changes no
+   file.
 9. Every route number on a card has a row on that same card, with the signals that the control file
    gives it.
 10. Of two routes that can be set together, neither touches the other's overlap, unless it begins at

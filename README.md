@@ -8,11 +8,11 @@ and the routes that it locks out.
 
 | File | What it has |
 |-|-|
-| `conflicts.csv` | A row and a column for each route. A cell says `track` if the two share track, `switch` if they only need a switch set differently, and nothing if both can be set. Cells are separated by semicolons, for German spreadsheets. |
+| `conflicts.csv` | A row and a column for each route. A cell says `track` if the two share track, or else `overlap` if one touches the other's overlap, `switch` if they only need a switch set differently, and nothing if both can be set. Cells are separated by semicolons, for German spreadsheets. |
 | `control.json` | The same routes, settings and conflicts, for the control computer. |
 | `cards.html` | A card for each station. Print it from a browser, and each begins a new sheet. |
 
-The cards and the control file carry an *edition*, such as `8f203895`, which changes when the routes
+The cards and the control file carry an *edition*, such as `2aed8bdd`, which changes when the routes
 do. Check that they match before the exhibition opens.
 
 The exit code is 0 for success, 1 for mistakes in the plan, which are listed by line, or a plan
@@ -58,6 +58,25 @@ Its one route leads from A to N, sets W1 straight, and turns W2 away by setting 
 - A double slip is two switches joined tip to tip, and a three-way switch is two in a row.
 - A route has to end at a signal, so put one in front of the buffer of a terminal track.
 
+### Overlaps
+
+An overlap (Durchrutschweg) is track beyond a signal that's held clear in case a train slides past
+it. Its line names the signal, and then the end by which that train leaves each piece in turn,
+including any signal that it passes from behind. Names are looked up as in `connect`.
+
+    overlap N2 W3.straight Stub.b         # into a stub, so that trains can cross
+    overlap N2 W3.branch W2.tip F.in      # for running through
+
+- Each way to that signal gives a route for each of its overlaps, in the order of the lines. Those
+  routes lock each other out.
+- The route sets each switch of the overlap that's met at the tip. One that's met from a leg is held
+  clear, but not set. These settings count like any others, even against the route that goes on.
+- A route that passes, begins at or ends at a piece of another's overlap conflicts with it, unless
+  it begins at that overlap's signal. Two overlaps may share track.
+- It's a mistake if an overlap skips a piece, reverses, goes from leg to leg, uses an end twice,
+  passes a signal that faces it or is given twice. So is one that needs a switch one way, which a
+  route to its signal sets or turns away the other way.
+
 ## Reading the results
 
 | On a card | In control.json | Meaning |
@@ -65,6 +84,7 @@ Its one route leads from A to N, sets W1 straight, and turns W2 away by setting 
 | Route, From, To | `number`, `from`, `to` | The route, and its two signals |
 | Over | `track` | The sections, switches and crossings that the train passes, in order |
 | Set | `switches` | The switches that it runs over |
+| Overlap | `overlap`, `overlap_switches` | The sections, switches and crossings that are held clear beyond its last signal, and then the switches that are set there |
 | Turn away | `flank_switches` | Neighboring switches, set so that a stray car rolls elsewhere |
 | Keep at stop | `signals_at_stop` | Signals that guard a side track which has no such switch |
 | No protection from | `unprotected_from` | The sections and buffers from which a car would roll in, with no such switch or signal in its way |
@@ -80,14 +100,15 @@ that's under "Locks out" and has no row in the card's first two tables.
 - **A car that comes through a route's own first or last signal is not a stray from the side,** so
   there's no protection from it and no warning. If a side track rejoins the line just beyond the
   last signal, with no signal of its own, the switch there is even turned toward that last signal.
-- **No route ends at a buffer, and a route locks nothing for an overrun of its last signal**
-  (Durchrutschweg).
+- **No route ends at a buffer.**
+- **A route locks nothing for an overrun of its last signal unless the plan gives an overlap
+  there.** An overlap has no flank protection, and two trains aren't expected to overrun at once.
 - **The control file is JSON, with switches by name,** and has no decoder addresses. It's made anew
   on each run, so the control computer must read it as `control.json`, and not through a file that
   it was once linked to, which keeps the old settings. Its permissions aren't kept either.
-- **At most 256 routes may begin at one signal.** More are a mistake in the plan. Their number
-  doubles with each passing loop in a row that has no signal for that direction, so look for one
-  that's missing or reversed.
+- **At most 256 routes may begin at one signal,** counting one for each overlap. More are a mistake
+  in the plan. Their number doubles with each passing loop in a row that has no signal for that
+  direction, so look for one that's missing or reversed.
 
 The plan's total has no limit, and the table grows with its square. A layout of 100 stations and
 2,400 routes takes under a second, and ways that lead to no signal cost next to nothing. The search
@@ -96,33 +117,43 @@ a very long row of switches: a second for 100 in a row, and over 20 for 300.
 
 ## What's proved, and what's tested
 
-These are proved for every plan, from the pieces and joints that were read to the text that's saved:
+These are proved for every plan, from the pieces, joints and overlaps that were read to the text
+that's saved:
 - **Routes.** A route follows the rails over connected ends, from a signal to the first one that
   faces it. It never reverses, never goes from one leg of a switch to the other, and passes no piece
-  twice except a crossing. Every such way is listed, and none twice.
+  twice except a crossing. Every such way is listed once for each overlap at its last signal, or
+  just once if there's none.
 - **Settings.** A route sets each switch that it runs over to the leg that it uses. Its only other
-  settings are the switches that it turns away, and it never asks for a switch both ways.
+  settings are the switches that it turns away and those that its overlap meets at the tip, and it
+  never asks for a switch both ways.
+- **Overlaps.** An overlap follows the rails on from its signal as a route does. With the route's
+  settings, an overrunning train stays on it as far as it reaches, however other switches lie. Of
+  two routes that can be set together, neither passes, begins at or ends at a piece of the other's
+  overlap, unless it begins at that overlap's signal. In a plan without overlaps, no route has an
+  overlap or a setting for one, and overlaps add no conflict.
 - **Flank protection.** A switch beside a route is turned away just if one of its legs sends a car
   into the route's side, whatever the other switches do and past no signal that faces it, and its
   other leg doesn't. A signal is kept at stop, and a section or a buffer is listed as unprotected,
   just if a car from there would get in like that.
-- **Stray cars.** With those settings, a car that rolls into a route's side has passed no signal that
-  faced it, and no switch that could have turned it away. If it came from a section or a buffer,
-  the route lists that place.
+- **Stray cars.** With those settings, a car that rolls into a route's side has passed no signal
+  that faced it, and no switch that could have turned it away. If it came from a section or a
+  buffer, the route lists that place.
 - **Conflicts.** Two routes that share a section, a switch or a crossing, or that need a switch set
-  differently, conflict. The only other conflict is where one passes the other's first or last
-  signal from behind. The table is the same in both directions, and gives the right reason. No route
-  can be set from a signal that another needs at stop.
-- **The control file** has just those routes, each with its own signals, track, settings, protection
-  and conflicts. No two pieces have the same name in it.
+  differently, conflict. The only other conflicts are where one passes the other's first or last
+  signal from behind, where both take the same way, and where one touches the other's overlap as
+  above. The table is the same in both directions, and gives the right reason. No route can be set
+  from a signal that another needs at stop.
+- **The control file** has just those routes, each with its own signals, track, settings,
+  protection, conflicts and overlap. No two pieces have the same name in it.
 - **The cards** have the control file's edition, and each row of their first two tables has all the
   fields of one of its routes, under the right headings. A route is in those tables on the card of
   the station where it begins, and on that of each other station whose switch or signal at stop it
   needs, and on no other. The third table has just the other routes that those lock out, each once
   and in order. So every route number on a card has a row there, with the control file's signals.
 - **Refusals.** A plan with a loose end is refused. One that was read without mistakes is refused
-  just if it has no route, or a signal at which more than 256 begin. The search finds just those
-  signals, each once and in order. A refused plan changes no file.
+  just if it has no route, a signal at which more than 256 begin, or an overlap that a route would
+  need a switch both ways for. The search finds just those signals, each once and in order. A
+  refused plan changes no file.
 - **Saving.** A run removes the old control file first, and saves the new one only after the cards
   and the table were saved.
 
@@ -130,13 +161,17 @@ Where the proofs stop:
 - They take a car to stop at a signal that's at stop, and to keep its direction. They leave out one
   that comes in through the route's own first or last signal, and no warning is given of one that
   stands on a switch or a crossing.
+- They take an overrunning train to get through a switch that it meets from a leg, however that
+  lies.
 - For conflicts.csv, they cover the rows that are handed to the CSV library, and not its text.
 - They're about runs that finish, and don't limit time or memory.
 
 These are only tested:
-- That the pieces and joints are the ones that the plan's text names, that a correct text is
-  read without mistakes, and that mistakes in it other than a loose end are reported.
-- The words and line numbers of each refusal.
+- That the pieces, joints and overlaps are the ones that the plan's text names, that a correct text
+  is read without mistakes, and that mistakes in it other than a loose end are reported.
+- The words and line numbers of each refusal, and which overlaps and switches it names.
+- That a plan without overlaps has the same routes, numbers, settings and conflicts as it had before
+  there were overlaps.
 - That the search doesn't spend its time on ways that lead to no signal, and that a plan with too
   many routes is refused at once.
 - The text of conflicts.csv, which is read back on random plans.
