@@ -1,7 +1,11 @@
 # Notes
 
 ## Open questions
-None.
+- **What should happen where switches that share an address are needed in different positions?**
+  The ticket on addresses doesn't say, but one command throws them all, so the second setting would
+  undo the first, perhaps under a train. To keep rules 3 to 5, two routes that need this conflict,
+  and a plan in which one route needs it is refused (rule 13). So a pair that's wired to move in
+  opposite directions can't be described.
 
 ## Rules that must always hold
 1. No route reverses direction or passes from one branch of a switch to the other.
@@ -24,6 +28,12 @@ None.
 10. Of two routes that can be set together, neither touches the other's overlap, unless it begins at
     that overlap's signal.
 11. A plan without overlaps has the same routes, numbers, settings and conflicts as it had before
+    there were any.
+12. Wherever a switch's setting is listed, on a card or in the control file, it has the address that
+    the plan gives that switch, and none if the plan gives none.
+13. Switches that share an address are never needed in different positions, by one route or by two
+    that can be set together.
+14. A plan without addresses has the same routes, numbers, positions and conflicts as it had before
     there were any.
 
 ## Other rules that a user would notice
@@ -50,8 +60,15 @@ None.
 - Each signal with more than 256 routes is reported once, with the line that declares it, in the
   order of the declarations. The refusal comes at once, however many ways there are.
 - A plan with any other mistake reports only those, and not that it has no routes or too many. But
-  the ways from a signal that has more than 256 aren't traced, so an overlap isn't checked against
-  their settings.
+  the ways from a signal that has more than 256 aren't traced, so no overlap or address is checked
+  against their settings.
 - An overlap's names and ends are checked once every end of the plan is connected, and its switches
   once all overlaps have been read. If several would be needed both ways, its first is named.
+- Wrong `address` lines are reported together with wrong connections, in the order of their lines.
+  Each gets its first fault: the name, the number, the kind of piece, or an earlier address. A wrong
+  line gives its switch no address.
+- Shared addresses are checked once no overlap needs a switch both ways. Each that's needed both
+  ways is reported once, for the first such route, with the later line of the two switches named.
+- A route lists only the switches that it needs, and not others that move because they share an
+  address with those.
 - A run is refused, with exit code 2, if one of its three files would overwrite the plan.
