@@ -87,6 +87,31 @@ pub const two_junctions = """
   connect Z2.out B2.a
   """
 
+// Two parallel lines with a crossover. It has 16 lines.
+//
+//     West1 - A> - W1 - G1 - N1> - East1
+//                    \
+//     West2 - B> ---- W2 - G2 - N2> - East2
+pub const crossover = """
+  station Au Aumühle
+  section G1 G2
+  switch W1 W2
+  signal A B N1 N2
+  buffer West1 West2 East1 East2
+  connect West1.a A.in
+  connect A.out W1.tip
+  connect W1.straight G1.a
+  connect G1.b N1.in
+  connect N1.out East1.a
+  connect West2.a B.in
+  connect B.out W2.straight
+  connect W1.branch W2.branch
+  connect W2.tip G2.a
+  connect G2.b N2.in
+  connect N2.out East2.a
+
+  """
+
 pub fn overlap_line(plan: Plan, signal: PieceId, exits: [End]) -> Text {
   "overlap {plan.full_name(signal)} {exits.map(end => plan.end_name(end)).join(" ")}\n"
 }

@@ -5,7 +5,8 @@ import random
 import sha256
 import server/scenarios { CommandResult, check_concurrent, read_file, run_command, write_file }
 import ./layouts {
-  overlap_line, random_overlaps, random_plan_text, stub_overlaps, stub_station, two_junctions,
+  crossover, overlap_line, random_overlaps, random_plan_text, stub_overlaps, stub_station,
+  two_junctions,
 }
 import ./listing { NamedSetting }
 import ./railway_model as model
@@ -369,6 +370,20 @@ test "a wrong overlap is reported as other mistakes are" with scenarios {
   )
   with_tool(() => {
     write_file("plan", "{stub_station}{lines}\n")
+    expect run_command("plan --out out") == refusal_for([mistake])
+    expect results_in("out") == [none, none, none]
+  })
+}
+
+test "a wrong address is reported as other mistakes are" with scenarios {
+  (lines, mistake) = each(
+    ("address W1 0", "line 17: an address is a whole number from 1 to 2048"),
+    ("address W1 17\naddress W2 2049", "line 18: an address is a whole number from 1 to 2048"),
+    ("address N1 17", "line 17: Au/N1 isn't a switch"),
+    ("address W1 17\naddress Au/W1 17", "line 18: Au/W1 already has an address on line 17"),
+  )
+  with_tool(() => {
+    write_file("plan", "{crossover}{lines}\n")
     expect run_command("plan --out out") == refusal_for([mistake])
     expect results_in("out") == [none, none, none]
   })

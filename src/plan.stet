@@ -1,4 +1,5 @@
-// The track plan: pieces of track, how their ends are joined, and the signals' overlaps.
+// The track plan: pieces of track, how their ends are joined, the signals' overlaps and the
+// switches' addresses.
 
 // The ends that a piece can have. `word` is how a plan file spells each.
 pub table Side | word: Str {
@@ -95,6 +96,11 @@ pub fn Pass.shares_an_end_with(self, other: Pass) -> Bool {
 // The track beyond a signal that's held clear in case a train overruns it (Durchrutschweg).
 pub data Overlap { signal: PieceId, passes: List<Pass>, line: Int }
 
+// The number by which the control computer throws a switch. These limits are the owner's.
+pub type Address = Int where 1 <= it <= 2048
+
+pub data GivenAddress { address: Address, line: Int }
+
 // No switch is asked to lie both ways.
 pub spec fn is_consistent(settings: [Setting]) -> Bool {
   every one in settings {
@@ -109,6 +115,7 @@ pub type Plan {
   pub readonly pieces: List<Piece> = [],
   pub readonly joints: Map<End, End> = Map(),
   pub readonly overlaps: List<Overlap> = [],  // in the order of their lines
+  pub readonly addresses: Map<PieceId, GivenAddress> = Map(),
 }
   // A joint links two different ends, and is the same from either side.
   claim every end, other in @joints { end != other and @joints.get(other) == end }
@@ -118,6 +125,10 @@ pub type Plan {
   claim every piece in @pieces { Int(piece.station) < @stations.size }
   // No overlap is given twice.
   claim @overlaps.all_distinct(overlap => (overlap.signal, overlap.passes))
+  // Only switches have addresses.
+  claim every id, _ in @addresses {
+    @pieces.get(Int(id)) is some(piece) and piece.kind == :switch
+  }
 
 // These say again which ends each piece has, without `Kind.sides`.
 pub spec fn has_side(kind: Kind, side: Side) -> Bool {
@@ -172,6 +183,12 @@ pub fn Plan.add_overlap(edit self, take overlap: Overlap) {
   require @find_overlap(overlap.signal, overlap.passes) is none
 
   @overlaps.push(overlap)
+}
+
+pub fn Plan.add_address(edit self, switch: PieceId, given: GivenAddress) {
+  require @pieces[switch].kind == :switch and not @addresses.has(switch)
+
+  @addresses[switch] = given
 }
 
 pub fn Plan.loose_ends(self) -> List<End> {

@@ -1,8 +1,8 @@
 // Reads the text of a track plan. README.md describes the format.
 import unicode
 import ./plan {
-  End, Kind, Overlap, Piece, PieceId, Plan, Station, StationId, has_unique_names, is_end_of,
-  name_of,
+  Address, End, GivenAddress, Kind, Overlap, Piece, PieceId, Plan, Station, StationId,
+  has_unique_names, is_end_of, name_of,
 }
 import ./tracing { has_sound_overlaps }
 
@@ -18,6 +18,9 @@ type Connection { line: Int, station: Text?, first: Text, second: Text }
 // An `overlap` line, kept until every end has been connected.
 type OverlapLine { line: Int, station: Text?, signal: Text, exits: List<Text> } where exits.size > 0
 
+// An `address` line, kept until every piece has been declared.
+type AddressLine { line: Int, station: Text?, switch: Text, number: Text }
+
 type Reader {
   plan: Plan = Plan.new(),
   current_station: StationId? = none,
@@ -26,6 +29,7 @@ type Reader {
   joint_lines: Map<End, Int> = Map(),
   connections: List<Connection> = [],
   overlap_lines: List<OverlapLine> = [],
+  address_lines: List<AddressLine> = [],
 }
   // Each piece is found by its name, so no two have the same one.
   claim every id: PieceId {
@@ -64,6 +68,13 @@ pub fn parse(text: Str) -> Plan {
     }
   }
 
+  for given in copy reader.address_lines {
+    reader.add_address(given) catch BadLine { message } {
+      mistakes.push(Mistake { line: given.line, message })
+    }
+  }
+
+  mistakes.sort_by(mistake => mistake.line)
   if not mistakes.is_empty() { fail InvalidPlan { mistakes } }
 
   for end in reader.plan.loose_ends() {
@@ -112,6 +123,10 @@ fn Reader.read_line(edit self, line: Int, words: [Str]) {
 
     exits = operands[1..].map(word => copy word)
     @overlap_lines.push(OverlapLine { line, station: @station_name(), signal: operands[0], exits })
+  } else if keyword == "address" {
+    [switch, number] = operands
+      else fail BadLine { message: "address takes a switch and a number, as in: address W1 17" }
+    @address_lines.push(AddressLine { line, station: @station_name(), switch, number })
   } else if Kind.from_name(keyword) is some(kind) {
     if operands.is_empty() {
       fail BadLine { message: "{keyword} needs at least one name" }
@@ -119,7 +134,7 @@ fn Reader.read_line(edit self, line: Int, words: [Str]) {
 
     for name in operands { @declare(line, kind, name) }
   } else {
-    keywords = "station, {Kind.all.map(kind => kind.name).join(", ")}, connect or overlap"
+    keywords = "station, {Kind.all.map(kind => kind.name).join(", ")}, connect, overlap or address"
     fail BadLine { message: "a line begins with {keywords}, and not with '{keyword}'" }
   }
 }
@@ -197,6 +212,21 @@ fn Reader.add_overlap(edit self, given: OverlapLine) {
   }
 
   @plan.add_overlap(Overlap { signal, passes, line: given.line })
+}
+
+fn parse_address(word: Str) -> Address? { Address.of(try word.parse_digits(10)) }
+
+fn Reader.add_address(edit self, given: AddressLine) {
+  switch = @find_piece(given.station, given.switch)
+  address = parse_address(given.number)
+    else fail BadLine { message: "an address is a whole number from 1 to 2048" }
+  name = @plan.full_name(switch)
+  if @plan.pieces[switch].kind != :switch { fail BadLine { message: "{name} isn't a switch" } }
+  if @plan.addresses.get(switch) is some(earlier) {
+    fail BadLine { message: "{name} already has an address on line {earlier.line}" }
+  }
+
+  @plan.add_address(switch, GivenAddress { address, line: given.line })
 }
 
 // Finds the piece that a name such as W1 or Alt/W1 means, on a line below `station`.

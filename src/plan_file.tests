@@ -1,5 +1,5 @@
 import random
-import ./layouts { overlap_line, random_plan_text, stub_station }
+import ./layouts { crossover, overlap_line, random_plan_text, stub_station }
 import ./railway_model as model
 
 fn mistakes_in(text: Str) -> List<Text> {
@@ -137,7 +137,7 @@ test "each wrong declaration is reported with its line" {
   expect mistakes_in(text) == [
     "1: a station line has to come before the first section",
     "2: station needs a name, as in: station Alt Altstadt",
-    "4: a line begins with station, section, switch, crossing, signal, buffer, connect or overlap, and not with 'weiche'",
+    "4: a line begins with station, section, switch, crossing, signal, buffer, connect, overlap or address, and not with 'weiche'",
     "5: switch needs at least one name",
     "6: the name 'W.1' may only have letters, digits, _ and -",
     "8: Alt/W1 is already declared on line 7",
@@ -292,4 +292,68 @@ test "an overlap is read just if an overrunning train can take it" (seed: u64) {
       }
     }
   }
+}
+
+fn addresses_in(text: Str) -> List<Text> {
+  plan = parse(text)
+  plan.addresses.map((switch, given) => "{plan.full_name(switch)} {given.address}")
+}
+
+test "an address's name is looked up as in connect, and may be declared later" {
+  berg = """
+    station Berg
+    address W1 21
+    address Au/W1 17
+    switch W1
+    buffer P
+    connect W1.tip P.a
+    connect W1.straight W1.branch
+    """
+  expect addresses_in("address Au/W2 17\n{crossover}{berg}")
+    == ["Au/W2 17", "Berg/W1 21", "Au/W1 17"]
+}
+
+const bad_number = "an address is a whole number from 1 to 2048"
+
+test "an address is from 1 to 2048, however many zeros lead it" {
+  number = each(0, 1, 8, 10, 17, 2047, 2048, 2049, 65_553)
+  text = "{crossover}address W1 {"0".repeat(each(0, 1, 40))}{number}"
+  if 1 <= number <= 2048 {
+    expect addresses_in(text) == ["Au/W1 {number}"]
+  } else {
+    expect mistakes_in(text) == ["17: {bad_number}"]
+  }
+}
+
+test "an address has nothing but digits" {
+  word =
+    each("+17", "-17", "17.0", "1_7", "0x11", "1e1", "17a", "W2", "１７", "18446744073709551633")
+  expect mistakes_in("{crossover}address W1 {word}") == ["17: {bad_number}"]
+}
+
+test "an address line has just one name and one number" {
+  expect mistakes_in("{crossover}address {each("", "W1", "17", "W1 W2 17", "W1 17 18")}")
+    == ["17: address takes a switch and a number, as in: address W1 17"]
+}
+
+test "each wrong address is reported with its line, in order among the wrong connections" {
+  lines = """
+    address W3 17
+    address W1.tip 17
+    address G1 17
+    connect W1.tip W2.tip
+    address W1 0
+    address W1 17
+    address W1 18
+    address Au/W1 17
+    """
+  expect mistakes_in("{crossover}{lines}") == [
+    "17: 'Au/W3' isn't declared",
+    "18: 'Au/W1.tip' isn't declared",
+    "19: Au/G1 isn't a switch",
+    "20: Au/W1.tip is already connected on line 7",
+    "21: {bad_number}",
+    "23: Au/W1 already has an address on line 22",
+    "24: Au/W1 already has an address on line 22",
+  ]
 }
