@@ -4,7 +4,9 @@ part of cards
 
 spec fn setting_text(setting: NamedSetting) -> [u8] {
   position = if setting.position == :straight { "straight".bytes } else { "branch".bytes }
-  "<div>".bytes + setting.switch.bytes.html_escaped() + " <b>" + position + "</b></div>"
+  named = "<div>".bytes + setting.switch.bytes.html_escaped() + " <b>" + position + "</b>"
+  address = setting.address else return named + "</div>"
+  named + " (" + signed_decimal(address) + ")</div>"
 }
 
 spec fn settings_text(settings: [NamedSetting]) -> [u8] {

@@ -17,7 +17,8 @@ fn joined(parts: [Html]) -> Html {
 fn setting_line(setting: NamedSetting) -> Html {
   claim result.text() == setting_text(setting)
 
-  "<div>{setting.switch} <b>{setting.position.name}</b></div>"
+  address: Html = if setting.address is some(number) { " ({number})" } else { "" }
+  "<div>{setting.switch} <b>{setting.position.name}</b>{address}</div>"
 }
 
 fn setting_lines(settings: [NamedSetting]) -> Html {

@@ -1,6 +1,9 @@
 import json
 import ./conflicts { RouteTable }
-import ./layouts { random_plan_with_overlaps, two_junctions }
+import ./layouts {
+  address_lines, crossover, random_addresses, random_plan_with_overlaps, random_text_with_overlaps,
+  two_junctions,
+}
 import ./plan { Plan }
 import ./plan_file
 import ./routes
@@ -37,7 +40,8 @@ fn rows_in(html: Str) -> List<List<Text>> {
 fn items_in(route: json.Node, key: Str) -> List<Text> {
   route.at(key).items().map(item => {
     if key.ends_with("switches") {
-      "{item.at("switch").text()} {item.at("position").text()}"
+      address: Text = if item.at("address").opt_int() is some(number) { " ({number})" } else { "" }
+      "{item.at("switch").text()} {item.at("position").text()}{address}"
     } else {
       copy item.text()
     }
@@ -59,7 +63,8 @@ fn row_for(route: json.Node) -> List<Text> {
 }
 
 test "each card has the control file's settings for every route that concerns it" (seed: u64) {
-  listing = listing_of(random_plan_with_overlaps(seed))
+  text = "{random_text_with_overlaps(seed)}{address_lines(random_addresses(seed))}"
+  listing = listing_of(plan_file.parse(text))
   control = json.parse(listing.control_file())
   rows = control.at("routes").items().map(route => row_for(route))
 
@@ -151,4 +156,18 @@ test "a route is also on the card of the station whose switch it sets for its ov
     expect rows_in(table)[0][..6]
       == ["1", "Nord/A1", "Nord/N1", "Nord/G1", "", "Nord/W1, Ost/W2, Ost/W2 straight"]
   }
+}
+
+test "an address follows the position, and a switch without one has no parentheses" {
+  page = render(listing_of(plan_file.parse("{crossover}address W1 017"))).text()
+  expect rows_in(page).map(row => "{row[4]} | {row[6]}") == [
+    "Au/W1 straight (17) | Au/W2 straight",
+    "Au/W1 branch (17), Au/W2 branch | ",
+    "Au/W2 straight | Au/W1 straight (17)",
+  ]
+}
+
+test "a setting for an overlap has its address too" {
+  page = render(listing_of(plan_file.parse("{two_junctions}\naddress W2 2048"))).text()
+  expect rows_in(page)[0][5] == "Nord/W1, Ost/W2, Ost/W2 straight (2048)"
 }

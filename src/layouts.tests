@@ -167,7 +167,7 @@ pub fn random_overlaps(plan: Plan, seed: u64) -> List<(PieceId, List<End>)> {
 }
 
 // Leaves out each overlap that would need a switch both ways, since that's a mistake.
-pub fn random_plan_with_overlaps(seed: u64) -> Plan {
+pub fn random_text_with_overlaps(seed: u64) -> Text {
   var text = random_plan_text(seed)
   plan = plan_file.parse(text)
   for (signal, exits) in random_overlaps(plan, seed) {
@@ -176,5 +176,27 @@ pub fn random_plan_with_overlaps(seed: u64) -> Plan {
     }
   }
 
-  plan_file.parse(text)
+  text
+}
+
+pub fn random_plan_with_overlaps(seed: u64) -> Plan {
+  plan_file.parse(random_text_with_overlaps(seed))
+}
+
+// Gives about two in three of the switches an address of their own, by their full names.
+pub fn random_addresses(seed: u64) -> Map<Text, Int> {
+  var rng = random.new(seed +% 1), addresses = Map<Text, Int>()
+  var unused = List.filled_by(2048, at => at + 1)
+  plan = random_plan(seed)
+  for switch in model.pieces_of_kind(plan, "switch") {
+    if rng.below(3) > 0 {
+      addresses[plan.full_name(switch)] = unused.swap_remove(rng.below(unused.size))
+    }
+  }
+
+  addresses
+}
+
+pub fn address_lines(addresses: Map<Text, Int>) -> Text {
+  addresses.map((switch, address) => "address {switch} {address}\n").join("")
 }

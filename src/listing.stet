@@ -3,10 +3,12 @@ import codec
 import json { Json }
 import sha256
 import ./conflicts { RouteTable }
-import ./plan { Pass, PieceId, Plan, Position, Setting, StationId, is_kind, name_of }
+import ./plan {
+  Address, Pass, PieceId, Plan, Position, Setting, StationId, address_of, is_kind, name_of,
+}
 import ./routes { Route, is_route }
 
-pub data NamedSetting { switch: Text, position: Position }
+pub data NamedSetting { switch: Text, position: Position, address: Address? }
 
 pub data Entry {
   number: Int,
@@ -33,6 +35,7 @@ pub data StationRoutes {
 // `edition` is a hash of the routes, by which a printed card can be matched with a control file.
 pub data Listing { edition: Text, stations: List<StationRoutes>, routes: List<Entry> }
 
+pub NamedSetting is Json { writes_null = true }
 pub Entry is Json
 pub Listing is Json
 
@@ -53,6 +56,7 @@ fn named_settings(plan: Plan, settings: [Setting]) -> List<NamedSetting> {
   settings.map(each => NamedSetting {
     switch: plan.full_name(each.switch),
     position: each.position,
+    address: plan.address(each.switch),
   })
 }
 
@@ -60,6 +64,7 @@ spec fn lists_settings(plan: Plan, listed: [NamedSetting], settings: [Setting]) 
   listed.size == settings.size and every i in 0..settings.size {
     listed[i].switch.bytes == name_of(plan, settings[i].switch)
       and listed[i].position == settings[i].position
+      and listed[i].address == address_of(plan, settings[i].switch)
   }
 }
 

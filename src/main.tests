@@ -5,8 +5,8 @@ import random
 import sha256
 import server/scenarios { CommandResult, check_concurrent, read_file, run_command, write_file }
 import ./layouts {
-  crossover, overlap_line, random_overlaps, random_plan_text, stub_overlaps, stub_station,
-  two_junctions,
+  address_lines, crossover, random_addresses, random_text_with_overlaps, overlap_line,
+  random_overlaps, random_plan_text, stub_overlaps, stub_station, two_junctions,
 }
 import ./listing { NamedSetting }
 import ./railway_model as model
@@ -75,7 +75,7 @@ test "the control file has the example's routes" with scenarios {
 
 test "the example has its edition, and its table has semicolons" with scenarios {
   with_tool(() => {
-    expect run_command("plan --out out").stdout == "Wrote 14 routes, edition 2aed8bdd.\n"
+    expect run_command("plan --out out").stdout == "Wrote 14 routes, edition 06030a10.\n"
     headings = "route;from;to;1;2;3;4;5;6;7;8;9;10;11;12;13;14"
     first_route = "1;Wald/N;Alt/A;;;;;;;;track;track;;;;;"
     expect written("conflicts.csv").starts_with("\u{feff}{headings}\r\n{first_route}\r\n")
@@ -88,12 +88,12 @@ test "a route ends with its overlap's track and settings" with scenarios {
   with_tool(() => {
     write_file("plan", "{stub_station}{stub_overlaps}")
     expect run_command("plan --out out")
-      == CommandResult { stdout: "Wrote 7 routes, edition d29afc01.\n" }
+      == CommandResult { stdout: "Wrote 7 routes, edition 83caee11.\n" }
 
     routes = control_file().routes
     expect json.encode(routes[0]).ends_with(`,"overlap":[],"overlap_switches":[]}`)
     expect json.encode(routes[2]).ends_with(
-      `,"overlap":["Au/W3","Au/W2"],"overlap_switches":[{"switch":"Au/W3","position":"branch"}]}`
+      `,"overlap":["Au/W3","Au/W2"],"overlap_switches":[{"switch":"Au/W3","position":"branch","address":null}]}`
     )
   })
 }
@@ -103,9 +103,61 @@ test "two overlaps may share track, but their settings lock out a route that goe
   with_tool(() => {
     write_file("plan", two_junctions)
     expect run_command("plan --out out")
-      == CommandResult { stdout: "Wrote 6 routes, edition d602b9c4.\n" }
+      == CommandResult { stdout: "Wrote 6 routes, edition 4fddeeba.\n" }
     expect written("conflicts.csv").lines()[1] == "1;Nord/A1;Nord/N1;;;;switch;overlap;overlap"
   })
+}
+
+test "each setting ends with its switch's address, or with null" with scenarios {
+  with_tool(() => {
+    write_file("plan", "address Au/W3 2048\naddress Au/W1 001\n{stub_station}{stub_overlaps}")
+    expect run_command("plan --out out")
+      == CommandResult { stdout: "Wrote 7 routes, edition 230e9596.\n" }
+
+    control = written("control.json").words().list().join("")
+    expect control.contains(`"switches":[{"switch":"Au/W1","position":"branch","address":1}]`)
+    expect control.contains(`"switches":[{"switch":"Au/W2","position":"straight","address":null}]`)
+    expect control.contains(
+      `"overlap_switches":[{"switch":"Au/W3","position":"branch","address":2048}]`
+    )
+  })
+}
+
+test "the two switches of a crossover may share an address" with scenarios {
+  with_tool(() => {
+    write_file("plan", "{crossover}address W1 17\naddress W2 17\n")
+    expect run_command("plan --out out")
+      == CommandResult { stdout: "Wrote 3 routes, edition 364b5cac.\n" }
+  })
+}
+
+test "addresses that aren't shared go on their settings, and change nothing else" (seed: u64)
+    with scenarios {
+  text = random_text_with_overlaps(seed)
+  addresses = random_addresses(seed)
+  with_tool(() => {
+    write_file("plan", text)
+    exit_code = run_command("plan --out out").exit_code
+    write_file("plan", "{address_lines(addresses)}{text}")
+    expect run_command("plan --out new").exit_code == exit_code
+    control = read_file("new/control.json") else return
+
+    var expected = control_file().routes
+    for edit route in expected {
+      give_addresses(edit route.switches, addresses)
+      give_addresses(edit route.flank_switches, addresses)
+      give_addresses(edit route.overlap_switches, addresses)
+    }
+
+    expect json.decode<Listing>(control).routes == expected
+    expect read_file("new/conflicts.csv") == written("conflicts.csv")
+  })
+}
+
+fn give_addresses(edit settings: [NamedSetting], addresses: Map<Text, Int>) {
+  for edit setting in settings {
+    if addresses.get(setting.switch) is some(address) { setting.address = address }
+  }
 }
 
 fn edition_of(plan_text: Str) -> Text {
@@ -119,7 +171,7 @@ test "the edition changes with a setting or an overlap, but not with a comment" 
     edition = edition_of(exhibition)
     expect edition_of("# A remark\n{exhibition}") == edition
     expect edition_of(rebuilt()) != edition
-    expect edition_of(without_overlaps()) == "042da6ba"
+    expect edition_of(without_overlaps()) == "34adefa7"
   })
 }
 
@@ -257,12 +309,19 @@ test "256 routes may begin at a signal, and more than that in a plan" with scena
   with_tool(() => {
     write_file("plan", "{feld}{loops("A.out", 8, "B.in")}connect B.out East.a\n")
     expect run_command("plan --out out")
-      == CommandResult { stdout: "Wrote 256 routes, edition f63529ac.\n" }
+      == CommandResult { stdout: "Wrote 256 routes, edition c6f57283.\n" }
 
     write_file("plan", loops_both_ways(8))
     expect run_command("plan --out out")
-      == CommandResult { stdout: "Wrote 512 routes, edition 40babf59.\n" }
+      == CommandResult { stdout: "Wrote 512 routes, edition 4c7eac42.\n" }
   })
+}
+
+// Works out the control file's edition as it would be without these fields.
+fn edition_without(fields: [Str]) -> Text {
+  var routes = json.encode(control_file().routes)
+  for field in fields { routes = routes.replace(field, "") }
+  codec.hex(sha256.sha256(routes)[..4])
 }
 
 // These are the editions that the program gave before a route had the overlap's two fields.
@@ -271,8 +330,23 @@ test "a plan without overlaps has the routes that it always had" with scenarios 
   with_tool(() => {
     write_file("plan", text)
     expect run_command("plan --out out").exit_code == 0
-    routes = json.encode(control_file().routes).replace(`,"overlap":[],"overlap_switches":[]`, "")
-    expect codec.hex(sha256.sha256(routes)[..4]) == earlier
+    expect edition_without([`,"overlap":[],"overlap_switches":[]`, `,"address":null`]) == earlier
+  })
+}
+
+// These are the editions that the program gave before a setting had an address.
+test "a plan without addresses has the routes that it always had" with scenarios {
+  (text, earlier) = each(
+    (copy exhibition, "2aed8bdd"),
+    (without_overlaps(), "042da6ba"),
+    ("{stub_station}{stub_overlaps}", "d29afc01"),
+    (copy two_junctions, "d602b9c4"),
+    (loops_both_ways(8), "40babf59"),
+  )
+  with_tool(() => {
+    write_file("plan", text)
+    expect run_command("plan --out out").exit_code == 0
+    expect edition_without([`,"address":null`]) == earlier
   })
 }
 

@@ -191,6 +191,18 @@ pub fn Plan.add_address(edit self, switch: PieceId, given: GivenAddress) {
   @addresses[switch] = given
 }
 
+pub spec fn address_of(plan: Plan, switch: PieceId) -> Address? {
+  given = plan.addresses.get(switch) else return none
+  given.address
+}
+
+// Returns none for a switch that's thrown by hand.
+pub fn Plan.address(self, switch: PieceId) -> Address? {
+  claim result == address_of(self, switch)
+
+  @addresses.get(switch)?.address
+}
+
 pub fn Plan.loose_ends(self) -> List<End> {
   claim every end: End {
     result.has(end) == (is_end_of(@pieces, end) and not @joints.has(end))
