@@ -197,6 +197,11 @@ pub fn random_addresses(seed: u64) -> Map<Text, Int> {
   addresses
 }
 
+// Gives those switches one of just three addresses, so that many are shared.
+pub fn random_shared_addresses(seed: u64) -> Map<Text, Int> {
+  Map.of_pairs(random_addresses(seed).map((switch, address) => (copy switch, 1 + address % 3)))
+}
+
 pub fn address_lines(addresses: Map<Text, Int>) -> Text {
   addresses.map((switch, address) => "address {switch} {address}\n").join("")
 }

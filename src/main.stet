@@ -9,7 +9,9 @@ import ./conflicts { RouteTable }
 import ./listing { Listing, lists_table }
 import ./plan { PieceId, Plan }
 import ./plan_file { InvalidPlan, Mistake }
-import ./routes { Clash, are_all_routes, has_a_clash }
+import ./routes {
+  AddressClash, Clash, are_all_routes, has_a_clash, has_an_address_clash, undoes_itself,
+}
 import ./tracing { has_sound_overlaps, has_too_many_routes, is_path, is_signal, max_routes }
 
 // Reads a model railway's track plan, and writes its routes.
@@ -42,6 +44,14 @@ claim before save(_, table, listing) {
 claim before save(_, table, listing) {
   listing.routes.size > 0 and every signal: PieceId {
     table.routes.count(route => route.path.start == signal) <= 256
+  }
+}
+
+// No route's command for one switch throws another of its switches the wrong way.
+claim before save(_, table, _) {
+  any plan_file.parse(_) returned plan {
+    are_all_routes(plan, table.routes)
+      and every route in table.routes { not undoes_itself(plan, route) }
   }
 }
 
@@ -115,12 +125,27 @@ fn needed_both_ways(plan: Plan, clash: Clash) -> Mistake {
   }
 }
 
+// Blames the later of the two `address` lines.
+fn address_needed_both_ways(plan: Plan, clash: AddressClash) -> Mistake {
+  route =
+    "a route from {plan.full_name(clash.path.start)} to {plan.full_name(clash.path.destination)}"
+  settings = "{plan.full_name(clash.straight)} straight and {plan.full_name(clash.branch)} branch"
+  Mistake {
+    line: max(plan.addresses[clash.straight].line, plan.addresses[clash.branch].line),
+    message: "{route} would need {settings}, but both have the address {clash.address}",
+  }
+}
+
 fn main() -> u8 {
   // A plan that was read without mistakes is refused if it has no route, far too many, or one that
-  // would need a switch both ways. Any other goes on to be saved, unless that might overwrite it.
+  // would need a switch or an address both ways. Any other goes on to be saved, unless that might
+  // overwrite it.
   claim after plan_file.parse(_) returned plan {
     has_a_route = any path: tracing.Path { is_signal(plan, path.start) and is_path(plan, path) }
-    if not has_a_route or has_a_clash(plan) or any id: PieceId { has_too_many_routes(plan, id) } {
+    if not has_a_route
+        or has_a_clash(plan)
+        or has_an_address_clash(plan)
+        or any id: PieceId { has_too_many_routes(plan, id) } {
       result == 1
     } else {
       save called or would_overwrite returned true or would_overwrite failed _
@@ -133,6 +158,9 @@ fn main() -> u8 {
   found = routes.all_routes(plan) catch refusal {
     return report_mistakes(match refusal {
       :clashes(clashes) => clashes.map(clash => needed_both_ways(plan, clash))
+      :address_clashes(clashes) => clashes
+        .map(clash => address_needed_both_ways(plan, clash))
+        .sorted_by(mistake => mistake.line)
       :too_many_routes(signals) => signals.map(signal => too_many_routes(plan, signal))
     })
   }

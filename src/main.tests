@@ -517,6 +517,57 @@ test "a switch that's needed both ways is reported alone, even with too many rou
   })
 }
 
+// The route from A to N1 runs over W1 straight, and now turns W2 away by setting it to its branch.
+fn uneven_crossover() -> Text {
+  crossover
+    .replace("W2.straight", "W2.other")
+    .replace("W2.branch", "W2.straight")
+    .replace("W2.other", "W2.branch")
+}
+
+const uneven_at_18 = "line 18: a route from Au/A to Au/N1 would need Au/W1 straight and Au/W2 branch, but both have the address 17"
+
+test "a route can't need an address both ways, even for its flank or its overlap" with scenarios {
+  (text, mistake) = each(
+    ("{uneven_crossover()}address W1 17\naddress W2 17", uneven_at_18),
+    ("{uneven_crossover()}address W2 17\naddress W1 17", uneven_at_18),
+    (
+      "{stub_station}{stub_overlaps}address W1 5\naddress W3 5",
+      "line 26: a route from Au/A to Au/N2 would need Au/W3 straight and Au/W1 branch, but both have the address 5",
+    ),
+  )
+  with_tool(() => {
+    expect run_command("plan --out out").exit_code == 0
+    before = results_in("out")
+
+    write_file("plan", text)
+    expect run_command("plan --out out") == refusal_for([mistake])
+    expect results_in("out") == before
+  })
+}
+
+test "each address that's needed both ways is reported once, in the order of the lines"
+    with scenarios {
+  with_tool(() => {
+    addresses = "address W1 2\naddress W2 2\naddress V1 1\naddress V2 1\n"
+    write_file("plan", "{feld}{addresses}{loops("A.out", 3, "B.in")}connect B.out East.a\n")
+    route = "a route from Feld/A to Feld/B would need"
+    expect run_command("plan --out out") == refusal_for([
+      "line 6: {route} Feld/W1 straight and Feld/W2 branch, but both have the address 2",
+      "line 8: {route} Feld/V1 straight and Feld/V2 branch, but both have the address 1",
+    ])
+  })
+}
+
+test "an address that's needed both ways is reported alone, even with too many routes"
+    with scenarios {
+  with_tool(() => {
+    crowded = each(loops_both_ways(30), loops_with_overlaps(8, 2))
+    write_file("plan", "{uneven_crossover()}address W1 17\naddress W2 17\n{crowded}")
+    expect run_command("plan --out out") == refusal_for([uneven_at_18])
+  })
+}
+
 test "just the overlaps that need a switch both ways are reported, in order" (seed: u64)
     with scenarios {
   var text = random_plan_text(seed), mistakes = List<Text>()

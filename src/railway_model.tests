@@ -129,3 +129,13 @@ pub fn needed_both_ways(plan: Plan, signal: PieceId, exits: [End]) -> PieceId? {
 
   none
 }
+
+// Returns the ways in which commands can leave the switches. One command throws all that have its
+// address to the same position.
+pub fn reachable_lies(plan: Plan, addresses: Map<Text, Int>) -> List<Lie> {
+  switches = pieces_of_kind(plan, "switch")
+    .filter_map(id => (id, copy try addresses.get(plan.full_name(id))))
+  all_lies(plan).filter(lie => {
+    switches.all(one => switches.all(other => one.1 != other.1 or lie[one.0] == lie[other.0]))
+  })
+}

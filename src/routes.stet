@@ -3,12 +3,17 @@
 part proofs/routes
 
 import ./flank { Flank, protects }
-import ./plan { End, Overlap, Pass, PieceId, Plan, Position, Setting, is_consistent, is_kind }
+import ./plan {
+  Address, End, Overlap, Pass, PieceId, Plan, Position, Setting, address_of, is_consistent, is_kind,
+}
 import ./stray_cars { rolls_in }
 import ./tracing {
   Path, count_of_routes, has_sound_overlaps, has_too_many_routes, is_path, is_run, is_signal,
   routes_per_path,
 }
+
+// What the control computer sends. It throws every switch that has this address.
+pub data Command { address: Address, position: Position }
 
 pub data Route {
   path: Path,
@@ -16,14 +21,19 @@ pub data Route {
   flank: Flank,
   overlap: List<Pass> = [],              // held clear beyond its last signal
   overlap_switches: List<Setting> = [],  // those that the overlap meets at the tip, in order
+  commands: List<Command> = [],          // one for each of those settings that has an address
 }
 
 // An overlap needs `switch` one way, and a route to its signal needs it the other way.
 pub data Clash { overlap: Overlap, switch: PieceId }
 
+// A route needs one switch straight and another on its branch, but both have this address.
+pub data AddressClash { path: Path, address: Address, straight: PieceId, branch: PieceId }
+
 pub type Refusal =
-  | clashes(List<Clash>)            // one for each such overlap, in the order of their lines
-  | too_many_routes(List<PieceId>)  // the signals, in the order in which they're declared
+  | clashes(List<Clash>)                 // one for each such overlap, in the order of their lines
+  | address_clashes(List<AddressClash>)  // one for each such address
+  | too_many_routes(List<PieceId>)       // the signals, in the order in which they're declared
 
 // Returns all that the route asks of the switches: on its path, beside it and beyond it.
 pub fn Route.settings(self) -> List<Setting> { @switches + @flank.switches + @overlap_switches }
@@ -41,6 +51,17 @@ fn overlap_settings(overlap: Overlap) -> List<Setting> {
   overlap.passes.filter(pass => pass.entry == :tip).map(pass => {
     setting_for(pass) else panic("a train that enters by the tip leaves by a leg")
   })
+}
+
+fn with_commands(plan: Plan, take route: Route) -> Route {
+  claim result == Route { ..old route, commands: result.commands }
+    and has_its_commands(plan, result)
+
+  route.commands = route.settings().filter_map(setting => {
+    Command { address: try plan.address(setting.switch), position: setting.position }
+  })
+
+  route
 }
 
 // Wherever the train uses a leg of a switch, the route sets the switch to that leg.
@@ -79,6 +100,16 @@ pub spec fn is_overlap_at(plan: Plan, signal: PieceId, passes: [Pass]) -> Bool {
     or (passes.size == 0 and every overlap in plan.overlaps { overlap.signal != signal })
 }
 
+// The route's commands are just those that throw the switches that it sets.
+pub spec fn has_its_commands(plan: Plan, route: Route) -> Bool {
+  every command: Command {
+    route.commands.has(command)
+      == any setting in route.switches + route.flank.switches + route.overlap_switches {
+        address_of(plan, setting.switch) == command.address and setting.position == command.position
+      }
+  }
+}
+
 // The route leads from a signal to the next, and has the right settings on its path, beside it and
 // on its overlap.
 pub spec fn is_route(plan: Plan, route: Route) -> Bool {
@@ -90,6 +121,7 @@ pub spec fn is_route(plan: Plan, route: Route) -> Bool {
     and is_overlap_at(plan, route.path.destination, route.overlap)
     and are_overlap_settings(route.overlap, route.overlap_switches)
     and is_consistent(route.switches + route.flank.switches + route.overlap_switches)
+    and has_its_commands(plan, route)
 }
 
 // There's a route for every way from a signal to the next with each overlap there, and only one.
@@ -133,7 +165,26 @@ pub spec fn has_a_clash(plan: Plan) -> Bool {
   }
 }
 
-// Returns the route as it is without an overlap.
+// No command can give both of these settings, and one for either undoes the other.
+pub spec fn undo_each_other(plan: Plan, one: Setting, other: Setting) -> Bool {
+  address_of(plan, one.switch) is not none
+    and address_of(plan, one.switch) == address_of(plan, other.switch)
+    and one.position != other.position
+}
+
+pub spec fn undoes_itself(plan: Plan, route: Route) -> Bool {
+  any one in route.switches + route.flank.switches + route.overlap_switches {
+    any other in route.switches + route.flank.switches + route.overlap_switches {
+      undo_each_other(plan, one, other)
+    }
+  }
+}
+
+pub spec fn has_an_address_clash(plan: Plan) -> Bool {
+  any route: Route { is_route(plan, route) and undoes_itself(plan, route) }
+}
+
+// Returns the route as it is without an overlap, and without its commands.
 fn route_along(plan: Plan, path: Path) -> Route {
   proved require is_signal(plan, path.start) and is_path(plan, path)
   claim result.path == path and sets_its_path(result) and sets_only_its_path(plan, result)
@@ -160,9 +211,13 @@ fn routes_along(plan: Plan, path: Path) -> List<Route> {
 
   route = route_along(plan, path)
   overlaps = plan.overlaps.filter(overlap => overlap.signal == path.destination)
-  if overlaps.is_empty() { return [route] }
+  if overlaps.is_empty() { return [with_commands(plan, route)] }
   routes = overlaps.map(overlap => {
-    Route { ..route, overlap: overlap.passes, overlap_switches: overlap_settings(overlap) }
+    with_commands(plan, Route {
+      ..route,
+      overlap: overlap.passes,
+      overlap_switches: overlap_settings(overlap),
+    })
   })
 
   prove routes.size == routes_per_path(plan, path)
@@ -225,12 +280,67 @@ fn find_clashes(plan: Plan, paths: [Path]) -> List<Clash> {
   clashes
 }
 
+// Returns a clash for each switch that the route sets to its branch, if it sets one with the same
+// address straight.
+fn address_clashes_of(plan: Plan, route: Route) -> List<AddressClash> {
+  claim result.is_empty() == not undoes_itself(plan, route)
+
+  settings = route.settings()
+  var set_straight = Map<Address, PieceId>()
+  for setting in settings {
+    if setting.position == :straight and plan.address(setting.switch) is some(address) {
+      set_straight[address] = setting.switch
+    }
+  }
+
+  var clashes = List<AddressClash>()
+  for setting in settings {
+    if setting.position == :branch
+        and plan.address(setting.switch) is some(address)
+        and set_straight.get(address) is some(straight) {
+      clashes.push(AddressClash { path: route.path, address, straight, branch: setting.switch })
+    }
+  }
+
+  clashes
+}
+
+// Returns the first clash of each address that a route along one of the paths needs both ways.
+fn find_address_clashes(plan: Plan, paths: [Path]) -> List<AddressClash> {
+  proved require every path in paths { is_signal(plan, path.start) and is_path(plan, path) }
+  proved require has_sound_overlaps(plan)
+  proved require every path in paths {
+    every overlap in plan.overlaps { not clashes_with(plan, overlap, path) }
+  }
+
+  claim result.is_empty() == every route: Route {
+    not (paths.has(route.path) and is_route(plan, route) and undoes_itself(plan, route))
+  }
+
+  if plan.addresses.is_empty() { return [] }
+
+  var clashes = List<AddressClash>()
+  for path in paths {
+    for route in routes_along(plan, path) {
+      for clash in address_clashes_of(plan, route) {
+        if not clashes.any(earlier => earlier.address == clash.address) { clashes.push(clash) }
+      }
+    }
+  }
+
+  clashes
+}
+
 pub fn all_routes(plan: Plan) -> List<Route> {
   proved require has_sound_overlaps(plan)
-  claim fails == (has_a_clash(plan) or any id: PieceId { has_too_many_routes(plan, id) })
+  claim fails
+    == (has_a_clash(plan)
+      or has_an_address_clash(plan)
+      or any id: PieceId { has_too_many_routes(plan, id) })
   claim if fails Refusal(refusal) {
     match refusal {
       :clashes(clashes) => clashes.size > 0 and has_a_clash(plan)
+      :address_clashes(clashes) => clashes.size > 0 and has_an_address_clash(plan)
       :too_many_routes(signals) => (every id: PieceId {
         signals.has(id) == has_too_many_routes(plan, id)
       }) and every i in 1..signals.size { Int(signals[i - 1]) < Int(signals[i]) }
@@ -244,12 +354,18 @@ pub fn all_routes(plan: Plan) -> List<Route> {
 
   claim if succeeds { are_all_routes(plan, result) }
   claim if succeeds {
+    every route in result { not undoes_itself(plan, route) }
+  }
+
+  claim if succeeds {
     every id: PieceId { result.count(route => route.path.start == id) <= 256 }
   }
 
   traced = tracing.all_paths(plan)
   clashes = find_clashes(plan, traced.paths)
   if not clashes.is_empty() { fail Refusal.clashes(clashes) }
+  address_clashes = find_address_clashes(plan, traced.paths)
+  if not address_clashes.is_empty() { fail Refusal.address_clashes(address_clashes) }
   if not traced.crowded.is_empty() { fail Refusal.too_many_routes(traced.crowded) }
 
   var routes = List<Route>()

@@ -1,5 +1,6 @@
 import ./layouts {
-  passing_loop, random_plan, random_plan_with_overlaps, stub_overlaps, stub_station,
+  address_lines, random_shared_addresses, random_text_with_overlaps, passing_loop, random_plan,
+  random_plan_with_overlaps, stub_overlaps, stub_station,
 }
 import ./plan { End }
 import ./plan_file
@@ -66,5 +67,20 @@ test "an overrunning train stays on the overlap just if its switches are set" (s
       overrun = model.overrun(plan, lie, route.path.destination)
       expect is_set == (overrun.first_items(exits.size) == exits)
     }
+  }
+}
+
+test "shared addresses are refused just if no commands could set some route" (seed: u64) {
+  text = random_text_with_overlaps(seed)
+  addresses = random_shared_addresses(seed)
+  plan = plan_file.parse("{text}{address_lines(addresses)}")
+  lies = model.reachable_lies(plan, addresses)
+  expected = all_routes(plan_file.parse(text))
+  if expected.all(route => {
+    lies.any(lie => route.settings().all(each => lie[each.switch] == each.position.leg))
+  }) {
+    expect all_routes(plan).map(route => Route { ..route, commands: [] }) == expected
+  } else {
+    expect all_routes(plan) fails :address_clashes(_)
   }
 }
