@@ -1,8 +1,8 @@
 // Decides which routes lock each other out.
 part proofs/conflicts
 
-import ./plan { End, Pass, Plan }
-import ./routes { Route, are_all_routes, is_route }
+import ./plan { End, Pass, Plan, Setting }
+import ./routes { Route, are_all_routes, is_route, undo_each_other }
 import ./stray_cars { is_beside, rolls_in, runs_through }
 import ./tracing { Path, end_ahead, is_path }
 
@@ -27,6 +27,15 @@ fn needs_opposite_setting(route: Route, other: Route) -> Bool {
   })
 }
 
+// Even if they set different switches, a command for one throws all that share its address.
+fn sends_opposite_command(route: Route, other: Route) -> Bool {
+  route.commands.any(ours => {
+    other.commands.any(
+      theirs => theirs.address == ours.address and theirs.position != ours.position
+    )
+  })
+}
+
 // The rules for the claims, which say them again without the code's helpers.
 
 pub spec fn share_a_piece(first: Route, second: Route) -> Bool {
@@ -39,6 +48,14 @@ pub spec fn disagree_on_a_switch(first: Route, second: Route) -> Bool {
   any one in first.switches + first.flank.switches + first.overlap_switches {
     any other in second.switches + second.flank.switches + second.overlap_switches {
       one.switch == other.switch and one.position != other.position
+    }
+  }
+}
+
+pub spec fn disagree_on_an_address(first: Route, second: Route) -> Bool {
+  any one in first.commands {
+    any other in second.commands {
+      one.address == other.address and one.position != other.position
     }
   }
 }
@@ -74,6 +91,7 @@ pub spec fn must_conflict(first: Route, second: Route) -> Bool {
   share_track(first, second)
     or meet_on_an_overlap(first, second)
     or disagree_on_a_switch(first, second)
+    or disagree_on_an_address(first, second)
 }
 
 // Returns why two routes can't be set at the same time, or none if they can.
@@ -88,6 +106,7 @@ fn conflict_between(first: Route, second: Route) -> Conflict? {
   if runs_over(first, second) or runs_over(second, first) { return :shared_track }
   if fouls_overlap(first, second) or fouls_overlap(second, first) { return :overlap }
   if needs_opposite_setting(first, second) { return :opposite_settings }
+  if sends_opposite_command(first, second) { return :opposite_settings }
   none
 }
 
@@ -180,7 +199,7 @@ pub proof fn overlaps_are_clear(table: RouteTable, row: Int, column: Int, held: 
 
 // Without overlaps, each way has one route, which has no more settings than its own and its
 // flank's. Two routes then conflict just if one runs over the other, or they disagree on one of
-// those.
+// those or on its address.
 pub proof fn no_overlaps_add_nothing(plan: Plan, table: RouteTable, row: Int, column: Int) {
   require plan.overlaps.is_empty() and are_all_routes(plan, table.routes)
   require 0 <= row < table.routes.size and 0 <= column < table.routes.size
@@ -195,5 +214,40 @@ pub proof fn no_overlaps_add_nothing(plan: Plan, table: RouteTable, row: Int, co
       and (share_a_piece(first, second)
         or passes_a_signal_of(first, second)
         or passes_a_signal_of(second, first)
-        or disagree_on_a_switch(first, second)))
+        or disagree_on_a_switch(first, second)
+        or disagree_on_an_address(first, second)))
+}
+
+// Setting a route never throws a switch that a route which is already set needs as it lies.
+pub proof fn no_route_undoes_another(
+  plan: Plan,
+  table: RouteTable,
+  row: Int,
+  column: Int,
+  ours: Setting,
+  theirs: Setting,
+) {
+  require are_all_routes(plan, table.routes)
+  require 0 <= row < table.routes.size and 0 <= column < table.routes.size and row != column
+  require table.cells[row][column] is none
+
+  spec first = table.routes[row]
+  spec second = table.routes[column]
+
+  require (first.switches + first.flank.switches + first.overlap_switches).has(ours)
+  require (second.switches + second.flank.switches + second.overlap_switches).has(theirs)
+
+  claim not undo_each_other(plan, ours, theirs)
+}
+
+// Addresses add a conflict only where two different switches share one, and are needed differently.
+// So they add none to a plan that has no addresses, or shares none.
+pub proof fn only_shared_addresses_add_conflicts(plan: Plan, first: Route, second: Route) {
+  require is_route(plan, first) and is_route(plan, second)
+  require disagree_on_an_address(first, second) and not disagree_on_a_switch(first, second)
+  claim any ours in first.switches + first.flank.switches + first.overlap_switches {
+    any theirs in second.switches + second.flank.switches + second.overlap_switches {
+      ours.switch != theirs.switch and undo_each_other(plan, ours, theirs)
+    }
+  }
 }

@@ -1,5 +1,6 @@
 import ./layouts {
-  passing_loop, random_plan, random_plan_with_overlaps, small_plan, stub_overlaps, stub_station,
+  address_lines, random_shared_addresses, random_text_with_overlaps, passing_loop, random_plan,
+  random_plan_with_overlaps, small_plan, stub_overlaps, stub_station,
 }
 import ./plan { End, PieceId, Plan, Side }
 import ./plan_file
@@ -173,6 +174,42 @@ test "no route can be set from a signal that another route needs at stop" (seed:
   for row, route in table.routes {
     for column, other in table.routes {
       if route.flank.signals.has(other.path.start) { expect table.cells[row][column] is not none }
+    }
+  }
+}
+
+// The station's two throats are set independently, unless one command throws both.
+test "routes that need two switches with one address in opposite positions conflict" {
+  expect rows(plan_file.parse("{stub_station}address W1 7\naddress W2 8"))[..2]
+    == rows(plan_file.parse(stub_station))[..2]
+  expect rows(plan_file.parse(stub_station))[..2] == ["A-N1 .TT...", "A-N2 T..T.."]
+  expect rows(plan_file.parse("{stub_station}address W1 7\naddress W2 7"))[..2]
+    == ["A-N1 .TTS.S", "A-N2 T.STS."]
+}
+
+test "shared addresses lock out just the routes that no commands could set together" (seed: u64) {
+  text = random_text_with_overlaps(seed)
+  before = RouteTable(routes.all_routes(plan_file.parse(text)))
+
+  // Leaves out each address that some route would need both ways, since that's a mistake.
+  var addresses = Map<Text, Int>()
+  for switch, address in random_shared_addresses(seed) {
+    addresses[switch] = address
+    _ = routes.all_routes(plan_file.parse("{text}{address_lines(addresses)}")) catch _ {
+      _ = addresses.swap_remove(switch)
+    }
+  }
+
+  plan = plan_file.parse("{text}{address_lines(addresses)}")
+  table = RouteTable(routes.all_routes(plan))
+  lies = model.reachable_lies(plan, addresses)
+  for row, first in before.routes {
+    for column, second in before.routes {
+      needed = first.settings() + second.settings()
+      can_set_both = lies.any(lie => needed.all(each => lie[each.switch] == each.position.leg))
+      earlier = before.cells[row][column]
+      expect table.cells[row][column]
+        == if earlier is none and not can_set_both { :opposite_settings } else { earlier }
     }
   }
 }
