@@ -44,6 +44,11 @@ station Alt Altstadt
   overlap P1 W1.tip
   overlap P2 W1.tip
 
+  address W1 11
+  address W2 12
+  address W3 13
+  address W4 13
+
 # A quarry line crosses the main line: Quarry - Q> - K - R> - Dump
 #
 #                     /- <P2 - G2 - Z2> - Stop2
@@ -70,6 +75,8 @@ station Berg Bergheim
   connect Q.out       K.b1
   connect K.b2        R.in
   connect R.out       Dump.a
+
+  address W1 21
 
 # How the modules stand at this exhibition
 connect Wald/Line.b Alt/A.in

@@ -13,13 +13,18 @@ import ./railway_model as model
 
 const exhibition: Str = embed "../examples/exhibition.plan"
 
-// The same layout, but with the legs of Alt/W4 exchanged.
-fn rebuilt() -> Text {
-  exhibition.replace("W4.branch", "W4.straight").replace("W4.straight Trap.a", "W4.branch Trap.a")
+fn without(keyword: Str, text: Str) -> Text {
+  text.lines().filter(line => not line.trim().starts_with(keyword)).join("\n")
 }
 
-fn without_overlaps() -> Text {
-  exhibition.lines().filter(line => not line.trim().starts_with("overlap")).join("\n")
+fn without_addresses() -> Text { without("address", exhibition) }
+fn without_overlaps() -> Text { without("overlap", without_addresses()) }
+
+// The same layout, but with the legs of Alt/W4 exchanged, so that it can't share W3's address.
+fn rebuilt() -> Text {
+  without_addresses()
+    .replace("W4.branch", "W4.straight")
+    .replace("W4.straight Trap.a", "W4.branch Trap.a")
 }
 
 fn with_tool(scene: fn()) {
@@ -75,7 +80,7 @@ test "the control file has the example's routes" with scenarios {
 
 test "the example has its edition, and its table has semicolons" with scenarios {
   with_tool(() => {
-    expect run_command("plan --out out").stdout == "Wrote 14 routes, edition 06030a10.\n"
+    expect run_command("plan --out out").stdout == "Wrote 14 routes, edition 43fb0752.\n"
     headings = "route;from;to;1;2;3;4;5;6;7;8;9;10;11;12;13;14"
     first_route = "1;Wald/N;Alt/A;;;;;;;;track;track;;;;;"
     expect written("conflicts.csv").starts_with("\u{feff}{headings}\r\n{first_route}\r\n")
@@ -166,11 +171,14 @@ fn edition_of(plan_text: Str) -> Text {
   control_file().edition
 }
 
-test "the edition changes with a setting or an overlap, but not with a comment" with scenarios {
+test "the edition changes with a setting, an overlap or an address, but not with a comment"
+    with scenarios {
   with_tool(() => {
     edition = edition_of(exhibition)
     expect edition_of("# A remark\n{exhibition}") == edition
-    expect edition_of(rebuilt()) != edition
+    expect edition_of(exhibition.replace("address W1 21", "address W1 22")) != edition
+    expect edition_of(without_addresses()) == "06030a10"
+    expect edition_of(rebuilt()) != "06030a10"
     expect edition_of(without_overlaps()) == "34adefa7"
   })
 }
@@ -337,7 +345,7 @@ test "a plan without overlaps has the routes that it always had" with scenarios 
 // These are the editions that the program gave before a setting had an address.
 test "a plan without addresses has the routes that it always had" with scenarios {
   (text, earlier) = each(
-    (copy exhibition, "2aed8bdd"),
+    (without_addresses(), "2aed8bdd"),
     (without_overlaps(), "042da6ba"),
     ("{stub_station}{stub_overlaps}", "d29afc01"),
     (copy two_junctions, "d602b9c4"),

@@ -66,3 +66,22 @@ test "$(tr ';' '\n' < tables/conflicts.csv | grep -c '^track')" -eq $((routes / 
 # A route in now also locks out the 5 other routes in at the far throat, and the 5 out there from
 # other tracks. Each of those 5 out locks it out in turn.
 test "$(tr ';' '\n' < tables/conflicts.csv | grep -c '^overlap')" -eq $((routes / 2 * (10 + 5)))
+
+# Now W1 and E1 of each station share an address, and the other switches have their own.
+awk -v stations="${STATIONS:-100}" -v tracks=6 'BEGIN {
+  for (s = 1; s <= stations; s++) {
+    for (t = 1; t < tracks; t++) {
+      print "address S" s "/W" t, ++address
+      print "address S" s "/E" t, (t == 1 ? address : ++address)
+    }
+  }
+}' | cat ring.plan - > addresses.plan
+
+"$PROGRAM" addresses.plan --out tables > printed
+tr -d , < printed | grep -q "^Wrote $routes routes"
+test "$(grep -c '"address": [1-9]' tables/control.json)" -eq "$(grep -c '"switch":' tables/control.json)"
+test "$(tr ';' '\n' < tables/conflicts.csv | grep -c '^track')" -eq $((routes / 2 * (12 + 17)))
+
+# At each throat, the 2 routes for the first track now lock out the 10 for the other tracks at the
+# far throat, and each of those locks them out in turn.
+test "$(tr ';' '\n' < tables/conflicts.csv | grep -c '^switch')" -eq $((routes / 12 * 2 * 10 * 2))

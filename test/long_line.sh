@@ -43,6 +43,13 @@ timeout 10 "$PROGRAM" overlap.plan --out tables 2> err || code=$?
 test "$code" -eq 1
 grep -q '^line 2: more than 256 routes begin at Feld/A,' err
 
+# It's as quick if every switch has an address.
+awk '$1 == "switch" { print "address", $2, substr($2, 2) }' line.plan | cat line.plan - > addresses.plan
+code=0
+timeout 10 "$PROGRAM" addresses.plan --out tables 2> err || code=$?
+test "$code" -eq 1
+grep -q '^line 2: more than 256 routes begin at Feld/A,' err
+
 # With B reversed, all of those ways lead nowhere.
 sed 's/ B\.in$/ B.out/; s/^connect B\.out /connect B.in /' line.plan > reversed.plan
 code=0

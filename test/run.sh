@@ -21,9 +21,10 @@ expect_text() {
 expect_exit 0 "$PROGRAM" "$(dirname "$0")/../examples/exhibition.plan" --out tables/spring
 expect_text out 'Wrote 14 routes'
 expect_text tables/spring/control.json '"switch": "Alt/W4"'
+expect_text tables/spring/control.json '"address": 21'
 expect_text tables/spring/conflicts.csv '1;Wald/N;Alt/A;;;;;;;;track;track;;;;;'
 expect_text tables/spring/conflicts.csv '2;Alt/A;Alt/N1;;;track;track;overlap;;overlap;track;track;;;;;'
-expect_text tables/spring/cards.html 'Alt/W4 <b>straight</b>'
+expect_text tables/spring/cards.html 'Alt/W4 <b>straight</b> (13)'
 
 printf 'station Alt\nsection G1\n' > loose.plan
 expect_exit 1 "$PROGRAM" loose.plan --out tables/spring
