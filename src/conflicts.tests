@@ -1,6 +1,7 @@
+import random
 import ./layouts {
-  address_lines, random_shared_addresses, random_text_with_overlaps, passing_loop, random_plan,
-  random_plan_with_overlaps, small_plan, stub_overlaps, stub_station,
+  address_lines, random_text_with_overlaps, passing_loop, random_plan, random_plan_with_overlaps,
+  small_plan, stub_overlaps, stub_station,
 }
 import ./plan { End, PieceId, Plan, Side }
 import ./plan_file
@@ -187,26 +188,28 @@ test "routes that need two switches with one address in opposite positions confl
     == ["A-N1 .TTS.S", "A-N2 T.STS."]
 }
 
+// Two random layouts stand side by side, since in one alone most routes conflict already.
 test "shared addresses lock out just the routes that no commands could set together" (seed: u64) {
-  text = random_text_with_overlaps(seed)
-  before = RouteTable(routes.all_routes(plan_file.parse(text)))
+  other = random_text_with_overlaps(~seed).replace("Alt", "Au").replace("Berg", "Wald")
+  text = "{random_text_with_overlaps(seed)}{other}"
+  unaddressed = plan_file.parse(text)
+  before = RouteTable(routes.all_routes(unaddressed))
 
   // Leaves out each address that some route would need both ways, since that's a mistake.
-  var addresses = Map<Text, Int>()
-  for switch, address in random_shared_addresses(seed) {
-    addresses[switch] = address
-    _ = routes.all_routes(plan_file.parse("{text}{address_lines(addresses)}")) catch _ {
-      _ = addresses.swap_remove(switch)
+  var rng = random.new(seed), addresses = Map<Text, Int>()
+  for switch in model.pieces_of_kind(unaddressed, "switch") {
+    name = unaddressed.full_name(switch)
+    addresses[name] = 1 + rng.below(3)
+    if not before.routes.all(route => model.can_set(unaddressed, addresses, route.settings())) {
+      _ = addresses.swap_remove(name)
     }
   }
 
   plan = plan_file.parse("{text}{address_lines(addresses)}")
   table = RouteTable(routes.all_routes(plan))
-  lies = model.reachable_lies(plan, addresses)
   for row, first in before.routes {
     for column, second in before.routes {
-      needed = first.settings() + second.settings()
-      can_set_both = lies.any(lie => needed.all(each => lie[each.switch] == each.position.leg))
+      can_set_both = model.can_set(plan, addresses, first.settings() + second.settings())
       earlier = before.cells[row][column]
       expect table.cells[row][column]
         == if earlier is none and not can_set_both { :opposite_settings } else { earlier }

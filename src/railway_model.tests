@@ -1,6 +1,6 @@
 // A slow, plain model of the railway. It sets the switches and moves a car to see where it goes,
 // and takes nothing from the code but the plan's pieces and joints.
-import ./plan { End, PieceId, Plan, Side }
+import ./plan { End, PieceId, Plan, Setting, Side }
 
 // The leg that each switch is set to.
 pub type Lie = Map<PieceId, Side>
@@ -130,12 +130,17 @@ pub fn needed_both_ways(plan: Plan, signal: PieceId, exits: [End]) -> PieceId? {
   none
 }
 
-// Returns the ways in which commands can leave the switches. One command throws all that have its
-// address to the same position.
-pub fn reachable_lies(plan: Plan, addresses: Map<Text, Int>) -> List<Lie> {
-  switches = pieces_of_kind(plan, "switch")
-    .filter_map(id => (id, copy try addresses.get(plan.full_name(id))))
-  all_lies(plan).filter(lie => {
-    switches.all(one => switches.all(other => one.1 != other.1 or lie[one.0] == lie[other.0]))
-  })
+// Throws each switch in turn, along with all that share its address. Returns true if every one then
+// still lies as it was set.
+pub fn can_set(plan: Plan, addresses: Map<Text, Int>, settings: [Setting]) -> Bool {
+  var lie: Lie = Map()
+  for setting in settings {
+    lie[setting.switch] = setting.position.leg
+    address = addresses.get(plan.full_name(setting.switch)) else continue
+    for other in pieces_of_kind(plan, "switch") {
+      if addresses.get(plan.full_name(other)) == address { lie[other] = setting.position.leg }
+    }
+  }
+
+  settings.all(setting => lie[setting.switch] == setting.position.leg)
 }

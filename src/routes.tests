@@ -74,11 +74,8 @@ test "shared addresses are refused just if no commands could set some route" (se
   text = random_text_with_overlaps(seed)
   addresses = random_shared_addresses(seed)
   plan = plan_file.parse("{text}{address_lines(addresses)}")
-  lies = model.reachable_lies(plan, addresses)
   expected = all_routes(plan_file.parse(text))
-  if expected.all(route => {
-    lies.any(lie => route.settings().all(each => lie[each.switch] == each.position.leg))
-  }) {
+  if expected.all(route => model.can_set(plan, addresses, route.settings())) {
     expect all_routes(plan).map(route => Route { ..route, commands: [] }) == expected
   } else {
     expect all_routes(plan) fails :address_clashes(_)
