@@ -1,8 +1,8 @@
 // Decides which routes lock each other out.
 part proofs/conflicts
 
-import ./plan { End, Pass, Plan, Setting }
-import ./routes { Route, are_all_routes, is_route, undo_each_other }
+import ./plan { End, Pass, Plan, Setting, address_of }
+import ./routes { Command, Route, are_all_routes, has_its_commands, is_route, undo_each_other }
 import ./stray_cars { is_beside, rolls_in, runs_through }
 import ./tracing { Path, end_ahead, is_path }
 
@@ -238,6 +238,13 @@ pub proof fn no_route_undoes_another(
   require (second.switches + second.flank.switches + second.overlap_switches).has(theirs)
 
   claim not undo_each_other(plan, ours, theirs)
+
+  prove has_its_commands(plan, first) and has_its_commands(plan, second)
+  prove not disagree_on_an_address(first, second)
+  if address_of(plan, ours.switch) is some(address) and address_of(plan, theirs.switch) == address {
+    prove first.commands.has(Command { address, position: ours.position })
+    prove second.commands.has(Command { address, position: theirs.position })
+  }
 }
 
 // Addresses add a conflict only where two different switches share one, and are needed differently.

@@ -287,14 +287,24 @@ fn address_clashes_of(plan: Plan, route: Route) -> List<AddressClash> {
 
   settings = route.settings()
   var set_straight = Map<Address, PieceId>()
-  for setting in settings {
+  for at, setting in settings {
+    invariant every address: Address {
+      set_straight.has(address) == sends(plan, settings[..at], address, :straight)
+    }
+
     if setting.position == :straight and plan.address(setting.switch) is some(address) {
       set_straight[address] = setting.switch
     }
   }
 
   var clashes = List<AddressClash>()
-  for setting in settings {
+  for at, setting in settings {
+    invariant clashes.is_empty() == every done in settings[..at] {
+      not (done.position == :branch
+        and address_of(plan, done.switch) is some(address)
+        and set_straight.has(address))
+    }
+
     if setting.position == :branch
         and plan.address(setting.switch) is some(address)
         and set_straight.get(address) is some(straight) {
@@ -320,9 +330,21 @@ fn find_address_clashes(plan: Plan, paths: [Path]) -> List<AddressClash> {
   if plan.addresses.is_empty() { return [] }
 
   var clashes = List<AddressClash>()
-  for path in paths {
-    for route in routes_along(plan, path) {
-      for clash in address_clashes_of(plan, route) {
+  for at, path in paths {
+    invariant clashes.is_empty()
+      == every done in paths[..at] { not has_address_clash_along(plan, done) }
+
+    routes = routes_along(plan, path)
+    proof address_clash_is_listed(plan, path, routes)
+    spec had_none = clashes.is_empty()
+    for count, route in routes {
+      invariant clashes.is_empty()
+        == (had_none and every done in routes[..count] { not undoes_itself(plan, done) })
+
+      spec still_had_none = clashes.is_empty()
+      for seen, clash in address_clashes_of(plan, route) {
+        invariant clashes.is_empty() == (still_had_none and seen == 0)
+
         if not clashes.any(earlier => earlier.address == clash.address) { clashes.push(clash) }
       }
     }
