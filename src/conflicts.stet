@@ -239,8 +239,6 @@ pub proof fn no_route_undoes_another(
 
   claim not undo_each_other(plan, ours, theirs)
 
-  prove has_its_commands(plan, first) and has_its_commands(plan, second)
-  prove not disagree_on_an_address(first, second)
   if address_of(plan, ours.switch) is some(address) and address_of(plan, theirs.switch) == address {
     prove first.commands.has(Command { address, position: ours.position })
     prove second.commands.has(Command { address, position: theirs.position })
