@@ -8,12 +8,12 @@ and the routes that it locks out.
 
 | File | What it has |
 |-|-|
-| `conflicts.csv` | A row and a column for each route. A cell says `track` if the two share track, or else `overlap` if one touches the other's overlap, `switch` if they only need a switch set differently, and nothing if both can be set. Cells are separated by semicolons, for German spreadsheets. |
+| `conflicts.csv` | A row and a column for each route. A cell says `track` if the two share track, or else `overlap` if one touches the other's overlap, `switch` if they only need a switch, or two with one address, set differently, and nothing if both can be set. Cells are separated by semicolons, for German spreadsheets. |
 | `control.json` | The same routes, settings and conflicts, for the control computer. |
 | `cards.html` | A card for each station. Print it from a browser, and each begins a new sheet. |
 
-The cards and the control file carry an *edition*, such as `2aed8bdd`, which changes when the routes
-do. Check that they match before the exhibition opens.
+The cards and the control file carry an *edition*, such as `43fb0752`, which changes when the routes
+or their addresses do. Check that they match before the exhibition opens.
 
 The exit code is 0 for success, 1 for mistakes in the plan, which are listed by line, or a plan
 with no routes, 2 for a wrong command line or a plan that can't be read, and 3 if the results
@@ -77,6 +77,19 @@ including any signal that it passes from behind. Names are looked up as in `conn
   passes a signal that faces it or is given twice. So is one that needs a switch one way, which a
   route to its signal sets or turns away the other way.
 
+### Addresses
+
+The control computer throws a switch by its decoder's address, a whole number from 1 to 2048. The
+name is looked up as in `connect`.
+
+    address W1 17
+    address W2 17    # the other switch of a crossover
+
+- A switch has at most one address, and needs none if it's thrown by hand.
+- Several switches may have the same one. One command then throws them all to the same position.
+- So two routes conflict if they need such switches in different positions, and it's a mistake if
+  one route does. Give those switches different addresses.
+
 ## Reading the results
 
 | On a card | In control.json | Meaning |
@@ -89,6 +102,9 @@ including any signal that it passes from behind. Names are looked up as in `conn
 | Keep at stop | `signals_at_stop` | Signals that guard a side track which has no such switch |
 | No protection from | `unprotected_from` | The sections and buffers from which a car would roll in, with no such switch or signal in its way |
 | Locks out | `locks_out` | The routes that can't be set at the same time |
+
+In control.json, a setting has a `switch`, a `position` and an `address`, which is `null` if the
+switch has none. A card shows it as `Au/W1 straight (17)`, or without an address as `Au/W1 straight`.
 
 Each card ends with "Other routes that these lock out", which gives the two signals of each route
 that's under "Locks out" and has no row in the card's first two tables.
@@ -103,9 +119,13 @@ that's under "Locks out" and has no row in the card's first two tables.
 - **No route ends at a buffer.**
 - **A route locks nothing for an overrun of its last signal unless the plan gives an overlap
   there.** An overlap has no flank protection, and two trains aren't expected to overrun at once.
-- **The control file is JSON, with switches by name,** and has no decoder addresses. It's made anew
+- **The control file is JSON, with switches by name and decoder address.** Signals have no
+  addresses, and a switch that no route sets has no setting to show its own. The file is made anew
   on each run, so the control computer must read it as `control.json`, and not through a file that
   it was once linked to, which keeps the old settings. Its permissions aren't kept either.
+- **Switches that share an address all lie straight, or all on their branches.** A plan can't say
+  that one is wired the other way round. A route lists only those of them that it needs, though the
+  others move too.
 - **At most 256 routes may begin at one signal,** counting one for each overlap. More are a mistake
   in the plan. Their number doubles with each passing loop in a row that has no signal for that
   direction, so look for one that's missing or reversed.
@@ -117,8 +137,8 @@ a very long row of switches: a second for 100 in a row, and over 20 for 300.
 
 ## What's proved, and what's tested
 
-These are proved for every plan, from the pieces, joints and overlaps that were read to the text
-that's saved:
+These are proved for every plan, from the pieces, joints, overlaps and addresses that were read to
+the text that's saved:
 - **Routes.** A route follows the rails over connected ends, from a signal to the first one that
   faces it. It never reverses, never goes from one leg of a switch to the other, and passes no piece
   twice except a crossing. Every such way is listed once for each overlap at its last signal, or
@@ -131,6 +151,10 @@ that's saved:
   two routes that can be set together, neither passes, begins at or ends at a piece of the other's
   overlap, unless it begins at that overlap's signal. In a plan without overlaps, no route has an
   overlap or a setting for one, and overlaps add no conflict.
+- **Addresses.** Every setting, in the control file and on the cards, has its switch's address, and
+  none if the switch has none. Switches that share an address are never needed in different
+  positions, by one route or by two that can be set together. Addresses add a conflict only where
+  two routes would need that, so they add none to a plan that shares no address.
 - **Flank protection.** A switch beside a route is turned away just if one of its legs sends a car
   into the route's side, whatever the other switches do and past no signal that faces it, and its
   other leg doesn't. A signal is kept at stop, and a section or a buffer is listed as unprotected,
@@ -138,11 +162,11 @@ that's saved:
 - **Stray cars.** With those settings, a car that rolls into a route's side has passed no signal
   that faced it, and no switch that could have turned it away. If it came from a section or a
   buffer, the route lists that place.
-- **Conflicts.** Two routes that share a section, a switch or a crossing, or that need a switch set
-  differently, conflict. The only other conflicts are where one passes the other's first or last
-  signal from behind, where both take the same way, and where one touches the other's overlap as
-  above. The table is the same in both directions, and gives the right reason. No route can be set
-  from a signal that another needs at stop.
+- **Conflicts.** Two routes that share a section, a switch or a crossing, or that need a switch or
+  an address set differently, conflict. The only other conflicts are where one passes the other's
+  first or last signal from behind, where both take the same way, and where one touches the other's
+  overlap as above. The table is the same in both directions, and gives the right reason. No route
+  can be set from a signal that another needs at stop.
 - **The control file** has just those routes, each with its own signals, track, settings,
   protection, conflicts and overlap. No two pieces have the same name in it.
 - **The cards** have the control file's edition, and each row of their first two tables has all the
@@ -151,9 +175,9 @@ that's saved:
   needs, and on no other. The third table has just the other routes that those lock out, each once
   and in order. So every route number on a card has a row there, with the control file's signals.
 - **Refusals.** A plan with a loose end is refused. One that was read without mistakes is refused
-  just if it has no route, a signal at which more than 256 begin, or an overlap that a route would
-  need a switch both ways for. The search finds just those signals, each once and in order. A
-  refused plan changes no file.
+  just if it has no route, a signal at which more than 256 begin, an overlap that a route would
+  need a switch both ways for, or an address that a route would need both ways. The search finds
+  just those signals, each once and in order. A refused plan changes no file.
 - **Saving.** A run removes the old control file first, and saves the new one only after the cards
   and the table were saved.
 
@@ -167,16 +191,16 @@ Where the proofs stop:
 - They're about runs that finish, and don't limit time or memory.
 
 These are only tested:
-- That the pieces, joints and overlaps are the ones that the plan's text names, that a correct text
-  is read without mistakes, and that mistakes in it other than a loose end are reported.
-- The words and line numbers of each refusal, and which overlaps and switches it names.
+- That the pieces, joints, overlaps and addresses are the ones that the plan's text names, that a
+  correct text is read without mistakes, and that mistakes in it other than a loose end are reported.
+- The words and line numbers of each refusal, and which overlaps, switches and addresses it names.
 - That a plan without overlaps has the same routes, numbers, settings and conflicts as it had before
-  there were overlaps.
+  there were overlaps, and likewise for addresses.
 - That the search doesn't spend its time on ways that lead to no signal, and that a plan with too
   many routes is refused at once.
 - The text of conflicts.csv, which is read back on random plans.
 - The order of the routes and of their protection, that no piece is repeated in that protection,
-  and that the edition changes with a setting.
+  and that the edition changes with a setting or an address.
 - That a crash, a failing disk or a second run never leaves a control file beside other cards.
 - The command line, the files' names, the exit codes, and that the results never overwrite the plan.
 
