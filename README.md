@@ -192,7 +192,8 @@ Where the proofs stop:
 
 These are only tested:
 - That the pieces, joints, overlaps and addresses are the ones that the plan's text names, that a
-  correct text is read without mistakes, and that mistakes in it other than a loose end are reported.
+  correct text is read without mistakes, and that mistakes in it other than a loose end are
+  reported.
 - The words and line numbers of each refusal, and which overlaps, switches and addresses it names.
 - That a plan without overlaps has the same routes, numbers, settings and conflicts as it had before
   there were overlaps, and likewise for addresses.
