@@ -104,7 +104,7 @@ name is looked up as in `connect`.
 | Locks out | `locks_out` | The routes that can't be set at the same time |
 
 In control.json, a setting has a `switch`, a `position` and an `address`, which is `null` if the
-switch has none. A card shows it as `Au/W1 straight (17)`, or without an address as `Au/W1 straight`.
+switch has none. A card shows it as `Au/W1 straight (17)`, or as `Au/W1 straight` without one.
 
 Each card ends with "Other routes that these lock out", which gives the two signals of each route
 that's under "Locks out" and has no row in the card's first two tables.
