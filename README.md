@@ -153,17 +153,17 @@ the text that's saved:
   overlap or a setting for one, and overlaps add no conflict.
 - **Addresses.** Every setting, in the control file and on the cards, has its switch's address, and
   none if the switch has none. Switches that share an address are never needed in different
-  positions, by one route or by two that can be set together. Addresses add a conflict only where
-  two routes would need that, so they add none to a plan that shares no address.
-- **Flank protection.** A switch beside a route is turned away just if one of its legs sends a car
-  into the route's side, whatever the other switches do and past no signal that faces it, and its
-  other leg doesn't. A signal is kept at stop, and a section or a buffer is listed as unprotected,
-  just if a car from there would get in like that.
+  positions: a plan in which one route needs that is refused, and two routes that need it conflict.
+  Addresses add no other conflict.
+- **Flank protection.** A car *gets in* from a place if it would roll from there into the route's
+  side, however the switches lie and without meeting a signal that faces it. A switch beside the
+  route is turned away just if a car gets in from one of its legs and not from the other. A signal
+  is kept at stop, and a section or a buffer is listed as unprotected, just if one gets in from it.
 - **Stray cars.** With those settings, a car that rolls into a route's side has passed no signal
   that faced it, and no switch that could have turned it away. If it came from a section or a
   buffer, the route lists that place.
-- **Conflicts.** Two routes that share a section, a switch or a crossing, or that need a switch or
-  an address set differently, conflict. The only other conflicts are where one passes the other's
+- **Conflicts.** Two routes conflict if they run over the same section, switch or crossing, or need
+  a switch or an address set differently. The only other conflicts are where one passes the other's
   first or last signal from behind, where both take the same way, and where one touches the other's
   overlap as above. The table is the same in both directions, and gives the right reason. No route
   can be set from a signal that another needs at stop.
@@ -175,26 +175,28 @@ the text that's saved:
   needs, and on no other. The third table has just the other routes that those lock out, each once
   and in order. So every route number on a card has a row there, with the control file's signals.
 - **Refusals.** A plan with a loose end is refused. One that was read without mistakes is refused
-  just if it has no route, a signal at which more than 256 begin, an overlap that a route would
-  need a switch both ways for, or an address that a route would need both ways. The search finds
-  just those signals, each once and in order. A refused plan changes no file.
+  just if it has no route, if more than 256 routes begin at one signal, or if a route would need a
+  switch or an address both ways. A refused plan changes no file.
 - **Saving.** A run removes the old control file first, and saves the new one only after the cards
   and the table were saved.
 
 Where the proofs stop:
 - They take a car to stop at a signal that's at stop, and to keep its direction. They leave out one
   that comes in through the route's own first or last signal, and no warning is given of one that
-  stands on a switch or a crossing.
+  stands on a switch or a crossing. An overlap isn't part of a route's side, and isn't protected.
 - They take an overrunning train to get through a switch that it meets from a leg, however that
   lies.
+- For control.json, they show that this program would read the same routes back from it. The names
+  of its fields, which the control computer relies on, and `null` for no address are only tested.
 - For conflicts.csv, they cover the rows that are handed to the CSV library, and not its text.
-- They're about runs that finish, and don't limit time or memory.
+- They're about runs that finish. They don't rule out a crash, or limit time or memory.
 
 These are only tested:
 - That the pieces, joints, overlaps and addresses are the ones that the plan's text names, that a
   correct text is read without mistakes, and that mistakes in it other than a loose end are
   reported.
-- The words and line numbers of each refusal, and which overlaps, switches and addresses it names.
+- The words and line numbers of each refusal, and which signals, overlaps, switches and addresses it
+  names.
 - That a plan without overlaps has the same routes, numbers, settings and conflicts as it had before
   there were overlaps, and likewise for addresses.
 - That the search doesn't spend its time on ways that lead to no signal, and that a plan with too
