@@ -62,3 +62,64 @@ These came from trying the rules and limits that README.md and NOTES.md give.
    anew on each run, which is what happens with a link inside the folder.
 5. **Many long routes make a run slow.** A ring of ten signals, with 8 passing loops and 30 more
    sections after each, has 2,560 routes and takes 26 s. No real layout is likely to get there.
+
+## 2027-01-07, a second review of the same program
+**No bug found.** This one looked where the first didn't.
+
+### What was tried
+- 600 random double-track layouts, also run through the versions from before overlaps and before
+  addresses. The routes, numbers, settings, conflicts and refusals were the same. Reordering the
+  `connect` lines changed nothing, and reordering stations and pieces changed only numbers and
+  order. Giving each switch its own address changed only the addresses and the edition.
+- A small maze that the search can't see is a dead end, which would hang it behind a row of passing
+  loops. A model of its looking ahead found none among all mazes of up to 6 switches, or 1.2 million
+  random ones of up to 16.
+- Lines, rings and dogbones of up to 1,300 switches with signals left out or reversed (worst 3.4 s),
+  and 966 random layouts of up to 30 stations (worst 11 s, for 3,339 routes). A route of 20,000
+  sections and a plan of 20,000 stations each took under a second.
+- Odd command lines and folder names, a write that fails partway, and each result read as a plan.
+- Keywords and digits as names, markup and control characters in titles, and no-break spaces.
+- README.md's own plan and commands, and its time for 2,400 routes.
+- Still not tried: printing the cards, and opening the table, as there was no browser or
+  spreadsheet. Look at whether long names fit the ten columns, and whether a name such as `3/12`,
+  which is written as it is, turns into a date.
+
+### For the owner to decide
+None of these breaks a rule as it's written.
+
+1. **Turning a switch away can send stray cars into the route's own overlap, with no warning.**
+
+       station Au
+       signal A N
+       switch W1 W2 W3
+       section G Goods
+       buffer West East Ramp
+       connect West.a A.in
+       connect A.out W1.tip
+       connect W1.straight G.a
+       connect G.b N.in
+       connect N.out W2.straight
+       connect W2.tip East.a
+       connect W1.branch W3.straight
+       connect W3.branch W2.branch
+       connect W3.tip Goods.a
+       connect Goods.b Ramp.a
+       overlap N W2.tip
+
+   The route turns away `Au/W3 branch`, which leads a car from Goods onto W2, the overlap that it
+   holds clear. "No protection from" is empty. The ticket gave overlaps no protection, but should
+   the card warn of this?
+2. **Two modules that use the same address by accident are accepted without a word.** In the
+   example, change Bergheim's `address W1 21` to 11. Altstadt's routes 2, 3, 8 and 9 now throw
+   Berg/W1 too, and Bergheim's card doesn't list them as needing its switches. The only sign is
+   eight more pairs of conflicting routes. Should an address that two stations share get a warning?
+3. **Joining modules' files can lose a station.** If one file ends in a comment with no line break,
+   `cat` makes the next file's `station` line part of that comment. If none of its names is used
+   twice or written in full, the run succeeds. Its pieces then belong to the station before, and it
+   gets no card.
+4. **Two routes can look the same and lock out different ones.** Add
+   `overlap Alt/N1 Alt/W2.tip Alt/F.in` to the example. Routes 2 and 3 then differ only in their
+   numbers and in "Locks out", since the signal F isn't listed in an overlap.
+5. **A run that can't write its results costs the last good control.json,** as when the disk is
+   full. NOTES.md allows that, but at an exhibition the control computer then has no file until a
+   run succeeds. Should all three be written in full before any old one is removed?
