@@ -471,6 +471,24 @@ test "a wrong address is reported as other mistakes are" with scenarios {
   })
 }
 
+test "switches of different stations can't share an address" with scenarios {
+  (text, mistake) = each(
+    (
+      exhibition.replace("address W1 21", "address W1 11"),
+      "line 79: the address 11 belongs to Alt/W1, in another station",
+    ),
+    (
+      "{exhibition.replace("  address W1 21\n", "")}address Berg/W1 013\n",
+      "line 83: the address 13 belongs to Alt/W3, in another station",
+    ),
+  )
+  with_tool(() => {
+    write_file("plan", text)
+    expect run_command("plan --out out") == refusal_for([mistake])
+    expect results_in("out") == [none, none, none]
+  })
+}
+
 test "an overlap for a signal at which no route ends changes nothing" with scenarios {
   with_tool(
     () => expect edition_of("{stub_station}overlap A W1.branch") == edition_of(stub_station)
