@@ -129,6 +129,17 @@ pub type Plan {
   claim every id, _ in @addresses {
     @pieces.get(Int(id)) is some(piece) and piece.kind == :switch
   }
+  // No command throws switches of two stations.
+  claim every one, ours in @addresses {
+    every other, theirs in @addresses {
+      if ours.address == theirs.address { station_of(@pieces, one) == station_of(@pieces, other) }
+    }
+  }
+
+pub spec fn station_of(pieces: [Piece], id: PieceId) -> StationId? {
+  piece = pieces.get(Int(id)) else return none
+  piece.station
+}
 
 // These say again which ends each piece has, without `Kind.sides`.
 pub spec fn has_side(kind: Kind, side: Side) -> Bool {
