@@ -1,12 +1,5 @@
 # Notes
 
-## Open questions
-- **What should happen where switches that share an address are needed in different positions?**
-  The ticket on addresses doesn't say, but one command throws them all, so the second setting would
-  undo the first, perhaps under a train. To keep rules 3 to 5, two routes that need this conflict,
-  and a plan in which one route needs it is refused (rule 13). So a pair that's wired to move in
-  opposite directions can't be described.
-
 ## Rules that must always hold
 1. No route reverses direction or passes from one branch of a switch to the other.
 2. In a plan that's accepted, every way from a signal to the next one is listed, once for each
@@ -35,6 +28,7 @@
     that can be set together.
 14. A plan without addresses has the same routes, numbers, positions and conflicts as it had before
     there were any.
+15. No two stations' switches share an address.
 
 ## Other rules that a user would notice
 - A plan's lines may end in LF, CR LF, CR or any other of Unicode's line breaks. Byte-order marks
@@ -65,7 +59,8 @@
 - An overlap's names and ends are checked once every end of the plan is connected, and its switches
   once all overlaps have been read. If several would be needed both ways, its first is named.
 - Wrong `address` lines are reported together with wrong connections, in the order of their lines.
-  Each gets its first fault: the name, the number, the kind of piece, or an earlier address. A wrong
+  Each gets its first fault: the name, the number, the kind of piece, an earlier address, or an
+  address that another station has. That names the switch on the first line that gave it. A wrong
   line gives its switch no address.
 - Shared addresses are checked once no overlap needs a switch both ways. Each that's needed both
   ways is reported once, for the first such route, with the later line of the two switches named.

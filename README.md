@@ -86,7 +86,8 @@ name is looked up as in `connect`.
     address W2 17    # the other switch of a crossover
 
 - A switch has at most one address, and needs none if it's thrown by hand.
-- Several switches may have the same one. One command then throws them all to the same position.
+- Several switches of one station may have the same one. One command then throws them all to the
+  same position. It's a mistake if switches of different stations do, wherever the lines stand.
 - So two routes conflict if they need such switches in different positions, and it's a mistake if
   one route does. Give those switches different addresses.
 
@@ -126,6 +127,8 @@ that's under "Locks out" and has no row in the card's first two tables.
 - **Switches that share an address all lie straight, or all on their branches.** A plan can't say
   that one is wired the other way round. A route lists only those of them that it needs, though the
   others move too.
+- **A double slip with one motor can't be described.** As two switches with one address, two of
+  its four ways would need them in different positions.
 - **At most 256 routes may begin at one signal,** counting one for each overlap. More are a mistake
   in the plan. Their number doubles with each passing loop in a row that has no signal for that
   direction, so look for one that's missing or reversed.

@@ -1,7 +1,7 @@
 import random
 import ./layouts {
-  address_lines, random_text_with_overlaps, passing_loop, random_plan, random_plan_with_overlaps,
-  small_plan, stub_overlaps, stub_station,
+  address_lines, in_one_station, random_text_with_overlaps, passing_loop, random_plan,
+  random_plan_with_overlaps, small_plan, stub_overlaps, stub_station,
 }
 import ./plan { End, PieceId, Plan, Side }
 import ./plan_file
@@ -191,7 +191,7 @@ test "routes that need two switches with one address in opposite positions confl
 // Two random layouts stand side by side, since in one alone most routes conflict already.
 test "shared addresses lock out just the routes that no commands could set together" (seed: u64) {
   other = random_text_with_overlaps(~seed).replace("Alt", "Au").replace("Berg", "Wald")
-  text = "{random_text_with_overlaps(seed)}{other}"
+  text = in_one_station("{random_text_with_overlaps(seed)}{other}")
   unaddressed = plan_file.parse(text)
   before = RouteTable(routes.all_routes(unaddressed))
 

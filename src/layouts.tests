@@ -197,9 +197,26 @@ pub fn random_addresses(seed: u64) -> Map<Text, Int> {
   addresses
 }
 
-// Gives those switches one of just three addresses, so that many are shared.
+// Moves the pieces of a random plan into one station, where any switches may share an address.
+// Alt/switch0 becomes S/Alt-switch0.
+pub fn in_one_station(text: Str) -> Text {
+  var merged = "station S\n", station = ""
+  for line in text.lines() {
+    match line.words().list() {
+      ["station", name] => station = name
+      [kind, name] => merged.add("{kind} {station}-{name}\n")
+      else => merged.add("{line.replace("/", "-")}\n")
+    }
+  }
+
+  merged
+}
+
+// Gives those switches, once they're in one station, one of just three addresses, so that many are
+// shared.
 pub fn random_shared_addresses(seed: u64) -> Map<Text, Int> {
-  Map.of_pairs(random_addresses(seed).map((switch, address) => (copy switch, 1 + address % 3)))
+  Map.of_pairs(random_addresses(seed)
+    .map((switch, address) => { ("S/{switch.replace("/", "-")}", 1 + address % 3) }))
 }
 
 pub fn address_lines(addresses: Map<Text, Int>) -> Text {

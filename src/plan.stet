@@ -116,6 +116,7 @@ pub type Plan {
   pub readonly joints: Map<End, End> = Map(),
   pub readonly overlaps: List<Overlap> = [],  // in the order of their lines
   pub readonly addresses: Map<PieceId, GivenAddress> = Map(),
+  first_switches: Map<Address, PieceId> = Map(),  // the first switch that was given each address
 }
   // A joint links two different ends, and is the same from either side.
   claim every end, other in @joints { end != other and @joints.get(other) == end }
@@ -134,6 +135,11 @@ pub type Plan {
     every other, theirs in @addresses {
       if ours.address == theirs.address { station_of(@pieces, one) == station_of(@pieces, other) }
     }
+  }
+  // Each address that's in use has a first switch, which has that address.
+  claim every _, given in @addresses { @first_switches.has(given.address) }
+  claim every address, first in @first_switches {
+    @addresses.get(first) is some(given) and given.address == address
   }
 
 pub spec fn station_of(pieces: [Piece], id: PieceId) -> StationId? {
@@ -196,10 +202,18 @@ pub fn Plan.add_overlap(edit self, take overlap: Overlap) {
   @overlaps.push(overlap)
 }
 
+// Returns the first switch that was given the address, unless it's in this switch's station.
+pub fn Plan.owner_elsewhere(self, switch: PieceId, address: Address) -> PieceId? {
+  first = try @first_switches.get(address)
+  if @pieces[first].station == @pieces[switch].station { none } else { first }
+}
+
 pub fn Plan.add_address(edit self, switch: PieceId, given: GivenAddress) {
   require @pieces[switch].kind == :switch and not @addresses.has(switch)
+  require @owner_elsewhere(switch, given.address) is none
 
   @addresses[switch] = given
+  if not @first_switches.has(given.address) { @first_switches[given.address] = switch }
 }
 
 pub spec fn address_of(plan: Plan, switch: PieceId) -> Address? {

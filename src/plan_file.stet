@@ -226,6 +226,12 @@ fn Reader.add_address(edit self, given: AddressLine) {
     fail BadLine { message: "{name} already has an address on line {earlier.line}" }
   }
 
+  if @plan.owner_elsewhere(switch, address) is some(owner) {
+    fail BadLine {
+      message: "the address {address} belongs to {@plan.full_name(owner)}, in another station",
+    }
+  }
+
   @plan.add_address(switch, GivenAddress { address, line: given.line })
 }
 

@@ -1,5 +1,5 @@
 import random
-import ./layouts { crossover, overlap_line, random_plan_text, stub_station }
+import ./layouts { crossover, overlap_line, random_plan_text, stub_station, two_junctions }
 import ./railway_model as model
 
 fn mistakes_in(text: Str) -> List<Text> {
@@ -356,4 +356,42 @@ test "each wrong address is reported with its line, in order among the wrong con
     "23: Au/W1 already has an address on line 22",
     "24: Au/W1 already has an address on line 22",
   ]
+}
+
+test "another station's address is the last fault that's looked for" {
+  lines = """
+    address Ost/W2 17
+    address Ost/W3 17
+    address Nord/G1 17
+    address Nord/W1 17
+    address Nord/W1 18
+    address Nord/W1 17
+    """
+  expect mistakes_in("{two_junctions}\n{lines}") == [
+    "26: 'Ost/W3' isn't declared",
+    "27: Nord/G1 isn't a switch",
+    "28: the address 17 belongs to Ost/W2, in another station",
+    "30: Nord/W1 already has an address on line 29",
+  ]
+}
+
+// The lines come in any order, and all stand below the last station.
+test "an address is refused just if another station's switch was given it first" (seed: u64) {
+  var rng = random.new(seed), text = random_plan_text(seed), mistakes = List<Text>()
+  plan = parse(text)
+  var switches = model.pieces_of_kind(plan, "switch").map(id => plan.full_name(id))
+  rng.shuffle(edit switches)
+
+  var first_switches = Map<Int, Text>()
+  for switch in switches {
+    address = 1 + rng.below(3)
+    text.add("address {switch} {address}\n")
+    first = first_switches.get_or_insert(address, switch)
+    if first.cut('/').0 != switch.cut('/').0 {
+      fault = "the address {address} belongs to {first}, in another station"
+      mistakes.push("{text.lines().size}: {fault}")
+    }
+  }
+
+  expect mistakes_in(text) == mistakes
 }

@@ -1,6 +1,6 @@
 import ./layouts {
-  address_lines, random_shared_addresses, random_text_with_overlaps, passing_loop, random_plan,
-  random_plan_with_overlaps, stub_overlaps, stub_station,
+  address_lines, in_one_station, random_shared_addresses, random_text_with_overlaps, passing_loop,
+  random_plan, random_plan_with_overlaps, stub_overlaps, stub_station,
 }
 import ./plan { End }
 import ./plan_file
@@ -71,7 +71,7 @@ test "an overrunning train stays on the overlap just if its switches are set" (s
 }
 
 test "shared addresses are refused just if no commands could set some route" (seed: u64) {
-  text = random_text_with_overlaps(seed)
+  text = in_one_station(random_text_with_overlaps(seed))
   addresses = random_shared_addresses(seed)
   plan = plan_file.parse("{text}{address_lines(addresses)}")
   expected = all_routes(plan_file.parse(text))
