@@ -3,7 +3,9 @@ import codec
 import json
 import random
 import sha256
-import server/scenarios { CommandResult, check_concurrent, read_file, run_command, write_file }
+import server/scenarios {
+  CommandResult, check_concurrent, main_host, read_file, remove_file, run_command, write_file,
+}
 import ./layouts {
   address_lines, crossover, random_addresses, random_text_with_overlaps, overlap_line,
   random_overlaps, random_plan_text, stub_overlaps, stub_station, two_junctions,
@@ -684,6 +686,35 @@ test "whatever fails, a control file is never left beside other cards" with scen
 
     expect run_command("rebuilt --out out").exit_code == 0
     expect results_in("out") == results_in("new")
+  })
+}
+
+// Returns every file on the machine, with its contents.
+fn all_files() -> Map<Text, List<u8>> { main_host().edit_disk(disk => copy disk.files) }
+
+test "with no room for the cards, the old results stay and no file is added" with scenarios {
+  with_tool(() => {
+    expect run_command("plan --out out").exit_code == 0
+    before = all_files()
+
+    main_host().edit_disk(disk => { disk.max_file_size = 1000 })
+    result = run_command("rebuilt --out out")
+    expect result.exit_code == 3 and result.stderr.contains("cards.html")
+    expect all_files() == before
+  })
+}
+
+test "with a folder in a result's place, the old results stay and no file is added" with scenarios {
+  name = each("conflicts.csv", "cards.html", "control.json")
+  with_tool(() => {
+    expect run_command("plan --out out").exit_code == 0
+    remove_file("out/{name}")
+    write_file("out/{name}/keep", "")
+    before = all_files()
+
+    expect run_command("rebuilt --out out")
+      == CommandResult { exit_code: 3, stderr: "signalbox: \"out/{name}\": it's a folder\n" }
+    expect all_files() == before
   })
 }
 
