@@ -718,6 +718,55 @@ test "with a folder in a result's place, the old results stay and no file is add
   })
 }
 
+// Saves the example's results in out, and returns all files as they are then, and as they should be
+// once the rebuilt plan's have replaced those.
+fn files_before_and_after() -> (Map<Text, List<u8>>, Map<Text, List<u8>>) {
+  expect run_command("rebuilt --out out").exit_code == 0
+  after = all_files()
+  expect run_command("plan --out out").exit_code == 0
+  (all_files(), after)
+}
+
+test "however little room there is, a run replaces all of the results or changes no file"
+    with scenarios {
+  room = each(0..16) * 2048
+  is_for_each_file = each(true, false)
+  with_tool(() => {
+    (before, after) = files_before_and_after()
+    main_host().edit_disk(disk => {
+      if is_for_each_file { disk.max_file_size = room } else { disk.free_bytes = room }
+    })
+
+    exit_code = run_command("rebuilt --out out").exit_code
+    expect (exit_code, all_files()) == (0, after) or (exit_code, all_files()) == (3, before)
+    if room == 15 * 2048 { expect exit_code == 0 }
+  })
+}
+
+const most_changes = 40
+
+test "whichever write fails, the old results stay unless all three new ones were finished"
+    with scenarios {
+  good_changes = each(0..=most_changes)
+  with_tool(() => {
+    (before, after) = files_before_and_after()
+    main_host().edit_disk(disk => {
+      disk.failing_changes = [good_changes]
+      disk.snapshot_at = good_changes
+    })
+
+    exit_code = run_command("rebuilt --out out").exit_code
+    at_failure = main_host().edit_disk(disk => disk.at_snapshot().files.values())
+    if good_changes == most_changes { expect exit_code == 0 }
+    if exit_code == 0 {
+      expect all_files() == after
+    } else {
+      expect exit_code == 3 and all_files().keys().all(path => before.has(path))
+      expect all_files() == before or after.values().all(contents => at_failure.has(contents))
+    }
+  })
+}
+
 test "two runs at once don't mix their files" with scenarios {
   with_tool(() => check_concurrent("plan --out out", "rebuilt --out out"))
 }
