@@ -29,6 +29,8 @@
 14. A plan without addresses has the same routes, numbers, positions and conflicts as it had before
     there were any.
 15. No two stations' switches share an address.
+16. A run that can't write all three results in full leaves the old ones as they were, and adds no
+    file.
 
 ## Other rules that a user would notice
 - A plan's lines may end in LF, CR LF, CR or any other of Unicode's line breaks. Byte-order marks
@@ -50,7 +52,11 @@
   switch it sets, even for its overlap, or whose signal it keeps at stop. Each of those cards has
   all of its settings.
 - A card's table that has no routes says "None."
-- A run that's cut short may leave the folder with no control.json. Running it again mends that.
+- Only a run that's killed, or that fails while putting its three finished files in place, may leave
+  the folder with no control.json. One that's killed may also leave hidden files whose names end in
+  `.signalbox-draft`. Running it again mends both.
+- A folder in a result's place stops the run with exit code 3, even if it's empty, and so do cards
+  or a table that are write-protected. A failed run doesn't remove the output folder that it made.
 - Each signal with more than 256 routes is reported once, with the line that declares it, in the
   order of the declarations. The refusal comes at once, however many ways there are.
 - A plan with any other mistake reports only those, and not that it has no routes or too many. But
@@ -66,4 +72,4 @@
   ways is reported once, for the first such route, with the later line of the two switches named.
 - A route lists only the switches that it needs, and not others that move because they share an
   address with those.
-- A run is refused, with exit code 2, if one of its three files would overwrite the plan.
+- A run is refused, with exit code 2, if one of its files would overwrite the plan.

@@ -17,7 +17,8 @@ or their addresses do. Check that they match before the exhibition opens.
 
 The exit code is 0 for success, 1 for mistakes in the plan, which are listed by line, or a plan
 with no routes, 2 for a wrong command line or a plan that can't be read, and 3 if the results
-couldn't be written.
+couldn't be written. No old result is touched until all three new ones are written in full, so the
+disk needs room for both.
 
 ## Writing a plan
 

@@ -26,9 +26,13 @@ const exit_invalid_plan: u8 = 1
 const exit_unreadable: u8 = 2
 const exit_not_written: u8 = 3
 
-fn cards_path(folder: Path) -> Path { "{folder}/cards.html" }
-fn sheet_path(folder: Path) -> Path { "{folder}/conflicts.csv" }
-fn control_path(folder: Path) -> Path { "{folder}/control.json" }
+const cards_name = "cards.html"
+const sheet_name = "conflicts.csv"
+const control_name = "control.json"
+const result_names: List<Text> = [cards_name, sheet_name, control_name]
+
+// Where a result is written before it takes the old one's place.
+fn draft_of(name: Str) -> Text { ".{name}.signalbox-draft" }
 
 // Nothing is written unless the plan was read without mistakes, and then it's that plan's routes.
 claim before save(_, table, listing) {
@@ -57,40 +61,101 @@ claim before save(_, table, _) {
 
 claim never uses files except [files.read, save]
 
-// The old control file is removed first, and the new one is written last. So however a run ends, a
-// folder that has a control file also has the cards and the table that belong with it.
-fn save(folder: Path, table: RouteTable, listing: Listing) {
-  // The cards and the control file are written from the same listing, and in that order.
-  claim before io.save(path, contents, _) {
-    (any io.remove(removed, _) returned _ { removed == control_path(folder) })
-      and io.save never failed
-      and match io.save.calls.size {
-        0 => path == cards_path(folder) and contents == page_text(listing)
-        1 => path == sheet_path(folder)
-          and last conflict_sheet.render returned text
-          and contents == text
-        2 => path == control_path(folder) and json.try_decode<Listing>(contents) == listing
+// No old result is touched until all three new ones are written in full. Then the old control file
+// is removed first, and the new one comes last. So however a run ends, a folder that has a control
+// file also has the cards and the table that belong with it.
+fn save(out: Path, table: RouteTable, listing: Listing) {
+  // The cards and the control file are written from the same listing, and only as drafts.
+  claim before io.Folder.stage(_, _, contents, draft, _, _, _) {
+    match io.Folder.stage.calls.size {
+      0 => draft == draft_of(cards_name) and contents == page_text(listing)
+      1 => draft == draft_of(sheet_name)
+        and last conflict_sheet.render returned text
+        and contents == text
+      2 => draft == draft_of(control_name) and json.try_decode<Listing>(contents) == listing
+      else => false
+    }
+  }
+
+  // Only drafts are removed, until all three have been written.
+  claim before io.Folder.remove(_, removed, _) {
+    (any name in result_names { removed == draft_of(name) })
+      or (removed == control_name
+        and io.Folder.stage.calls.size == 3
+        and io.Folder.stage never failed)
+  }
+
+  claim before io.Folder.rename(_, draft, name, _, _) {
+    io.Folder.stage.calls.size == 3
+      and io.Folder.stage never failed
+      and (any io.Folder.remove(_, removed, _) returned _ { removed == control_name })
+      and io.Folder.rename never failed
+      and draft == draft_of(name)
+      and match io.Folder.rename.calls.size {
+        0 => name == cards_name
+        1 => name == sheet_name
+        2 => name == control_name
         else => false
       }
   }
 
-  claim if succeeds { io.save.calls.size == 3 and io.save never failed }
+  claim if succeeds {
+    io.Folder.rename.calls.size == 3 and io.Folder.rename never failed
+  }
+
+  claim never uses files except [
+    files.read,
+    io.Folder.open_or_create,
+    io.Folder.lock,
+    io.Folder.open_to_write,
+    io.Folder.stage,
+    io.Folder.remove,
+    io.Folder.rename,
+  ]
 
   cards_page = cards.render(listing).text()
   sheet = conflict_sheet.render(table, listing)
   control = listing.control_file()
 
-  io.make_folders(folder)
-  _lock = io.lock("{folder}/")
-  io.remove(control_path(folder))
-  io.save(cards_path(folder), cards_page)
-  io.save(sheet_path(folder), sheet)
-  io.save(control_path(folder), control)
+  folder = io.Folder.open_or_create(out)
+  _lock = folder.lock()
+  remove_drafts(folder)  // A run that was killed may have left some.
+  {
+    write_draft(folder, cards_name, cards_page, keeps_permissions: true)
+    write_draft(folder, sheet_name, sheet, keeps_permissions: true)
+    write_draft(folder, control_name, control, keeps_permissions: false)
+
+    folder.remove(control_name)
+    for name in result_names { folder.rename(draft_of(name), name) }
+  } catch e {
+    remove_drafts(folder) catch _ {}  // The first failure is the one to report.
+    fail e
+  }
+}
+
+// Also fails if the old result can't be replaced, so that this is known before anything changes.
+fn write_draft(folder: io.Folder, name: Str, contents: Str, keeps_permissions: Bool) {
+  kind = folder.stat(name)?.kind
+  if kind == :folder { fail folder.error(name, :is_folder) }
+
+  // A rename would replace even a file that's write-protected.
+  inherits = keeps_permissions and kind is not none and kind != :link
+  if inherits { _ = folder.open_to_write(name, create: false) }
+
+  // With nothing to replace at its own name, the draft gets the permissions of any new file.
+  draft = draft_of(name)
+  folder.stage(if inherits { name } else { draft }, contents, at: draft) catch e {
+    fail folder.error(name, e.reason)
+  }
+}
+
+fn remove_drafts(folder: io.Folder) {
+  for name in result_names { folder.remove(draft_of(name), durable: false) }
 }
 
 fn would_overwrite(plan: Path, folder: Path) -> Bool {
-  for path in [cards_path(folder), sheet_path(folder), control_path(folder)] {
-    if io.is_same_file(plan, path) { return true }
+  for name in result_names + result_names.map(each => draft_of(each)) {
+    if io.is_same_file(plan, "{folder}/{name}") { return true }
   }
 
   false

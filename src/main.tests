@@ -1,5 +1,6 @@
 // These tests run the real main on a simulated machine.
 import codec
+import file_details
 import json
 import random
 import sha256
@@ -230,7 +231,7 @@ test "a plan that can't be read, and a folder that can't be written" with scenar
 
 test "a plan isn't overwritten by its own results" with scenarios {
   with_tool(() => {
-    name = each("cards.html", "conflicts.csv", "control.json")
+    name = each("cards.html", "conflicts.csv", "control.json", ".cards.html.signalbox-draft")
     write_file(name, exhibition)
     result = run_command("{name} --out .")
     expect result.exit_code == 2 and result.stderr.contains("would overwrite the plan")
@@ -686,6 +687,7 @@ test "whatever fails, a control file is never left beside other cards" with scen
 
     expect run_command("rebuilt --out out").exit_code == 0
     expect results_in("out") == results_in("new")
+    expect all_files().count((path, _) => path.starts_with("out/")) == 3
   })
 }
 
@@ -714,6 +716,21 @@ test "with a folder in a result's place, the old results stay and no file is add
 
     expect run_command("rebuilt --out out")
       == CommandResult { exit_code: 3, stderr: "signalbox: \"out/{name}\": it's a folder\n" }
+    expect all_files() == before
+  })
+}
+
+test "a write-protected table stops the run, and no file changes" with scenarios {
+  with_tool(() => {
+    expect run_command("plan --out out").exit_code == 0
+    main_host().run_function(() => file_details.chmod("out/conflicts.csv", 0o444))
+    before = all_files()
+
+    expect run_command("rebuilt --out out") == CommandResult {
+      exit_code: 3,
+      stderr: "signalbox: \"out/conflicts.csv\": access is denied\n",
+    }
+
     expect all_files() == before
   })
 }

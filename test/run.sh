@@ -18,13 +18,28 @@ expect_text() {
   grep -qF -- "$2" "$1" || { echo "expected '$2' in $1, but got: $(cat "$1")"; exit 1; }
 }
 
-expect_exit 0 "$PROGRAM" "$(dirname "$0")/../examples/exhibition.plan" --out tables/spring
+example="$(dirname "$0")/../examples/exhibition.plan"
+expect_exit 0 "$PROGRAM" "$example" --out tables/spring
 expect_text out 'Wrote 14 routes'
 expect_text tables/spring/control.json '"switch": "Alt/W4"'
 expect_text tables/spring/control.json '"address": 21'
 expect_text tables/spring/conflicts.csv '1;Wald/N;Alt/A;;;;;;;;track;track;;;;;'
 expect_text tables/spring/conflicts.csv '2;Alt/A;Alt/N1;;;track;track;overlap;;overlap;track;track;;;;;'
 expect_text tables/spring/cards.html 'Alt/W4 <b>straight</b> (13)'
+
+# The cards keep their permissions, and the control file is made anew.
+umask 022
+chmod 640 tables/spring/*
+expect_exit 0 "$PROGRAM" "$example" --out tables/spring
+test "$(ls -l tables/spring/cards.html | cut -c1-10)" = -rw-r-----
+test "$(ls -l tables/spring/control.json | cut -c1-10)" = -rw-r--r--
+
+# With no room for the cards, the folder stays as it is.
+cp -R tables/spring before
+sed 's/address W1 21/address W1 22/' "$example" > changed.plan
+(trap '' XFSZ; ulimit -f 2; expect_exit 3 "$PROGRAM" changed.plan --out tables/spring)
+expect_text err 'tables/spring/cards.html'
+diff -r before tables/spring
 
 printf 'station Alt\nsection G1\n' > loose.plan
 expect_exit 1 "$PROGRAM" loose.plan --out tables/spring
