@@ -1,8 +1,8 @@
 import json
 import ./conflicts { RouteTable }
 import ./layouts {
-  address_lines, crossover, random_addresses, random_plan_with_overlaps, random_text_with_overlaps,
-  two_junctions,
+  address_lines, crossover, exhibition, without_exit_signals, random_addresses,
+  random_plan_with_overlaps, random_text_with_overlaps, two_junctions,
 }
 import ./plan { Plan }
 import ./plan_file
@@ -105,8 +105,6 @@ test "each number on a card has one row there, with the control file's signals" 
   }
 }
 
-const exhibition: Str = embed "../examples/exhibition.plan"
-
 test "the example's cards end with the other routes that theirs lock out" {
   cards = elements(render(listing_of(plan_file.parse(exhibition))).text(), "section")
   for card in cards {
@@ -170,4 +168,11 @@ test "an address follows the position, and a switch without one has no parenthes
 test "a setting for an overlap has its address too" {
   page = render(listing_of(plan_file.parse("{two_junctions}\naddress W2 2048"))).text()
   expect rows_in(page)[0][5] == "Nord/W1, Ost/W2, Ost/W2 straight (2048)"
+}
+
+// Altstadt has no N1 and N2, so route 4 turns W3 away, and that command throws the trap W4 too.
+test "a route that opens a trap switch says so" {
+  listing = listing_of(plan_file.parse(without_exit_signals()))
+  rows = rows_in(render(listing).text()).filter(row => row[..3] == ["4", "Alt/F", "Alt/P1"])
+  expect rows[0][6..8] == ["Alt/W3 branch (13)", "Alt/W4 branch (13)"]
 }

@@ -4,6 +4,17 @@ import ./plan { End, PieceId, Plan }
 import ./plan_file
 import ./railway_model as model
 
+pub const exhibition: Str = embed "../examples/exhibition.plan"
+
+// The example, with Altstadt's N1 and N2 taken out and the track joined through.
+pub fn without_exit_signals() -> Text {
+  exhibition
+    .replace(" N1 N2 ", " ")
+    .replace("N1.in\n  connect N1.out      ", "")
+    .replace("N2.in\n  connect N2.out      ", "")
+    .replace("  overlap N1 W2.tip\n  overlap N2 W2.tip\n", "")
+}
+
 // Makes a plan of one station from its declarations and a list such as "A.out G.a, G.b B.in".
 pub fn small_plan(declarations: [Str], joints: Str) -> Plan {
   connections = joints.split(',').map(joint => "connect {joint}")

@@ -8,13 +8,11 @@ import server/scenarios {
   CommandResult, check_concurrent, main_host, read_file, remove_file, run_command, write_file,
 }
 import ./layouts {
-  address_lines, crossover, random_addresses, random_text_with_overlaps, overlap_line,
+  address_lines, crossover, exhibition, random_addresses, random_text_with_overlaps, overlap_line,
   random_overlaps, random_plan_text, stub_overlaps, stub_station, two_junctions,
 }
 import ./listing { NamedSetting }
 import ./railway_model as model
-
-const exhibition: Str = embed "../examples/exhibition.plan"
 
 fn without(keyword: Str, text: Str) -> Text {
   text.lines().filter(line => not line.trim().starts_with(keyword)).join("\n")
