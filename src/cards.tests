@@ -1,11 +1,12 @@
 import json
 import ./conflicts { RouteTable }
 import ./layouts {
-  address_lines, crossover, exhibition, without_exit_signals, random_addresses,
-  random_plan_with_overlaps, random_text_with_overlaps, two_junctions,
+  address_lines, crossover, exhibition, fitting_addresses, in_one_station, without_exit_signals,
+  random_addresses, random_plan_with_overlaps, random_text_with_overlaps, two_junctions,
 }
 import ./plan { Plan }
 import ./plan_file
+import ./railway_model as model
 import ./routes
 
 fn listing_of(plan: Plan) -> Listing { Listing(plan, RouteTable(routes.all_routes(plan))) }
@@ -175,4 +176,29 @@ test "a route that opens a trap switch says so" {
   listing = listing_of(plan_file.parse(without_exit_signals()))
   rows = rows_in(render(listing).text()).filter(row => row[..3] == ["4", "Alt/F", "Alt/P1"])
   expect rows[0][6..8] == ["Alt/W3 branch (13)", "Alt/W4 branch (13)"]
+}
+
+test "each switch that a route throws is in the control file, and on its own station's card" (
+  seed: u64,
+) {
+  drawn = random_text_with_overlaps(seed)
+  text = each(copy drawn, in_one_station(drawn))
+  addresses = fitting_addresses(plan_file.parse(text), seed)
+  plan = plan_file.parse("{text}{address_lines(addresses)}")
+  listing = listing_of(plan)
+  cards = elements(render(listing).text(), "section")
+  for index, route in routes.all_routes(plan) {
+    entry = json.encode(listing.routes[index])
+    thrown = model.throw(plan, addresses, route.settings())
+    for switch, leg in thrown {
+      name = plan.full_name(switch)
+      expect entry.contains("\{\"switch\":\"{name}\",\"position\":\"{leg.word}\"")
+
+      tables = tables_in(cards[Int(plan.pieces[switch].station)])
+      rows = rows_in(tables[0]) + rows_in(tables[1])
+      expect rows.any(
+        row => row[0] == "{index + 1}" and row.join("|").contains("{name} {leg.word}")
+      )
+    }
+  }
 }

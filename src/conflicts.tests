@@ -1,7 +1,6 @@
-import random
 import ./layouts {
-  address_lines, in_one_station, random_text_with_overlaps, passing_loop, random_plan,
-  random_plan_with_overlaps, small_plan, stub_overlaps, stub_station,
+  address_lines, fitting_addresses, in_one_station, random_text_with_overlaps, passing_loop,
+  random_plan, random_plan_with_overlaps, small_plan, stub_overlaps, stub_station,
 }
 import ./plan { End, PieceId, Plan, Side }
 import ./plan_file
@@ -195,16 +194,7 @@ test "shared addresses lock out just the routes that no commands could set toget
   unaddressed = plan_file.parse(text)
   before = RouteTable(routes.all_routes(unaddressed))
 
-  // Leaves out each address that some route would need both ways, since that's a mistake.
-  var rng = random.new(seed), addresses = Map<Text, Int>()
-  for switch in model.pieces_of_kind(unaddressed, "switch") {
-    name = unaddressed.full_name(switch)
-    addresses[name] = 1 + rng.below(3)
-    if not before.routes.all(route => model.can_set(unaddressed, addresses, route.settings())) {
-      _ = addresses.swap_remove(name)
-    }
-  }
-
+  addresses = fitting_addresses(unaddressed, seed)
   plan = plan_file.parse("{text}{address_lines(addresses)}")
   table = RouteTable(routes.all_routes(plan))
   for row, first in before.routes {

@@ -3,6 +3,7 @@ import random
 import ./plan { End, PieceId, Plan }
 import ./plan_file
 import ./railway_model as model
+import ./routes
 
 pub const exhibition: Str = embed "../examples/exhibition.plan"
 
@@ -228,6 +229,22 @@ pub fn in_one_station(text: Str) -> Text {
 pub fn random_shared_addresses(seed: u64) -> Map<Text, Int> {
   Map.of_pairs(random_addresses(seed)
     .map((switch, address) => { ("S/{switch.replace("/", "-")}", 1 + address % 3) }))
+}
+
+// Gives each switch one of its station's three addresses. Leaves out each that some route would
+// need both ways, since that's a mistake.
+pub fn fitting_addresses(plan: Plan, seed: u64) -> Map<Text, Int> {
+  var rng = random.new(seed), addresses = Map<Text, Int>()
+  found = routes.all_routes(plan)
+  for switch in model.pieces_of_kind(plan, "switch") {
+    name = plan.full_name(switch)
+    addresses[name] = 1 + rng.below(3) + 3 * Int(plan.pieces[switch].station)
+    if not found.all(route => model.can_set(plan, addresses, route.settings())) {
+      _ = addresses.swap_remove(name)
+    }
+  }
+
+  addresses
 }
 
 pub fn address_lines(addresses: Map<Text, Int>) -> Text {

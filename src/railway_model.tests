@@ -130,9 +130,8 @@ pub fn needed_both_ways(plan: Plan, signal: PieceId, exits: [End]) -> PieceId? {
   none
 }
 
-// Throws each switch in turn, along with all that share its address. Returns true if every one then
-// still lies as it was set.
-pub fn can_set(plan: Plan, addresses: Map<Text, Int>, settings: [Setting]) -> Bool {
+// Throws each switch in turn, along with all that share its address. Returns how those then lie.
+pub fn throw(plan: Plan, addresses: Map<Text, Int>, settings: [Setting]) -> Lie {
   var lie: Lie = Map()
   for setting in settings {
     lie[setting.switch] = setting.position.leg
@@ -142,5 +141,11 @@ pub fn can_set(plan: Plan, addresses: Map<Text, Int>, settings: [Setting]) -> Bo
     }
   }
 
+  lie
+}
+
+// Returns true if every switch still lies as it was set, once they've all been thrown.
+pub fn can_set(plan: Plan, addresses: Map<Text, Int>, settings: [Setting]) -> Bool {
+  lie = throw(plan, addresses, settings)
   settings.all(setting => lie[setting.switch] == setting.position.leg)
 }
