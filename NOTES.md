@@ -31,6 +31,8 @@
 15. No two stations' switches share an address.
 16. A run that can't write all three results in full leaves the old ones as they were, and adds no
     file.
+17. Every switch that a route's commands throw is listed for that route, identically on the cards
+    and in the control file.
 
 ## Other rules that a user would notice
 - A plan's lines may end in LF, CR LF, CR or any other of Unicode's line breaks. Byte-order marks
@@ -70,6 +72,6 @@
   line gives its switch no address.
 - Shared addresses are checked once no overlap needs a switch both ways. Each that's needed both
   ways is reported once, for the first such route, with the later line of the two switches named.
-- A route lists only the switches that it needs, and not others that move because they share an
-  address with those.
+- A switch that an overlap meets from a leg isn't set, so it's under "Also moves" if the route sets
+  another with its address.
 - A run is refused, with exit code 2, if one of its files would overwrite the plan.

@@ -12,7 +12,7 @@ and the routes that it locks out.
 | `control.json` | The same routes, settings and conflicts, for the control computer. |
 | `cards.html` | A card for each station. Print it from a browser, and each begins a new sheet. |
 
-The cards and the control file carry an *edition*, such as `43fb0752`, which changes when the routes
+The cards and the control file carry an *edition*, such as `8293abc7`, which changes when the routes
 or their addresses do. Check that they match before the exhibition opens.
 
 The exit code is 0 for success, 1 for mistakes in the plan, which are listed by line, or a plan
@@ -101,6 +101,7 @@ name is looked up as in `connect`.
 | Set | `switches` | The switches that it runs over |
 | Overlap | `overlap`, `overlap_switches` | The sections, switches and crossings that are held clear beyond its last signal, and then the switches that are set there |
 | Turn away | `flank_switches` | Neighboring switches, set so that a stray car rolls elsewhere |
+| Also moves | `also_moves` | The other switches that share an address with one that it sets or turns away, in the order of their declarations, and where they're thrown to |
 | Keep at stop | `signals_at_stop` | Signals that guard a side track which has no such switch |
 | No protection from | `unprotected_from` | The sections and buffers from which a car would roll in, with no such switch or signal in its way |
 | Locks out | `locks_out` | The routes that can't be set at the same time |
@@ -122,12 +123,12 @@ that's under "Locks out" and has no row in the card's first two tables.
 - **A route locks nothing for an overrun of its last signal unless the plan gives an overlap
   there.** An overlap has no flank protection, and two trains aren't expected to overrun at once.
 - **The control file is JSON, with switches by name and decoder address.** Signals have no
-  addresses, and a switch that no route sets has no setting to show its own. The file is made anew
+  addresses, and a switch that no route throws has no setting to show its own. The file is made anew
   on each run, so the control computer must read it as `control.json`, and not through a file that
   it was once linked to, which keeps the old settings. Its permissions aren't kept either.
 - **Switches that share an address all lie straight, or all on their branches.** A plan can't say
-  that one is wired the other way round. A route lists only those of them that it needs, though the
-  others move too.
+  that one is wired the other way round. A route lists those that it doesn't need under "Also
+  moves", but nothing guards against what they let through, as when one is a trap switch.
 - **A double slip with one motor can't be described.** As two switches with one address, two of
   its four ways would need them in different positions.
 - **At most 256 routes may begin at one signal,** counting one for each overlap. More are a mistake

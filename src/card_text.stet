@@ -30,7 +30,8 @@ spec fn plain_text(text: [u8]) -> [u8] {
 spec fn headings_text() -> [u8] {
   opaque
   "<th>Route</th><th>From</th><th>To</th><th>Over</th><th>Set</th><th>Overlap</th>".bytes
-    + "<th>Turn away</th><th>Keep at stop</th><th>No protection from</th><th>Locks out</th>"
+    + "<th>Turn away</th><th>Also moves</th><th>Keep at stop</th>"
+    + "<th>No protection from</th><th>Locks out</th>"
 }
 
 // A row has every field of the control file's route, in the order of those headings.
@@ -45,6 +46,7 @@ spec fn row_text(route: Entry) -> [u8] {
     + settings_text(route.switches)
     + overlap_text(route)
     + settings_text(route.flank_switches)
+    + settings_text(route.also_moves)
     + plain_text(route.signals_at_stop.join(", "))
     + plain_text(route.unprotected_from.join(", "))
     + plain_text(route.locks_out.map(number => signed_decimal(number)).join(", "))

@@ -64,6 +64,7 @@ fn route_row(route: Entry) -> Html {
     settings_cell(route.switches),
     overlap_cell(route),
     settings_cell(route.flank_switches),
+    settings_cell(route.also_moves),
     plain_cell(route.signals_at_stop.join(", ")),
     plain_cell(route.unprotected_from.join(", ")),
     numbers_cell(route.locks_out),
@@ -75,8 +76,8 @@ fn heading_cells() -> Html {
   claim result.text() == headings_text()
 
   route: Html = "<th>Route</th><th>From</th><th>To</th><th>Over</th>"
-  settings: Html = "<th>Set</th><th>Overlap</th><th>Turn away</th><th>Keep at stop</th>"
-  "{route}{settings}<th>No protection from</th><th>Locks out</th>"
+  settings: Html = "<th>Set</th><th>Overlap</th><th>Turn away</th><th>Also moves</th>"
+  "{route}{settings}<th>Keep at stop</th><th>No protection from</th><th>Locks out</th>"
 }
 
 fn route_table(listing: Listing, numbers: [Int]) -> Html {

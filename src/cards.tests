@@ -40,7 +40,7 @@ fn rows_in(html: Str) -> List<List<Text>> {
 // Returns the names or the settings in one of a route's lists.
 fn items_in(route: json.Node, key: Str) -> List<Text> {
   route.at(key).items().map(item => {
-    if key.ends_with("switches") {
+    if key.ends_with("switches") or key == "also_moves" {
       address: Text = if item.at("address").opt_int() is some(number) { " ({number})" } else { "" }
       "{item.at("switch").text()} {item.at("position").text()}{address}"
     } else {
@@ -55,7 +55,7 @@ fn row_for(route: json.Node) -> List<Text> {
   for key in ["from", "to"] { cells.push(route.at(key).text()) }
   for key in ["track", "switches"] { cells.push(items_in(route, key).join(", ")) }
   cells.push((items_in(route, "overlap") + items_in(route, "overlap_switches")).join(", "))
-  for key in ["flank_switches", "signals_at_stop", "unprotected_from"] {
+  for key in ["flank_switches", "also_moves", "signals_at_stop", "unprotected_from"] {
     cells.push(items_in(route, key).join(", "))
   }
 
@@ -64,8 +64,9 @@ fn row_for(route: json.Node) -> List<Text> {
 }
 
 test "each card has the control file's settings for every route that concerns it" (seed: u64) {
-  text = "{random_text_with_overlaps(seed)}{address_lines(random_addresses(seed))}"
-  listing = listing_of(plan_file.parse(text))
+  text = random_text_with_overlaps(seed)
+  addresses = each(random_addresses(seed), fitting_addresses(plan_file.parse(text), seed))
+  listing = listing_of(plan_file.parse("{text}{address_lines(addresses)}"))
   control = json.parse(listing.control_file())
   rows = control.at("routes").items().map(route => row_for(route))
 
@@ -95,7 +96,7 @@ test "each number on a card has one row there, with the control file's signals" 
     [own, others, third] = tables_in(card) else panic("a card has three tables")
     full_rows = rows_in(own) + rows_in(others)
     shown = full_rows.map(row => copy row[0])
-    locked_out = full_rows.flat_map(row => row[9].split_text(", ").map(number => copy number))
+    locked_out = full_rows.flat_map(row => row[10].split_text(", ").map(number => copy number))
     expect rows_in(third) == signals.filter(row => locked_out.has(row[0]) and not shown.has(row[0]))
     expect third.contains("<p>None.</p>") == rows_in(third).is_empty()
 
@@ -141,7 +142,7 @@ const junction = """
 test "a route is also on the card of the station whose switch it turns away" {
   cards = elements(render(listing_of(plan_file.parse(junction))).text(), "section")
   row: List<Text> = [
-    "1", "Alt/A", "Alt/B", "Alt/W", "Alt/W straight", "", "Süd/W straight", "", "", "",
+    "1", "Alt/A", "Alt/B", "Alt/W", "Alt/W straight", "", "Süd/W straight", "", "", "", "",
   ]
   expect cards.map(card => rows_in(card)) == [[row], [row]]
   expect cards.all(card => card.ends_with("these lock out</h2>\n<p>None.</p>\n"))
@@ -151,7 +152,7 @@ test "a route is also on the card of the station whose switch it turns away" {
 test "a route is also on the card of the station whose switch it sets for its overlap" {
   cards = elements(render(listing_of(plan_file.parse(two_junctions))).text(), "section")
   for table in [tables_in(cards[0])[0], tables_in(cards[1])[1]] {
-    expect elements(table, "th")[4..7] == ["Set", "Overlap", "Turn away"]
+    expect elements(table, "th")[4..8] == ["Set", "Overlap", "Turn away", "Also moves"]
     expect rows_in(table)[0][..6]
       == ["1", "Nord/A1", "Nord/N1", "Nord/G1", "", "Nord/W1, Ost/W2, Ost/W2 straight"]
   }

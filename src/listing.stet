@@ -6,7 +6,7 @@ import ./conflicts { RouteTable }
 import ./plan {
   Address, Pass, PieceId, Plan, Position, Setting, StationId, address_of, is_kind, name_of,
 }
-import ./routes { Route, is_route }
+import ./routes { Route, is_route, moves_along, undoes_itself }
 
 pub data NamedSetting { switch: Text, position: Position, address: Address? }
 
@@ -22,6 +22,7 @@ pub data Entry {
   locks_out: List<Int>,
   overlap: List<Text>,
   overlap_switches: List<NamedSetting>,
+  also_moves: List<NamedSetting>,
 }
 
 // The numbers of the routes on a station's card.
@@ -105,6 +106,7 @@ pub spec fn lists_route(plan: Plan, table: RouteTable, row: Int, entry: Entry) -
     and lists_conflicts(table, row, entry.locks_out)
     and lists_pieces(plan, entry.overlap, track_of(plan, route.overlap))
     and lists_settings(plan, entry.overlap_switches, route.overlap_switches)
+    and lists_settings(plan, entry.also_moves, route.also_moves)
 }
 
 fn entry(plan: Plan, table: RouteTable, row: Int) -> Entry {
@@ -123,6 +125,7 @@ fn entry(plan: Plan, table: RouteTable, row: Int) -> Entry {
     locks_out: table.locked_out_by(row).map(column => route_number(column)),
     overlap: track_names(plan, route.overlap),
     overlap_switches: named_settings(plan, route.overlap_switches),
+    also_moves: named_settings(plan, route.also_moves),
   }
 }
 
@@ -198,6 +201,57 @@ pub proof fn every_route_has_a_card(plan: Plan, table: RouteTable, listing: List
   require lists_table(plan, table, listing)
   require 0 <= row < table.routes.size and is_route(plan, table.routes[row])
   claim any station in listing.stations { station.own_routes.has(listing.routes[row].number) }
+}
+
+// No switch moves unseen. If a command for one of a route's settings throws it, then the route
+// lists it with that position, and is on the card of the station where it stands.
+pub proof fn every_move_is_listed(
+  plan: Plan,
+  table: RouteTable,
+  listing: Listing,
+  row: Int,
+  ours: Setting,
+  thrown: PieceId,
+) {
+  require lists_table(plan, table, listing) and 0 <= row < table.routes.size
+
+  spec route = table.routes[row]
+  spec listed = listing.routes[row]
+
+  require is_route(plan, route) and not undoes_itself(plan, route)
+  require (route.switches + route.flank.switches + route.overlap_switches).has(ours)
+  require address_of(plan, thrown) is not none
+    and address_of(plan, thrown) == address_of(plan, ours.switch)
+
+  claim any setting in listed.switches
+      + listed.flank_switches
+      + listed.overlap_switches
+      + listed.also_moves {
+    setting.switch.bytes == name_of(plan, thrown) and setting.position == ours.position
+  }
+
+  claim any id, station in listing.stations {
+    stands_in(plan, thrown, id) and (station.own_routes + station.other_routes).has(listed.number)
+  }
+
+  settings = route.switches + route.flank.switches + route.overlap_switches
+  moved = Setting { switch: thrown, position: ours.position }
+  prove settings.has(moved) or moves_along(plan, settings, moved)
+  prove settings.has(moved) or route.also_moves.has(moved)
+  prove lists_route(plan, table, row, listed)
+  setting_is_listed(plan, listed.switches, route.switches, moved)
+  setting_is_listed(plan, listed.flank_switches, route.flank.switches, moved)
+  setting_is_listed(plan, listed.overlap_switches, route.overlap_switches, moved)
+  setting_is_listed(plan, listed.also_moves, route.also_moves, moved)
+}
+
+proof fn setting_is_listed(plan: Plan, listed: [NamedSetting], settings: [Setting], one: Setting) {
+  require lists_settings(plan, listed, settings)
+  claim if settings.has(one) {
+    any each in listed {
+      each.switch.bytes == name_of(plan, one.switch) and each.position == one.position
+    }
+  }
 }
 
 pub fn Listing.control_file(self) -> Text {

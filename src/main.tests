@@ -8,8 +8,9 @@ import server/scenarios {
   CommandResult, check_concurrent, main_host, read_file, remove_file, run_command, write_file,
 }
 import ./layouts {
-  address_lines, crossover, exhibition, random_addresses, random_text_with_overlaps, overlap_line,
-  random_overlaps, random_plan_text, stub_overlaps, stub_station, two_junctions,
+  address_lines, crossover, exhibition, without_exit_signals, random_addresses,
+  random_text_with_overlaps, overlap_line, random_overlaps, random_plan_text, stub_overlaps,
+  stub_station, two_junctions,
 }
 import ./listing { NamedSetting }
 import ./railway_model as model
@@ -81,7 +82,7 @@ test "the control file has the example's routes" with scenarios {
 
 test "the example has its edition, and its table has semicolons" with scenarios {
   with_tool(() => {
-    expect run_command("plan --out out").stdout == "Wrote 14 routes, edition 43fb0752.\n"
+    expect run_command("plan --out out").stdout == "Wrote 14 routes, edition 8293abc7.\n"
     headings = "route;from;to;1;2;3;4;5;6;7;8;9;10;11;12;13;14"
     first_route = "1;Wald/N;Alt/A;;;;;;;;track;track;;;;;"
     expect written("conflicts.csv").starts_with("\u{feff}{headings}\r\n{first_route}\r\n")
@@ -90,16 +91,16 @@ test "the example has its edition, and its table has semicolons" with scenarios 
   })
 }
 
-test "a route ends with its overlap's track and settings" with scenarios {
+test "a route ends with its overlap's track and settings, and what moves along" with scenarios {
   with_tool(() => {
     write_file("plan", "{stub_station}{stub_overlaps}")
     expect run_command("plan --out out")
-      == CommandResult { stdout: "Wrote 7 routes, edition 83caee11.\n" }
+      == CommandResult { stdout: "Wrote 7 routes, edition 449be9d8.\n" }
 
     routes = control_file().routes
-    expect json.encode(routes[0]).ends_with(`,"overlap":[],"overlap_switches":[]}`)
+    expect json.encode(routes[0]).ends_with(`,"overlap":[],"overlap_switches":[],"also_moves":[]}`)
     expect json.encode(routes[2]).ends_with(
-      `,"overlap":["Au/W3","Au/W2"],"overlap_switches":[{"switch":"Au/W3","position":"branch","address":null}]}`
+      `,"overlap":["Au/W3","Au/W2"],"overlap_switches":[{"switch":"Au/W3","position":"branch","address":null}],"also_moves":[]}`
     )
   })
 }
@@ -109,7 +110,7 @@ test "two overlaps may share track, but their settings lock out a route that goe
   with_tool(() => {
     write_file("plan", two_junctions)
     expect run_command("plan --out out")
-      == CommandResult { stdout: "Wrote 6 routes, edition 4fddeeba.\n" }
+      == CommandResult { stdout: "Wrote 6 routes, edition a813ed6d.\n" }
     expect written("conflicts.csv").lines()[1] == "1;Nord/A1;Nord/N1;;;;switch;overlap;overlap"
   })
 }
@@ -118,7 +119,7 @@ test "each setting ends with its switch's address, or with null" with scenarios 
   with_tool(() => {
     write_file("plan", "address Au/W3 2048\naddress Au/W1 001\n{stub_station}{stub_overlaps}")
     expect run_command("plan --out out")
-      == CommandResult { stdout: "Wrote 7 routes, edition 230e9596.\n" }
+      == CommandResult { stdout: "Wrote 7 routes, edition be1b6c18.\n" }
 
     control = written("control.json").words().list().join("")
     expect control.contains(`"switches":[{"switch":"Au/W1","position":"branch","address":1}]`)
@@ -133,7 +134,22 @@ test "the two switches of a crossover may share an address" with scenarios {
   with_tool(() => {
     write_file("plan", "{crossover}address W1 17\naddress W2 17\n")
     expect run_command("plan --out out")
-      == CommandResult { stdout: "Wrote 3 routes, edition 364b5cac.\n" }
+      == CommandResult { stdout: "Wrote 3 routes, edition d87d7e2b.\n" }
+  })
+}
+
+test "the control file lists the trap switch that two routes throw open" with scenarios {
+  with_tool(() => {
+    write_file("plan", without_exit_signals())
+    expect run_command("plan --out out")
+      == CommandResult { stdout: "Wrote 12 routes, edition 2734a4d0.\n" }
+
+    moved = control_file().routes.flat_map(route => {
+      route.also_moves.map(setting => "{route.number} {json.encode(setting)}")
+    })
+
+    trap = `{"switch":"Alt/W4","position":"branch","address":13}`
+    expect moved == ["2 {trap}", "4 {trap}"]
   })
 }
 
@@ -178,9 +194,9 @@ test "the edition changes with a setting, an overlap or an address, but not with
     edition = edition_of(exhibition)
     expect edition_of("# A remark\n{exhibition}") == edition
     expect edition_of(exhibition.replace("address W1 21", "address W1 22")) != edition
-    expect edition_of(without_addresses()) == "06030a10"
-    expect edition_of(rebuilt()) != "06030a10"
-    expect edition_of(without_overlaps()) == "34adefa7"
+    expect edition_of(without_addresses()) == "37104135"
+    expect edition_of(rebuilt()) != "37104135"
+    expect edition_of(without_overlaps()) == "7ab35c47"
   })
 }
 
@@ -318,17 +334,17 @@ test "256 routes may begin at a signal, and more than that in a plan" with scena
   with_tool(() => {
     write_file("plan", "{feld}{loops("A.out", 8, "B.in")}connect B.out East.a\n")
     expect run_command("plan --out out")
-      == CommandResult { stdout: "Wrote 256 routes, edition c6f57283.\n" }
+      == CommandResult { stdout: "Wrote 256 routes, edition 33507dee.\n" }
 
     write_file("plan", loops_both_ways(8))
     expect run_command("plan --out out")
-      == CommandResult { stdout: "Wrote 512 routes, edition 4c7eac42.\n" }
+      == CommandResult { stdout: "Wrote 512 routes, edition b0f043d2.\n" }
   })
 }
 
-// Works out the control file's edition as it would be without these fields.
+// Works out the control file's edition as it would be without these fields, or an empty also_moves.
 fn edition_without(fields: [Str]) -> Text {
-  var routes = json.encode(control_file().routes)
+  var routes = json.encode(control_file().routes).replace(`,"also_moves":[]`, "")
   for field in fields { routes = routes.replace(field, "") }
   codec.hex(sha256.sha256(routes)[..4])
 }

@@ -22,6 +22,7 @@ pub data Route {
   overlap: List<Pass> = [],              // held clear beyond its last signal
   overlap_switches: List<Setting> = [],  // those that the overlap meets at the tip, in order
   commands: List<Command> = [],          // one for each of those settings that has an address
+  also_moves: List<Setting> = [],        // the other switches that those commands throw
 }
 
 // An overlap needs `switch` one way, and a route to its signal needs it the other way.
@@ -54,14 +55,66 @@ fn overlap_settings(overlap: Overlap) -> List<Setting> {
 }
 
 fn with_commands(plan: Plan, take route: Route) -> Route {
-  claim result == Route { ..old route, commands: result.commands }
+  claim result == Route { ..old route, commands: result.commands, also_moves: result.also_moves }
     and has_its_commands(plan, result)
+    and are_moved_along(
+      plan,
+      result.switches + result.flank.switches + result.overlap_switches,
+      result.also_moves,
+    )
 
   route.commands = route.settings().filter_map(setting => {
     Command { address: try plan.address(setting.switch), position: setting.position }
   })
 
+  route.also_moves = moved_along(plan, route)
   route
+}
+
+// Returns the switches that the route's commands throw and that it doesn't set, in the order of
+// their declarations.
+fn moved_along(plan: Plan, route: Route) -> List<Setting> {
+  proved require has_its_commands(plan, route)
+  claim are_moved_along(
+    plan,
+    route.switches + route.flank.switches + route.overlap_switches,
+    result,
+  )
+
+  settings = route.settings()
+  prove every setting in settings {
+    if address_of(plan, setting.switch) is some(address) {
+      route.commands.has(Command { address, position: setting.position })
+    }
+  }
+
+  if route.commands.is_empty() { return [] }
+
+  sent = Set.of(route.commands)
+  own = Set.of(settings.map(setting => setting.switch))
+  var moved = List<Setting>()
+  for switch: PieceId, piece in plan.pieces {
+    invariant every each in moved {
+      Int(each.switch) < Int(switch) and moves_along(plan, settings, each)
+    }
+
+    invariant every i in 1..moved.size { Int(moved[i - 1].switch) < Int(moved[i].switch) }
+    invariant every other: Setting {
+      if Int(other.switch) < Int(switch) and moves_along(plan, settings, other) {
+        moved.any(each => each.switch == other.switch)
+      }
+    }
+
+    if piece.kind == :switch
+        and plan.address(switch) is some(address)
+        and Position.all.first_where(each => sent.has(Command { address, position: each }))
+          is some(position)
+        and not own.has(switch) {
+      moved.push(Setting { switch, position })
+    }
+  }
+
+  moved
 }
 
 // Wherever the train uses a leg of a switch, the route sets the switch to that leg.
@@ -110,6 +163,25 @@ pub spec fn has_its_commands(plan: Plan, route: Route) -> Bool {
   }
 }
 
+// The route doesn't set this switch, but sets one with the same address to this position.
+pub spec fn moves_along(plan: Plan, settings: [Setting], moved: Setting) -> Bool {
+  address_of(plan, moved.switch) is not none
+    and (every setting in settings { setting.switch != moved.switch })
+    and any setting in settings {
+      address_of(plan, setting.switch) == address_of(plan, moved.switch)
+        and setting.position == moved.position
+    }
+}
+
+// Just the switches that move along are listed, each once, in the order of their declarations.
+pub spec fn are_moved_along(plan: Plan, settings: [Setting], listed: [Setting]) -> Bool {
+  (every moved in listed { moves_along(plan, settings, moved) })
+    and (every moved: Setting {
+      if moves_along(plan, settings, moved) { listed.any(each => each.switch == moved.switch) }
+    })
+    and every i in 1..listed.size { Int(listed[i - 1].switch) < Int(listed[i].switch) }
+}
+
 // The route leads from a signal to the next, and has the right settings on its path, beside it and
 // on its overlap.
 pub spec fn is_route(plan: Plan, route: Route) -> Bool {
@@ -122,6 +194,11 @@ pub spec fn is_route(plan: Plan, route: Route) -> Bool {
     and are_overlap_settings(route.overlap, route.overlap_switches)
     and is_consistent(route.switches + route.flank.switches + route.overlap_switches)
     and has_its_commands(plan, route)
+    and are_moved_along(
+      plan,
+      route.switches + route.flank.switches + route.overlap_switches,
+      route.also_moves,
+    )
 }
 
 // There's a route for every way from a signal to the next with each overlap there, and only one.

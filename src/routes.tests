@@ -1,6 +1,7 @@
 import ./layouts {
-  address_lines, in_one_station, random_shared_addresses, random_text_with_overlaps, passing_loop,
-  random_plan, random_plan_with_overlaps, stub_overlaps, stub_station,
+  address_lines, fitting_addresses, in_one_station, random_shared_addresses,
+  random_text_with_overlaps, passing_loop, random_plan, random_plan_with_overlaps, stub_overlaps,
+  stub_station,
 }
 import ./plan { End }
 import ./plan_file
@@ -76,8 +77,24 @@ test "shared addresses are refused just if no commands could set some route" (se
   plan = plan_file.parse("{text}{address_lines(addresses)}")
   expected = all_routes(plan_file.parse(text))
   if expected.all(route => model.can_set(plan, addresses, route.settings())) {
-    expect all_routes(plan).map(route => Route { ..route, commands: [] }) == expected
+    expect all_routes(plan).map(route => Route { ..route, commands: [], also_moves: [] })
+      == expected
   } else {
     expect all_routes(plan) fails :address_clashes(_)
+  }
+}
+
+test "just the other switches that a route's commands throw move along, in order" (seed: u64) {
+  text = in_one_station(random_text_with_overlaps(seed))
+  addresses = fitting_addresses(plan_file.parse(text), seed)
+  lines = address_lines(addresses).lines().reversed().join("\n")
+  plan = plan_file.parse("{text}{lines}")
+  for route in all_routes(plan) {
+    settings = route.settings()
+    thrown = model.throw(plan, addresses, settings)
+    others = model.pieces_of_kind(plan, "switch")
+      .filter(id => thrown.has(id) and not settings.any(setting => setting.switch == id))
+    expect route.also_moves.map(moved => (moved.switch, moved.position.leg))
+      == others.map(id => (id, thrown[id]))
   }
 }

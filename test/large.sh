@@ -82,6 +82,9 @@ tr -d , < printed | grep -q "^Wrote $routes routes"
 test "$(grep -c '"address": [1-9]' tables/control.json)" -eq "$(grep -c '"switch":' tables/control.json)"
 test "$(tr ';' '\n' < tables/conflicts.csv | grep -c '^track')" -eq $((routes / 2 * (12 + 17)))
 
+# Every route sets either W1 or E1 of one station, and the other moves along.
+test "$(grep -c '"also_moves": \[$' tables/control.json)" -eq "$routes"
+
 # At each throat, the 2 routes for the first track now lock out the 10 for the other tracks at the
 # far throat, and each of those locks them out in turn.
 test "$(tr ';' '\n' < tables/conflicts.csv | grep -c '^switch')" -eq $((routes / 12 * 2 * 10 * 2))
