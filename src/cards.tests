@@ -203,3 +203,14 @@ test "each switch that a route throws is in the control file, and on its own sta
     }
   }
 }
+
+test "an overlap lists a signal that it passes, so that its route can be told from the other" {
+  listing = listing_of(plan_file.parse("{exhibition}overlap Alt/N1 Alt/W2.tip Alt/F.in\n"))
+  expect listing.routes[1..3].map(route => route.overlap.join(", ")) == ["Alt/W2", "Alt/W2, Alt/F"]
+
+  card = elements(render(listing).text(), "section")[1]
+  expect rows_in(card)[..2].map(row => row[..6].join(" | ")) == [
+    "2 | Alt/A | Alt/N1 | Alt/W1, Alt/G1 | Alt/W1 straight (11) | Alt/W2",
+    "3 | Alt/A | Alt/N1 | Alt/W1, Alt/G1 | Alt/W1 straight (11) | Alt/W2, Alt/F",
+  ]
+}
