@@ -214,3 +214,15 @@ test "an overlap lists a signal that it passes, so that its route can be told fr
     "3 | Alt/A | Alt/N1 | Alt/W1, Alt/G1 | Alt/W1 straight (11) | Alt/W2, Alt/F",
   ]
 }
+
+test "no two routes look the same, apart from their numbers and what they lock out" (seed: u64) {
+  listing = listing_of(random_plan_with_overlaps(seed))
+  entries = listing.routes.map(route => json.encode(Entry { ..route, number: 0, locks_out: [] }))
+  expect Set.of(entries).size == entries.size
+
+  for card in elements(render(listing).text(), "section") {
+    tables = tables_in(card)
+    rows = (rows_in(tables[0]) + rows_in(tables[1])).map(row => row[1..row.size - 1].join("|"))
+    expect Set.of(rows).size == rows.size
+  }
+}
