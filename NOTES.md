@@ -33,6 +33,7 @@
     file.
 17. Every switch that a route's commands throw is listed for that route, identically on the cards
     and in the control file.
+18. No two routes differ only in their numbers and in what they lock out.
 
 ## Other rules that a user would notice
 - A plan's lines may end in LF, CR LF, CR or any other of Unicode's line breaks. Byte-order marks
@@ -44,7 +45,6 @@
 - A route can't turn around in a reversing loop. A signal in the loop splits that move into two.
 - A route doesn't lock out itself. It locks out one that goes on from its last signal only for
   another reason, such as a switch that its overlap needs the other way.
-- A signal that an overlap passes from behind is held clear like its other pieces, but isn't listed.
 - An overlap can't name a buffer, since no train leaves one. It ends with the piece before that.
 - A switch that's both turned away and set for the overlap, the same way, is listed under both.
 - The search for protection passes signals that face away from the route.

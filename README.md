@@ -99,7 +99,7 @@ name is looked up as in `connect`.
 | Route, From, To | `number`, `from`, `to` | The route, and its two signals |
 | Over | `track` | The sections, switches and crossings that the train passes, in order |
 | Set | `switches` | The switches that it runs over |
-| Overlap | `overlap`, `overlap_switches` | The sections, switches and crossings that are held clear beyond its last signal, and then the switches that are set there |
+| Overlap | `overlap`, `overlap_switches` | The sections, switches, crossings and signals that are held clear beyond its last signal, in order, and then the switches that are set there |
 | Turn away | `flank_switches` | Neighboring switches, set so that a stray car rolls elsewhere |
 | Also moves | `also_moves` | The other switches that share an address with one that it sets or turns away, in the order of their declarations, and where they're thrown to |
 | Keep at stop | `signals_at_stop` | Signals that guard a side track which has no such switch |

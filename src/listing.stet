@@ -104,7 +104,7 @@ pub spec fn lists_route(plan: Plan, table: RouteTable, row: Int, entry: Entry) -
     and lists_pieces(plan, entry.signals_at_stop, route.flank.signals)
     and lists_pieces(plan, entry.unprotected_from, route.flank.unprotected_from)
     and lists_conflicts(table, row, entry.locks_out)
-    and lists_pieces(plan, entry.overlap, track_of(plan, route.overlap))
+    and lists_pieces(plan, entry.overlap, route.overlap.map(pass => pass.piece))
     and lists_settings(plan, entry.overlap_switches, route.overlap_switches)
     and lists_settings(plan, entry.also_moves, route.also_moves)
 }
@@ -123,7 +123,7 @@ fn entry(plan: Plan, table: RouteTable, row: Int) -> Entry {
     signals_at_stop: names(plan, route.flank.signals),
     unprotected_from: names(plan, route.flank.unprotected_from),
     locks_out: table.locked_out_by(row).map(column => route_number(column)),
-    overlap: track_names(plan, route.overlap),
+    overlap: names(plan, route.overlap.map(pass => pass.piece)),
     overlap_switches: named_settings(plan, route.overlap_switches),
     also_moves: named_settings(plan, route.also_moves),
   }

@@ -95,13 +95,21 @@ test "a route ends with its overlap's track and settings, and what moves along" 
   with_tool(() => {
     write_file("plan", "{stub_station}{stub_overlaps}")
     expect run_command("plan --out out")
-      == CommandResult { stdout: "Wrote 7 routes, edition 449be9d8.\n" }
+      == CommandResult { stdout: "Wrote 7 routes, edition e2e8690a.\n" }
 
     routes = control_file().routes
     expect json.encode(routes[0]).ends_with(`,"overlap":[],"overlap_switches":[],"also_moves":[]}`)
     expect json.encode(routes[2]).ends_with(
-      `,"overlap":["Au/W3","Au/W2"],"overlap_switches":[{"switch":"Au/W3","position":"branch","address":null}],"also_moves":[]}`
+      `,"overlap":["Au/W3","Au/W2","Au/F"],"overlap_switches":[{"switch":"Au/W3","position":"branch","address":null}],"also_moves":[]}`
     )
+  })
+}
+
+test "the example with a second overlap at N1 has its edition" with scenarios {
+  with_tool(() => {
+    write_file("plan", "{exhibition}overlap Alt/N1 Alt/W2.tip Alt/F.in\n")
+    expect run_command("plan --out out")
+      == CommandResult { stdout: "Wrote 15 routes, edition 1e27952d.\n" }
   })
 }
 
@@ -119,7 +127,7 @@ test "each setting ends with its switch's address, or with null" with scenarios 
   with_tool(() => {
     write_file("plan", "address Au/W3 2048\naddress Au/W1 001\n{stub_station}{stub_overlaps}")
     expect run_command("plan --out out")
-      == CommandResult { stdout: "Wrote 7 routes, edition be1b6c18.\n" }
+      == CommandResult { stdout: "Wrote 7 routes, edition 404c7c03.\n" }
 
     control = written("control.json").words().list().join("")
     expect control.contains(`"switches":[{"switch":"Au/W1","position":"branch","address":1}]`)
@@ -359,7 +367,8 @@ test "a plan without overlaps has the routes that it always had" with scenarios 
   })
 }
 
-// These are the editions that the program gave before a setting had an address.
+// These are the editions that the program gave before a setting had an address. An overlap didn't
+// list its signals then, and the only one here is Au/F.
 test "a plan without addresses has the routes that it always had" with scenarios {
   (text, earlier) = each(
     (without_addresses(), "2aed8bdd"),
@@ -371,7 +380,7 @@ test "a plan without addresses has the routes that it always had" with scenarios
   with_tool(() => {
     write_file("plan", text)
     expect run_command("plan --out out").exit_code == 0
-    expect edition_without([`,"address":null`]) == earlier
+    expect edition_without([`,"address":null`, `,"Au/F"`]) == earlier
   })
 }
 
