@@ -1,6 +1,7 @@
 // These tests run the real main on a simulated machine.
 import codec
 import file_details
+import io
 import json
 import random
 import sha256
@@ -804,6 +805,26 @@ test "whichever write fails, the old results stay unless all three new ones were
       expect exit_code == 3 and all_files().keys().all(path => before.has(path))
       expect all_files() == before or after.values().all(contents => at_failure.has(contents))
     }
+  })
+}
+
+fn is_plain_file(path: Path) -> Bool {
+  main_host().run_function(() => io.stat_no_follow(path)?.kind == :file)
+}
+
+test "a result that's a link to a file outside the folder is replaced" with scenarios {
+  name = each("control.json", "cards.html", "conflicts.csv")
+  with_tool(() => {
+    expect run_command("plan --out out").exit_code == 0
+    expected = results_in("out")
+    write_file("elsewhere", "kept")
+    remove_file("out/{name}")
+    main_host().run_function(() => file_details.make_symlink("../elsewhere", "out/{name}"))
+
+    expect run_command("plan --out out")
+      == CommandResult { stdout: "Wrote 14 routes, edition 8293abc7.\n" }
+    expect results_in("out") == expected and is_plain_file("out/{name}")
+    expect read_file("elsewhere") == "kept"
   })
 }
 
