@@ -828,6 +828,27 @@ test "a result that's a link to a file outside the folder is replaced" with scen
   })
 }
 
+// The targets are inside and outside the folder: files, folders, nothing, the plan and the results.
+test "wherever a linked result leads, just the link is replaced" with scenarios {
+  name = each("control.json", "cards.html", "conflicts.csv")
+  targets: List<Path> = [
+    "inside", "../outside", "sub", "../other", "missing", "../missing", "plan", "../plan",
+    "control.json", "cards.html",
+  ]
+  target = targets[each(0..10)]
+  with_tool(() => {
+    for path in ["out/inside", "outside", "out/sub/file", "other/file"] { write_file(path, "kept") }
+    write_file("out/plan", exhibition)
+    expect run_command("plan --out out").exit_code == 0
+    expected = all_files()
+    remove_file("out/{name}")
+    main_host().run_function(() => file_details.make_symlink(target, "out/{name}"))
+
+    expect run_command("{each("plan", "out/plan")} --out out").exit_code == 0
+    expect all_files() == expected and is_plain_file("out/{name}")
+  })
+}
+
 test "two runs at once don't mix their files" with scenarios {
   with_tool(() => check_concurrent("plan --out out", "rebuilt --out out"))
 }
