@@ -74,4 +74,5 @@
   ways is reported once, for the first such route, with the later line of the two switches named.
 - A switch that an overlap meets from a leg isn't set, so it's under "Also moves" if the route sets
   another with its address.
-- A run is refused, with exit code 2, if one of its files would overwrite the plan.
+- A run is refused, with exit code 2, if one of its files would overwrite the plan, or replace
+  the link by which the command line names it. Any other link to the plan is just replaced.

@@ -126,6 +126,7 @@ that's under "Locks out" and has no row in the card's first two tables.
   addresses, and a switch that no route throws has no setting to show its own. The file is made anew
   on each run, so the control computer must read it as `control.json`, and not through a file that
   it was once linked to, which keeps the old settings. Its permissions aren't kept either.
+- **A result that's a link is replaced by a plain file,** and what it led to is left alone.
 - **Switches that share an address all lie straight, or all on their branches.** A plan can't say
   that one is wired the other way round. A route lists those that it doesn't need under "Also
   moves", but nothing guards against what they let through, as when one is a trap switch.

@@ -153,9 +153,14 @@ fn remove_drafts(folder: io.Folder) {
   for name in result_names { folder.remove(draft_of(name), durable: false) }
 }
 
+// A link in the folder is replaced and not followed, so it only counts if `plan` names that link.
 fn would_overwrite(plan: Path, folder: Path) -> Bool {
+  if io.stat(folder)?.kind != :folder { return false }
+
+  plan_files = [io.stat(plan), io.stat_no_follow(plan)].filter_map(found => found)
   for name in result_names + result_names.map(each => draft_of(each)) {
-    if io.is_same_file(plan, "{folder}/{name}") { return true }
+    replaced = io.stat_no_follow("{folder}/{name}") else continue
+    if plan_files.any(file => file.is_same_file(replaced)) { return true }
   }
 
   false

@@ -849,6 +849,19 @@ test "wherever a linked result leads, just the link is replaced" with scenarios 
   })
 }
 
+test "a plan that's named through a link isn't overwritten either" with scenarios {
+  (link, file): (Path, Path) = each(("control.json", "drawn"), ("drawn", "control.json"))
+  with_tool(() => {
+    write_file(file.display(), exhibition)
+    main_host().run_function(() => file_details.make_symlink(file, link))
+    before = all_files()
+
+    result = run_command("{link.display()} --out .")
+    expect result.exit_code == 2 and result.stderr.contains("would overwrite the plan")
+    expect all_files() == before and not is_plain_file(link)
+  })
+}
+
 test "two runs at once don't mix their files" with scenarios {
   with_tool(() => check_concurrent("plan --out out", "rebuilt --out out"))
 }

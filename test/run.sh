@@ -41,6 +41,16 @@ sed 's/address W1 21/address W1 22/' "$example" > changed.plan
 expect_text err 'tables/spring/cards.html'
 diff -r before tables/spring
 
+# A link to a file outside the folder is replaced, and that file is left alone.
+echo kept > elsewhere
+for name in cards.html conflicts.csv control.json; do
+  ln -sf ../../elsewhere "tables/spring/$name"
+done
+expect_exit 0 "$PROGRAM" "$example" --out tables/spring
+test ! -s err
+test "$(cat elsewhere)" = kept
+diff -r before tables/spring
+
 printf 'station Alt\nsection G1\n' > loose.plan
 expect_exit 1 "$PROGRAM" loose.plan --out tables/spring
 expect_text err "line 2: Alt/G1.a isn't connected"
