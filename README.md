@@ -160,7 +160,10 @@ the text that's saved:
 - **Addresses.** Every setting, in the control file and on the cards, has its switch's address, and
   none if the switch has none. Switches that share an address are never needed in different
   positions: a plan in which one route needs that is refused, and two routes that need it conflict.
-  Addresses add no other conflict.
+  Addresses add no other conflict. No two stations' switches share an address.
+- **Switches that move along.** Every switch that a route's commands throw is listed for that route,
+  with the position that it's thrown to, and the route is on the card of that switch's station.
+  "Also moves" has just those that the route doesn't set or turn away, each once and in order.
 - **Flank protection.** A car *gets in* from a place if it would roll from there into the route's
   side, however the switches lie and without meeting a signal that faces it. A switch beside the
   route is turned away just if a car gets in from one of its legs and not from the other. A signal
@@ -174,7 +177,8 @@ the text that's saved:
   overlap as above. The table is the same in both directions, and gives the right reason. No route
   can be set from a signal that another needs at stop.
 - **The control file** has just those routes, each with its own signals, track, settings,
-  protection, conflicts and overlap. No two pieces have the same name in it.
+  protection, conflicts and overlap, including the overlap's signals. No two pieces have the same
+  name in it.
 - **The cards** have the control file's edition, and each row of their first two tables has all the
   fields of one of its routes, under the right headings. A route is in those tables on the card of
   the station where it begins, and on that of each other station whose switch or signal at stop it
@@ -183,8 +187,9 @@ the text that's saved:
 - **Refusals.** A plan with a loose end is refused. One that was read without mistakes is refused
   just if it has no route, if more than 256 routes begin at one signal, or if a route would need a
   switch or an address both ways. A refused plan changes no file.
-- **Saving.** A run removes the old control file first, and saves the new one only after the cards
-  and the table were saved.
+- **Saving.** A run removes or replaces no old result until all three new ones were written in full.
+  It then removes the old control file first, and puts the new one in place only after the cards
+  and the table.
 
 Where the proofs stop:
 - They take a car to stop at a signal that's at stop, and to keep its direction. They leave out one
@@ -210,6 +215,8 @@ These are only tested:
 - The text of conflicts.csv, which is read back on random plans.
 - The order of the routes and of their protection, that no piece is repeated in that protection,
   and that the edition changes with a setting or an address.
+- That no two routes differ only in their numbers and in what they lock out.
+- That a failed run adds no file, and that a linked result is replaced and its target left alone.
 - That a crash, a failing disk or a second run never leaves a control file beside other cards.
 - The command line, the files' names, the exit codes, and that the results never overwrite the plan.
 

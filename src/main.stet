@@ -65,6 +65,8 @@ claim never uses files except [files.read, save]
 // is removed first, and the new one comes last. So however a run ends, a folder that has a control
 // file also has the cards and the table that belong with it.
 fn save(out: Path, table: RouteTable, listing: Listing) {
+  claim before io.Folder.open_or_create(path) { path == out }
+
   // The cards and the control file are written from the same listing, and only as drafts.
   claim before io.Folder.stage(_, _, contents, draft, _, _, _) {
     match io.Folder.stage.calls.size {
