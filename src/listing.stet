@@ -6,7 +6,7 @@ import ./conflicts { RouteTable }
 import ./plan {
   Address, Pass, PieceId, Plan, Position, Setting, StationId, address_of, is_kind, name_of,
 }
-import ./routes { Route, is_route, moves_along, undoes_itself }
+import ./routes { Route, is_route, undoes_itself }
 
 pub data NamedSetting { switch: Text, position: Position, address: Address? }
 
@@ -234,24 +234,11 @@ pub proof fn every_move_is_listed(
     stands_in(plan, thrown, id) and (station.own_routes + station.other_routes).has(listed.number)
   }
 
+  // If the route sets this switch itself, that's to the same position, or it would undo itself.
   settings = route.switches + route.flank.switches + route.overlap_switches
   moved = Setting { switch: thrown, position: ours.position }
-  prove settings.has(moved) or moves_along(plan, settings, moved)
   prove settings.has(moved) or route.also_moves.has(moved)
   prove lists_route(plan, table, row, listed)
-  setting_is_listed(plan, listed.switches, route.switches, moved)
-  setting_is_listed(plan, listed.flank_switches, route.flank.switches, moved)
-  setting_is_listed(plan, listed.overlap_switches, route.overlap_switches, moved)
-  setting_is_listed(plan, listed.also_moves, route.also_moves, moved)
-}
-
-proof fn setting_is_listed(plan: Plan, listed: [NamedSetting], settings: [Setting], one: Setting) {
-  require lists_settings(plan, listed, settings)
-  claim if settings.has(one) {
-    any each in listed {
-      each.switch.bytes == name_of(plan, one.switch) and each.position == one.position
-    }
-  }
 }
 
 pub fn Listing.control_file(self) -> Text {

@@ -98,7 +98,6 @@ fn moved_along(plan: Plan, route: Route) -> List<Setting> {
       Int(each.switch) < Int(switch) and moves_along(plan, settings, each)
     }
 
-    invariant every i in 1..moved.size { Int(moved[i - 1].switch) < Int(moved[i].switch) }
     invariant every other: Setting {
       if Int(other.switch) < Int(switch) and moves_along(plan, settings, other) {
         moved.any(each => each.switch == other.switch)
@@ -164,7 +163,7 @@ pub spec fn has_its_commands(plan: Plan, route: Route) -> Bool {
 }
 
 // The route doesn't set this switch, but sets one with the same address to this position.
-pub spec fn moves_along(plan: Plan, settings: [Setting], moved: Setting) -> Bool {
+spec fn moves_along(plan: Plan, settings: [Setting], moved: Setting) -> Bool {
   address_of(plan, moved.switch) is not none
     and (every setting in settings { setting.switch != moved.switch })
     and any setting in settings {
@@ -174,7 +173,7 @@ pub spec fn moves_along(plan: Plan, settings: [Setting], moved: Setting) -> Bool
 }
 
 // Just the switches that move along are listed, each once, in the order of their declarations.
-pub spec fn are_moved_along(plan: Plan, settings: [Setting], listed: [Setting]) -> Bool {
+spec fn are_moved_along(plan: Plan, settings: [Setting], listed: [Setting]) -> Bool {
   (every moved in listed { moves_along(plan, settings, moved) })
     and (every moved: Setting {
       if moves_along(plan, settings, moved) { listed.any(each => each.switch == moved.switch) }
