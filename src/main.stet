@@ -32,7 +32,11 @@ const control_name = "control.json"
 const result_names: List<Text> = [cards_name, sheet_name, control_name]
 
 // Where a result is written before it takes the old one's place.
-fn draft_of(name: Str) -> Text { ".{name}.signalbox-draft" }
+fn draft_of(name: Str) -> Text {
+  claim every each in result_names { result != each }
+
+  ".{name}.signalbox-draft"
+}
 
 // Nothing is written unless the plan was read without mistakes, and then it's that plan's routes.
 claim before save(_, table, listing) {
