@@ -2,7 +2,7 @@
 part proofs/conflicts
 
 import ./plan { End, Pass, Plan, Setting, address_of }
-import ./routes { Command, Route, are_all_routes, has_its_commands, is_route, undo_each_other }
+import ./routes { Command, Route, are_all_routes, is_route, settings_of, undo_each_other }
 import ./stray_cars { is_beside, rolls_in, runs_through }
 import ./tracing { Path, end_ahead, is_path }
 
@@ -45,8 +45,8 @@ pub spec fn share_a_piece(first: Route, second: Route) -> Bool {
 }
 
 pub spec fn disagree_on_a_switch(first: Route, second: Route) -> Bool {
-  any one in first.switches + first.flank.switches + first.overlap_switches {
-    any other in second.switches + second.flank.switches + second.overlap_switches {
+  any one in settings_of(first) {
+    any other in settings_of(second) {
       one.switch == other.switch and one.position != other.position
     }
   }
@@ -234,8 +234,8 @@ pub proof fn no_route_undoes_another(
   spec first = table.routes[row]
   spec second = table.routes[column]
 
-  require (first.switches + first.flank.switches + first.overlap_switches).has(ours)
-  require (second.switches + second.flank.switches + second.overlap_switches).has(theirs)
+  require settings_of(first).has(ours)
+  require settings_of(second).has(theirs)
 
   claim not undo_each_other(plan, ours, theirs)
 
@@ -250,8 +250,8 @@ pub proof fn no_route_undoes_another(
 pub proof fn only_shared_addresses_add_conflicts(plan: Plan, first: Route, second: Route) {
   require is_route(plan, first) and is_route(plan, second)
   require disagree_on_an_address(first, second) and not disagree_on_a_switch(first, second)
-  claim any ours in first.switches + first.flank.switches + first.overlap_switches {
-    any theirs in second.switches + second.flank.switches + second.overlap_switches {
+  claim any ours in settings_of(first) {
+    any theirs in settings_of(second) {
       ours.switch != theirs.switch and undo_each_other(plan, ours, theirs)
     }
   }

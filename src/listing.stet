@@ -6,7 +6,7 @@ import ./conflicts { RouteTable }
 import ./plan {
   Address, Pass, PieceId, Plan, Position, Setting, StationId, address_of, is_kind, name_of,
 }
-import ./routes { Route, is_route, undoes_itself }
+import ./routes { Route, is_route, settings_of, undoes_itself }
 
 pub data NamedSetting { switch: Text, position: Position, address: Address? }
 
@@ -142,9 +142,8 @@ spec fn stands_in(plan: Plan, id: PieceId, station: Int) -> Bool {
 }
 
 spec fn needs_station(plan: Plan, route: Route, station: Int) -> Bool {
-  (any setting in route.switches + route.flank.switches + route.overlap_switches {
-    stands_in(plan, setting.switch, station)
-  }) or any signal in route.flank.signals { stands_in(plan, signal, station) }
+  (any setting in settings_of(route) { stands_in(plan, setting.switch, station) })
+    or any signal in route.flank.signals { stands_in(plan, signal, station) }
 }
 
 // A station has the routes that begin at its signals, and then the others that need one of its
@@ -219,7 +218,7 @@ pub proof fn every_move_is_listed(
   spec listed = listing.routes[row]
 
   require is_route(plan, route) and not undoes_itself(plan, route)
-  require (route.switches + route.flank.switches + route.overlap_switches).has(ours)
+  require settings_of(route).has(ours)
   require address_of(plan, thrown) is not none
     and address_of(plan, thrown) == address_of(plan, ours.switch)
 
@@ -235,7 +234,7 @@ pub proof fn every_move_is_listed(
   }
 
   // If the route sets this switch itself, that's to the same position, or it would undo itself.
-  settings = route.switches + route.flank.switches + route.overlap_switches
+  settings = settings_of(route)
   moved = Setting { switch: thrown, position: ours.position }
   prove settings.has(moved) or route.also_moves.has(moved)
   prove lists_route(plan, table, row, listed)

@@ -37,7 +37,16 @@ pub type Refusal =
   | too_many_routes(List<PieceId>)       // the signals, in the order in which they're declared
 
 // Returns all that the route asks of the switches: on its path, beside it and beyond it.
-pub fn Route.settings(self) -> List<Setting> { @switches + @flank.switches + @overlap_switches }
+pub fn Route.settings(self) -> List<Setting> {
+  claim result == settings_of(self)
+
+  @switches + @flank.switches + @overlap_switches
+}
+
+// The same for the claims, which don't call `Route.settings`, so that a slip there is caught.
+pub spec fn settings_of(route: Route) -> [Setting] {
+  route.switches + route.flank.switches + route.overlap_switches
+}
 
 // A switch has to be set whether the train comes from its tip or from a leg.
 fn setting_for(pass: Pass) -> Setting? {
@@ -57,11 +66,7 @@ fn overlap_settings(overlap: Overlap) -> List<Setting> {
 fn with_commands(plan: Plan, take route: Route) -> Route {
   claim result == Route { ..old route, commands: result.commands, also_moves: result.also_moves }
     and has_its_commands(plan, result)
-    and are_moved_along(
-      plan,
-      result.switches + result.flank.switches + result.overlap_switches,
-      result.also_moves,
-    )
+    and are_moved_along(plan, settings_of(result), result.also_moves)
 
   route.commands = route.settings().filter_map(setting => {
     Command { address: try plan.address(setting.switch), position: setting.position }
@@ -75,11 +80,7 @@ fn with_commands(plan: Plan, take route: Route) -> Route {
 // their declarations.
 fn moved_along(plan: Plan, route: Route) -> List<Setting> {
   proved require has_its_commands(plan, route)
-  claim are_moved_along(
-    plan,
-    route.switches + route.flank.switches + route.overlap_switches,
-    result,
-  )
+  claim are_moved_along(plan, settings_of(route), result)
 
   settings = route.settings()
   prove every setting in settings {
@@ -155,10 +156,9 @@ pub spec fn is_overlap_at(plan: Plan, signal: PieceId, passes: [Pass]) -> Bool {
 // The route's commands are just those that throw the switches that it sets.
 pub spec fn has_its_commands(plan: Plan, route: Route) -> Bool {
   every command: Command {
-    route.commands.has(command)
-      == any setting in route.switches + route.flank.switches + route.overlap_switches {
-        address_of(plan, setting.switch) == command.address and setting.position == command.position
-      }
+    route.commands.has(command) == any setting in settings_of(route) {
+      address_of(plan, setting.switch) == command.address and setting.position == command.position
+    }
   }
 }
 
@@ -191,13 +191,9 @@ pub spec fn is_route(plan: Plan, route: Route) -> Bool {
     and protects(plan, route.path, route.flank)
     and is_overlap_at(plan, route.path.destination, route.overlap)
     and are_overlap_settings(route.overlap, route.overlap_switches)
-    and is_consistent(route.switches + route.flank.switches + route.overlap_switches)
+    and is_consistent(settings_of(route))
     and has_its_commands(plan, route)
-    and are_moved_along(
-      plan,
-      route.switches + route.flank.switches + route.overlap_switches,
-      route.also_moves,
-    )
+    and are_moved_along(plan, settings_of(route), route.also_moves)
 }
 
 // There's a route for every way from a signal to the next with each overlap there, and only one.
@@ -249,10 +245,8 @@ pub spec fn undo_each_other(plan: Plan, one: Setting, other: Setting) -> Bool {
 }
 
 pub spec fn undoes_itself(plan: Plan, route: Route) -> Bool {
-  any one in route.switches + route.flank.switches + route.overlap_switches {
-    any other in route.switches + route.flank.switches + route.overlap_switches {
-      undo_each_other(plan, one, other)
-    }
+  any one in settings_of(route) {
+    any other in settings_of(route) { undo_each_other(plan, one, other) }
   }
 }
 

@@ -76,7 +76,7 @@ proof fn overlap_fits(plan: Plan, overlap: Overlap, route: Route) {
   }
 
   claim is_overlap_at(plan, route.path.destination, route.overlap)
-  claim is_consistent(route.switches + route.flank.switches + route.overlap_switches)
+  claim is_consistent(settings_of(route))
 }
 
 spec fn sends(plan: Plan, settings: [Setting], address: Address, position: Position) -> Bool {
@@ -109,8 +109,7 @@ proof fn undo_alike(plan: Plan, first: Route, second: Route) {
   sets_what_its_path_needs(plan, second)
   prove first.overlap_switches == second.overlap_switches
   prove every setting: Setting {
-    (first.switches + first.flank.switches + first.overlap_switches).has(setting)
-      == (second.switches + second.flank.switches + second.overlap_switches).has(setting)
+    settings_of(first).has(setting) == settings_of(second).has(setting)
   }
 }
 
