@@ -10,7 +10,8 @@ import ./listing { Listing, lists_table }
 import ./plan { PieceId, Plan }
 import ./plan_file { InvalidPlan, Mistake }
 import ./routes {
-  AddressClash, Clash, are_all_routes, has_a_clash, has_an_address_clash, undoes_itself,
+  AddressClash, OverlapClash, are_all_routes, has_an_overlap_clash, has_an_address_clash,
+  undoes_itself,
 }
 import ./tracing { has_sound_overlaps, has_too_many_routes, is_path, is_signal, max_routes }
 
@@ -193,7 +194,7 @@ fn too_many_routes(plan: Plan, signal: PieceId) -> Mistake {
   }
 }
 
-fn needed_both_ways(plan: Plan, clash: Clash) -> Mistake {
+fn switch_needed_both_ways(plan: Plan, clash: OverlapClash) -> Mistake {
   signal = plan.full_name(clash.overlap.signal)
   Mistake {
     line: clash.overlap.line,
@@ -219,7 +220,7 @@ fn main() -> u8 {
   claim after plan_file.parse(_) returned plan {
     has_a_route = any path: tracing.Path { is_signal(plan, path.start) and is_path(plan, path) }
     if not has_a_route
-        or has_a_clash(plan)
+        or has_an_overlap_clash(plan)
         or has_an_address_clash(plan)
         or any id: PieceId { has_too_many_routes(plan, id) } {
       result == 1
@@ -233,7 +234,7 @@ fn main() -> u8 {
   plan = plan_file.parse(text) catch InvalidPlan { mistakes } { return report_mistakes(mistakes) }
   found = routes.all_routes(plan) catch refusal {
     return report_mistakes(match refusal {
-      :clashes(clashes) => clashes.map(clash => needed_both_ways(plan, clash))
+      :overlap_clashes(clashes) => clashes.map(clash => switch_needed_both_ways(plan, clash))
       :address_clashes(clashes) => clashes
         .map(clash => address_needed_both_ways(plan, clash))
         .sorted_by(mistake => mistake.line)

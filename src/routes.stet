@@ -26,13 +26,13 @@ pub data Route {
 }
 
 // An overlap needs `switch` one way, and a route to its signal needs it the other way.
-pub data Clash { overlap: Overlap, switch: PieceId }
+pub data OverlapClash { overlap: Overlap, switch: PieceId }
 
 // A route needs one switch straight and another on its branch, but both have this address.
 pub data AddressClash { path: Path, address: Address, straight: PieceId, branch: PieceId }
 
 pub type Refusal =
-  | clashes(List<Clash>)                 // one for each such overlap, in the order of their lines
+  | overlap_clashes(List<OverlapClash>)  // one for each such overlap, in their order
   | address_clashes(List<AddressClash>)  // one for each such address
   | too_many_routes(List<PieceId>)       // the signals, in the order in which they're declared
 
@@ -63,7 +63,8 @@ fn overlap_settings(overlap: Overlap) -> List<Setting> {
   })
 }
 
-fn with_commands(plan: Plan, take route: Route) -> Route {
+// Adds what follows from the addresses: the commands, and the switches that move along.
+fn with_commands_and_moves(plan: Plan, take route: Route) -> Route {
   claim result == Route { ..old route, commands: result.commands, also_moves: result.also_moves }
     and has_its_commands(plan, result)
     and are_moved_along(plan, settings_of(result), result.also_moves)
@@ -229,7 +230,7 @@ pub spec fn clashes_with(plan: Plan, overlap: Overlap, path: Path) -> Bool {
   }
 }
 
-pub spec fn has_a_clash(plan: Plan) -> Bool {
+pub spec fn has_an_overlap_clash(plan: Plan) -> Bool {
   any path: Path {
     is_signal(plan, path.start)
       and is_path(plan, path)
@@ -254,8 +255,8 @@ pub spec fn has_an_address_clash(plan: Plan) -> Bool {
   any route: Route { is_route(plan, route) and undoes_itself(plan, route) }
 }
 
-// Returns the route as it is without an overlap, and without its commands.
-fn route_along(plan: Plan, path: Path) -> Route {
+// Returns the route as it is without an overlap, and without what follows from the addresses.
+fn bare_route(plan: Plan, path: Path) -> Route {
   proved require is_signal(plan, path.start) and is_path(plan, path)
   claim result.path == path and sets_its_path(result) and sets_only_its_path(plan, result)
   claim protects(plan, path, result.flank)
@@ -279,11 +280,11 @@ fn routes_along(plan: Plan, path: Path) -> List<Route> {
   proved require every overlap in plan.overlaps { not clashes_with(plan, overlap, path) }
   claim are_routes_along(plan, path, result)
 
-  route = route_along(plan, path)
+  route = bare_route(plan, path)
   overlaps = plan.overlaps.filter(overlap => overlap.signal == path.destination)
-  if overlaps.is_empty() { return [with_commands(plan, route)] }
+  if overlaps.is_empty() { return [with_commands_and_moves(plan, route)] }
   routes = overlaps.map(overlap => {
-    with_commands(plan, Route {
+    with_commands_and_moves(plan, Route {
       ..route,
       overlap: overlap.passes,
       overlap_switches: overlap_settings(overlap),
@@ -304,7 +305,7 @@ fn routes_along(plan: Plan, path: Path) -> List<Route> {
 }
 
 // Names the first switch of each overlap that a route along one of the paths needs the other way.
-fn find_clashes(plan: Plan, paths: [Path]) -> List<Clash> {
+fn find_overlap_clashes(plan: Plan, paths: [Path]) -> List<OverlapClash> {
   proved require every path in paths { is_signal(plan, path.start) and is_path(plan, path) }
   proved require has_sound_overlaps(plan)
   claim result.is_empty() == every path in paths {
@@ -317,7 +318,7 @@ fn find_clashes(plan: Plan, paths: [Path]) -> List<Clash> {
     invariant are_needed(plan, paths[..at], needed)
 
     if not plan.overlaps.any(overlap => overlap.signal == path.destination) { continue }
-    settings = route_along(plan, path).settings()
+    settings = bare_route(plan, path).settings()
     prove every setting: Setting { settings.has(setting) == needs_setting(plan, path, setting) }
     spec before = needed
     for count, setting in settings {
@@ -333,7 +334,7 @@ fn find_clashes(plan: Plan, paths: [Path]) -> List<Clash> {
     }
   }
 
-  var clashes = List<Clash>()
+  var clashes = List<OverlapClash>()
   for at, overlap in plan.overlaps {
     invariant clashes.is_empty() == every done in plan.overlaps[..at] {
       every path in paths { not clashes_with(plan, done, path) }
@@ -343,7 +344,7 @@ fn find_clashes(plan: Plan, paths: [Path]) -> List<Clash> {
     proof clashes_by_a_setting(plan, paths, needed, overlap, settings)
     if settings.first_where(each => needed.has((overlap.signal, each.opposite())))
         is some(setting) {
-      clashes.push(Clash { overlap, switch: setting.switch })
+      clashes.push(OverlapClash { overlap, switch: setting.switch })
     }
   }
 
@@ -426,12 +427,12 @@ fn find_address_clashes(plan: Plan, paths: [Path]) -> List<AddressClash> {
 pub fn all_routes(plan: Plan) -> List<Route> {
   proved require has_sound_overlaps(plan)
   claim fails
-    == (has_a_clash(plan)
+    == (has_an_overlap_clash(plan)
       or has_an_address_clash(plan)
       or any id: PieceId { has_too_many_routes(plan, id) })
   claim if fails Refusal(refusal) {
     match refusal {
-      :clashes(clashes) => clashes.size > 0 and has_a_clash(plan)
+      :overlap_clashes(clashes) => clashes.size > 0 and has_an_overlap_clash(plan)
       :address_clashes(clashes) => clashes.size > 0 and has_an_address_clash(plan)
       :too_many_routes(signals) => (every id: PieceId {
         signals.has(id) == has_too_many_routes(plan, id)
@@ -454,8 +455,8 @@ pub fn all_routes(plan: Plan) -> List<Route> {
   }
 
   traced = tracing.all_paths(plan)
-  clashes = find_clashes(plan, traced.paths)
-  if not clashes.is_empty() { fail Refusal.clashes(clashes) }
+  overlap_clashes = find_overlap_clashes(plan, traced.paths)
+  if not overlap_clashes.is_empty() { fail Refusal.overlap_clashes(overlap_clashes) }
   address_clashes = find_address_clashes(plan, traced.paths)
   if not address_clashes.is_empty() { fail Refusal.address_clashes(address_clashes) }
   if not traced.crowded.is_empty() { fail Refusal.too_many_routes(traced.crowded) }
