@@ -1,15 +1,15 @@
 import json
+import ./acceptance { all_routes }
 import ./conflicts { RouteTable }
 import ./layouts {
-  address_lines, crossover, exhibition, fitting_addresses, in_one_station, without_exit_signals,
-  random_addresses, random_plan_with_overlaps, random_text_with_overlaps, two_junctions,
+  address_lines, crossover, exhibition, fitting_addresses, in_one_station, random_addresses,
+  random_plan_with_overlaps, random_text_with_overlaps, two_junctions, without_exit_signals,
 }
 import ./plan { Plan }
 import ./plan_file
 import ./railway_model as model
-import ./routes
 
-fn listing_of(plan: Plan) -> Listing { Listing(plan, RouteTable(routes.all_routes(plan))) }
+fn listing_of(plan: Plan) -> Listing { Listing(plan, RouteTable(all_routes(plan))) }
 
 // Returns what's inside each element with this tag.
 fn elements(html: Str, tag: Str) -> List<Text> {
@@ -188,7 +188,7 @@ test "each switch that a route throws is in the control file, and on its own sta
   plan = plan_file.parse("{text}{address_lines(addresses)}")
   listing = listing_of(plan)
   cards = elements(render(listing).text(), "section")
-  for index, route in routes.all_routes(plan) {
+  for index, route in all_routes(plan) {
     entry = json.encode(listing.routes[index])
     thrown = model.throw(plan, addresses, route.settings())
     for switch, leg in thrown {

@@ -1,10 +1,10 @@
+import ./acceptance { all_routes }
 import ./layouts { random_plan_with_overlaps, small_plan, stub_station }
 import ./plan { Plan }
 import ./plan_file
-import ./routes
 
 fn sheet_and_listing(plan: Plan) -> (List<List<Text>>, Listing) {
-  table = RouteTable(routes.all_routes(plan))
+  table = RouteTable(all_routes(plan))
   listing = Listing(plan, table)
   (csv.rows(render(table, listing), ';'), listing)
 }

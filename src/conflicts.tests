@@ -1,6 +1,7 @@
+import ./acceptance { all_routes }
 import ./layouts {
-  address_lines, fitting_addresses, in_one_station, random_text_with_overlaps, passing_loop,
-  random_plan, random_plan_with_overlaps, small_plan, stub_overlaps, stub_station,
+  address_lines, fitting_addresses, in_one_station, passing_loop, random_plan,
+  random_plan_with_overlaps, random_text_with_overlaps, small_plan, stub_overlaps, stub_station,
 }
 import ./plan { End, PieceId, Plan, Side }
 import ./plan_file
@@ -8,7 +9,7 @@ import ./railway_model as model
 
 // Draws each route's row, with T for shared track, O for an overlap and S for opposite settings.
 fn rows(plan: Plan) -> List<Text> {
-  table = RouteTable(routes.all_routes(plan))
+  table = RouteTable(all_routes(plan))
   List.filled_by(table.routes.size, row => {
     path = table.routes[row].path
     marks = table.cells[row].map(conflict => match conflict {
@@ -111,7 +112,7 @@ fn footprint(plan: Plan, route: Route) -> (Set<PieceId>, Set<End>) {
 
 test "two routes are allowed just if both can be set, and the trains never meet" (seed: u64) {
   plan = random_plan(seed)
-  table = RouteTable(routes.all_routes(plan))
+  table = RouteTable(all_routes(plan))
   lies = model.all_lies(plan)
   for row, first in table.routes {
     (first_pieces, first_ends) = footprint(plan, first)
@@ -143,7 +144,7 @@ fn is_in_the_way(plan: Plan, route: Route, other: Route) -> Bool {
 
 test "with overlaps too, each cell has the first reason that the trains give it" (seed: u64) {
   plan = random_plan_with_overlaps(seed)
-  table = RouteTable(routes.all_routes(plan))
+  table = RouteTable(all_routes(plan))
   lies = model.all_lies(plan)
   footprints = table.routes.map(route => footprint(plan, route))
   for row, first in table.routes {
@@ -170,7 +171,7 @@ test "with overlaps too, each cell has the first reason that the trains give it"
 }
 
 test "no route can be set from a signal that another route needs at stop" (seed: u64) {
-  table = RouteTable(routes.all_routes(random_plan_with_overlaps(seed)))
+  table = RouteTable(all_routes(random_plan_with_overlaps(seed)))
   for row, route in table.routes {
     for column, other in table.routes {
       if route.flank.signals.has(other.path.start) { expect table.cells[row][column] is not none }
@@ -192,11 +193,11 @@ test "shared addresses lock out just the routes that no commands could set toget
   other = random_text_with_overlaps(~seed).replace("Alt", "Au").replace("Berg", "Wald")
   text = in_one_station("{random_text_with_overlaps(seed)}{other}")
   unaddressed = plan_file.parse(text)
-  before = RouteTable(routes.all_routes(unaddressed))
+  before = RouteTable(all_routes(unaddressed))
 
   addresses = fitting_addresses(unaddressed, seed)
   plan = plan_file.parse("{text}{address_lines(addresses)}")
-  table = RouteTable(routes.all_routes(plan))
+  table = RouteTable(all_routes(plan))
   for row, first in before.routes {
     for column, second in before.routes {
       can_set_both = model.can_set(plan, addresses, first.settings() + second.settings())

@@ -1,9 +1,9 @@
 // Plans that several modules' tests share.
 import random
+import ./acceptance { all_routes }
 import ./plan { End, PieceId, Plan }
 import ./plan_file
 import ./railway_model as model
-import ./routes
 
 pub const exhibition: Str = embed "../examples/exhibition.plan"
 
@@ -235,7 +235,7 @@ pub fn random_shared_addresses(seed: u64) -> Map<Text, Int> {
 // need both ways, since that's a mistake.
 pub fn fitting_addresses(plan: Plan, seed: u64) -> Map<Text, Int> {
   var rng = random.new(seed), addresses = Map<Text, Int>()
-  found = routes.all_routes(plan)
+  found = all_routes(plan)
   for switch in model.pieces_of_kind(plan, "switch") {
     name = plan.full_name(switch)
     addresses[name] = 1 + rng.below(3) + 3 * Int(plan.pieces[switch].station)

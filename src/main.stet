@@ -3,6 +3,7 @@ import cli
 import io
 import json
 import system
+import ./acceptance
 import ./cards { page_text }
 import ./conflict_sheet
 import ./conflicts { RouteTable }
@@ -10,7 +11,7 @@ import ./listing { Listing, lists_table }
 import ./plan { PieceId, Plan }
 import ./plan_file { InvalidPlan, Mistake }
 import ./routes {
-  AddressClash, OverlapClash, are_all_routes, has_an_overlap_clash, has_an_address_clash,
+  AddressClash, OverlapClash, are_all_routes, has_an_address_clash, has_an_overlap_clash,
   undoes_itself,
 }
 import ./tracing { has_sound_overlaps, has_too_many_routes, is_path, is_signal, max_routes }
@@ -232,7 +233,7 @@ fn main() -> u8 {
   options = cli.read<Options>("signalbox") catch e { return cli.report(e) }
   text = io.read_text(options.plan.path()) catch e { return report(exit_unreadable, "{e}") }
   plan = plan_file.parse(text) catch InvalidPlan { mistakes } { return report_mistakes(mistakes) }
-  found = routes.all_routes(plan) catch refusal {
+  found = acceptance.all_routes(plan) catch refusal {
     return report_mistakes(match refusal {
       :overlap_clashes(clashes) => clashes.map(clash => switch_needed_both_ways(plan, clash))
       :address_clashes(clashes) => clashes

@@ -9,9 +9,9 @@ import server/scenarios {
   CommandResult, check_concurrent, main_host, read_file, remove_file, run_command, write_file,
 }
 import ./layouts {
-  address_lines, crossover, exhibition, without_exit_signals, random_addresses,
-  random_text_with_overlaps, overlap_line, random_overlaps, random_plan_text, stub_overlaps,
-  stub_station, two_junctions,
+  address_lines, crossover, exhibition, overlap_line, random_addresses, random_overlaps,
+  random_plan_text, random_text_with_overlaps, stub_overlaps, stub_station, two_junctions,
+  without_exit_signals,
 }
 import ./listing { NamedSetting }
 import ./railway_model as model

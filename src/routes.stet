@@ -8,8 +8,7 @@ import ./plan {
 }
 import ./stray_cars { rolls_in }
 import ./tracing {
-  Path, count_of_routes, has_sound_overlaps, has_too_many_routes, is_path, is_run, is_signal,
-  routes_per_path,
+  Path, count_of_routes, has_sound_overlaps, is_path, is_run, is_signal, routes_per_path,
 }
 
 // What the control computer sends. It throws every switch that has this address.
@@ -30,11 +29,6 @@ pub data OverlapClash { overlap: Overlap, switch: PieceId }
 
 // A route needs one switch straight and another on its branch, but both have this address.
 pub data AddressClash { path: Path, address: Address, straight: PieceId, branch: PieceId }
-
-pub type Refusal =
-  | overlap_clashes(List<OverlapClash>)  // one for each such overlap, in their order
-  | address_clashes(List<AddressClash>)  // one for each such address
-  | too_many_routes(List<PieceId>)       // the signals, in the order in which they're declared
 
 // Returns all that the route asks of the switches: on its path, beside it and beyond it.
 pub fn Route.settings(self) -> List<Setting> {
@@ -304,8 +298,30 @@ fn routes_along(plan: Plan, path: Path) -> List<Route> {
   routes
 }
 
+// Returns the routes along each of the paths in turn.
+pub fn build(plan: Plan, paths: [Path]) -> List<Route> {
+  proved require every path in paths { is_signal(plan, path.start) and is_path(plan, path) }
+  proved require paths.all_distinct(path => path) and has_sound_overlaps(plan)
+  proved require every path in paths {
+    every overlap in plan.overlaps { not clashes_with(plan, overlap, path) }
+  }
+
+  claim are_routes_of(plan, paths, result)
+
+  var routes = List<Route>()
+  for at, path in paths {
+    invariant are_routes_of(plan, paths[..at], routes)
+
+    along = routes_along(plan, path)
+    proof one_more_path(plan, paths[..at], routes, path, along)
+    routes.append(along)
+  }
+
+  routes
+}
+
 // Names the first switch of each overlap that a route along one of the paths needs the other way.
-fn find_overlap_clashes(plan: Plan, paths: [Path]) -> List<OverlapClash> {
+pub fn find_overlap_clashes(plan: Plan, paths: [Path]) -> List<OverlapClash> {
   proved require every path in paths { is_signal(plan, path.start) and is_path(plan, path) }
   proved require has_sound_overlaps(plan)
   claim result.is_empty() == every path in paths {
@@ -387,7 +403,7 @@ fn address_clashes_of(plan: Plan, route: Route) -> List<AddressClash> {
 }
 
 // Returns the first clash of each address that a route along one of the paths needs both ways.
-fn find_address_clashes(plan: Plan, paths: [Path]) -> List<AddressClash> {
+pub fn find_address_clashes(plan: Plan, paths: [Path]) -> List<AddressClash> {
   proved require every path in paths { is_signal(plan, path.start) and is_path(plan, path) }
   proved require has_sound_overlaps(plan)
   proved require every path in paths {
@@ -422,55 +438,6 @@ fn find_address_clashes(plan: Plan, paths: [Path]) -> List<AddressClash> {
   }
 
   clashes
-}
-
-pub fn all_routes(plan: Plan) -> List<Route> {
-  proved require has_sound_overlaps(plan)
-  claim fails
-    == (has_an_overlap_clash(plan)
-      or has_an_address_clash(plan)
-      or any id: PieceId { has_too_many_routes(plan, id) })
-  claim if fails Refusal(refusal) {
-    match refusal {
-      :overlap_clashes(clashes) => clashes.size > 0 and has_an_overlap_clash(plan)
-      :address_clashes(clashes) => clashes.size > 0 and has_an_address_clash(plan)
-      :too_many_routes(signals) => (every id: PieceId {
-        signals.has(id) == has_too_many_routes(plan, id)
-      }) and every i in 1..signals.size { Int(signals[i - 1]) < Int(signals[i]) }
-    }
-  }
-
-  claim if succeeds {
-    result.is_empty()
-      == every path: Path { not (is_signal(plan, path.start) and is_path(plan, path)) }
-  }
-
-  claim if succeeds { are_all_routes(plan, result) }
-  claim if succeeds {
-    every route in result { not undoes_itself(plan, route) }
-  }
-
-  claim if succeeds {
-    every id: PieceId { result.count(route => route.path.start == id) <= 256 }
-  }
-
-  traced = tracing.all_paths(plan)
-  overlap_clashes = find_overlap_clashes(plan, traced.paths)
-  if not overlap_clashes.is_empty() { fail Refusal.overlap_clashes(overlap_clashes) }
-  address_clashes = find_address_clashes(plan, traced.paths)
-  if not address_clashes.is_empty() { fail Refusal.address_clashes(address_clashes) }
-  if not traced.crowded.is_empty() { fail Refusal.too_many_routes(traced.crowded) }
-
-  var routes = List<Route>()
-  for at, path in traced.paths {
-    invariant are_routes_of(plan, traced.paths[..at], routes)
-
-    along = routes_along(plan, path)
-    proof one_more_path(plan, traced.paths[..at], routes, path, along)
-    routes.append(along)
-  }
-
-  routes
 }
 
 // A train that overruns the route's last signal, and goes where the route's settings send it, stays

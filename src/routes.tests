@@ -1,6 +1,7 @@
+import ./acceptance { all_routes }
 import ./layouts {
-  address_lines, fitting_addresses, in_one_station, random_shared_addresses,
-  random_text_with_overlaps, passing_loop, random_plan, random_plan_with_overlaps, stub_overlaps,
+  address_lines, fitting_addresses, in_one_station, passing_loop, random_plan,
+  random_plan_with_overlaps, random_shared_addresses, random_text_with_overlaps, stub_overlaps,
   stub_station,
 }
 import ./plan { End }
