@@ -1,9 +1,7 @@
 // Decides whether a plan that was read without mistakes can have its routes, and returns them.
+import ./address_clashes { AddressClash, has_an_address_clash, undoes_itself }
 import ./plan { PieceId, Plan }
-import ./routes {
-  AddressClash, OverlapClash, Route, are_all_routes, has_an_address_clash, has_an_overlap_clash,
-  undoes_itself,
-}
+import ./routes { OverlapClash, Route, are_all_routes, has_an_overlap_clash }
 import ./tracing { Path, has_sound_overlaps, has_too_many_routes, is_path, is_signal }
 
 pub type Refusal =
@@ -45,8 +43,8 @@ pub fn all_routes(plan: Plan) -> List<Route> {
   traced = tracing.all_paths(plan)
   overlap_clashes = routes.find_overlap_clashes(plan, traced.paths)
   if not overlap_clashes.is_empty() { fail Refusal.overlap_clashes(overlap_clashes) }
-  address_clashes = routes.find_address_clashes(plan, traced.paths)
-  if not address_clashes.is_empty() { fail Refusal.address_clashes(address_clashes) }
+  addresses = address_clashes.find(plan, traced.paths)
+  if not addresses.is_empty() { fail Refusal.address_clashes(addresses) }
   if not traced.crowded.is_empty() { fail Refusal.too_many_routes(traced.crowded) }
 
   routes.build(plan, traced.paths)

@@ -1,8 +1,9 @@
 // Decides which routes lock each other out.
 part proofs/conflicts
 
+import ./address_clashes { undo_each_other }
 import ./plan { End, Pass, Plan, Setting, address_of }
-import ./routes { Command, Route, are_all_routes, is_route, settings_of, undo_each_other }
+import ./routes { Command, Route, are_all_routes, is_route, settings_of }
 import ./stray_cars { is_beside, rolls_in, runs_through }
 import ./tracing { Path, end_ahead, is_path }
 

@@ -2,11 +2,12 @@
 import codec
 import json { Json }
 import sha256
+import ./address_clashes { undoes_itself }
 import ./conflicts { RouteTable }
 import ./plan {
   Address, Pass, PieceId, Plan, Position, Setting, StationId, address_of, is_kind, name_of,
 }
-import ./routes { Route, is_route, settings_of, undoes_itself }
+import ./routes { Route, is_route, settings_of }
 
 pub data NamedSetting { switch: Text, position: Position, address: Address? }
 

@@ -4,16 +4,14 @@ import io
 import json
 import system
 import ./acceptance
+import ./address_clashes { AddressClash, has_an_address_clash, undoes_itself }
 import ./cards { page_text }
 import ./conflict_sheet
 import ./conflicts { RouteTable }
 import ./listing { Listing, lists_table }
 import ./plan { PieceId, Plan }
 import ./plan_file { InvalidPlan, Mistake }
-import ./routes {
-  AddressClash, OverlapClash, are_all_routes, has_an_address_clash, has_an_overlap_clash,
-  undoes_itself,
-}
+import ./routes { OverlapClash, are_all_routes, has_an_overlap_clash }
 import ./tracing { has_sound_overlaps, has_too_many_routes, is_path, is_signal, max_routes }
 
 // Reads a model railway's track plan, and writes its routes.
