@@ -1,7 +1,8 @@
 // Decides whether a plan that was read without mistakes can have its routes, and returns them.
 import ./address_clashes { AddressClash, has_an_address_clash, undoes_itself }
+import ./overlap_clashes { OverlapClash, has_an_overlap_clash }
 import ./plan { PieceId, Plan }
-import ./routes { OverlapClash, Route, are_all_routes, has_an_overlap_clash }
+import ./routes { Route, are_all_routes }
 import ./tracing { Path, has_sound_overlaps, has_too_many_routes, is_path, is_signal }
 
 pub type Refusal =
@@ -41,8 +42,8 @@ pub fn all_routes(plan: Plan) -> List<Route> {
   }
 
   traced = tracing.all_paths(plan)
-  overlap_clashes = routes.find_overlap_clashes(plan, traced.paths)
-  if not overlap_clashes.is_empty() { fail Refusal.overlap_clashes(overlap_clashes) }
+  overlaps = overlap_clashes.find(plan, traced.paths)
+  if not overlaps.is_empty() { fail Refusal.overlap_clashes(overlaps) }
   addresses = address_clashes.find(plan, traced.paths)
   if not addresses.is_empty() { fail Refusal.address_clashes(addresses) }
   if not traced.crowded.is_empty() { fail Refusal.too_many_routes(traced.crowded) }

@@ -9,9 +9,10 @@ import ./cards { page_text }
 import ./conflict_sheet
 import ./conflicts { RouteTable }
 import ./listing { Listing, lists_table }
+import ./overlap_clashes { OverlapClash, has_an_overlap_clash }
 import ./plan { PieceId, Plan }
 import ./plan_file { InvalidPlan, Mistake }
-import ./routes { OverlapClash, are_all_routes, has_an_overlap_clash }
+import ./routes { are_all_routes }
 import ./tracing { has_sound_overlaps, has_too_many_routes, is_path, is_signal, max_routes }
 
 // Reads a model railway's track plan, and writes its routes.

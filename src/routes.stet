@@ -24,9 +24,6 @@ pub data Route {
   also_moves: List<Setting> = [],        // the other switches that those commands throw
 }
 
-// An overlap needs `switch` one way, and a route to its signal needs it the other way.
-pub data OverlapClash { overlap: Overlap, switch: PieceId }
-
 // Returns all that the route asks of the switches: on its path, beside it and beyond it.
 pub fn Route.settings(self) -> List<Setting> {
   claim result == settings_of(self)
@@ -46,7 +43,7 @@ fn setting_for(pass: Pass) -> Setting? {
 }
 
 // A switch that's met from a leg is held clear, but not set.
-fn overlap_settings(overlap: Overlap) -> List<Setting> {
+pub fn overlap_settings(overlap: Overlap) -> List<Setting> {
   claim are_overlap_settings(overlap.passes, result)
 
   overlap.passes.filter(pass => pass.entry == :tip).map(pass => {
@@ -221,16 +218,8 @@ pub spec fn clashes_with(plan: Plan, overlap: Overlap, path: Path) -> Bool {
   }
 }
 
-pub spec fn has_an_overlap_clash(plan: Plan) -> Bool {
-  any path: Path {
-    is_signal(plan, path.start)
-      and is_path(plan, path)
-      and any overlap in plan.overlaps { clashes_with(plan, overlap, path) }
-  }
-}
-
 // Returns the route as it is without an overlap, and without what follows from the addresses.
-fn bare_route(plan: Plan, path: Path) -> Route {
+pub fn bare_route(plan: Plan, path: Path) -> Route {
   proved require is_signal(plan, path.start) and is_path(plan, path)
   claim result.path == path and sets_its_path(result) and sets_only_its_path(plan, result)
   claim protects(plan, path, result.flank)
@@ -298,53 +287,6 @@ pub fn build(plan: Plan, paths: [Path]) -> List<Route> {
   }
 
   routes
-}
-
-// Names the first switch of each overlap that a route along one of the paths needs the other way.
-pub fn find_overlap_clashes(plan: Plan, paths: [Path]) -> List<OverlapClash> {
-  proved require every path in paths { is_signal(plan, path.start) and is_path(plan, path) }
-  proved require has_sound_overlaps(plan)
-  claim result.is_empty() == every path in paths {
-    every overlap in plan.overlaps { not clashes_with(plan, overlap, path) }
-  }
-
-  // Has each signal with every setting of a route that ends there.
-  var needed = Set<(PieceId, Setting)>()
-  for at, path in paths {
-    invariant are_needed(plan, paths[..at], needed)
-
-    if not plan.overlaps.any(overlap => overlap.signal == path.destination) { continue }
-    settings = bare_route(plan, path).settings()
-    prove every setting: Setting { settings.has(setting) == needs_setting(plan, path, setting) }
-    spec before = needed
-    for count, setting in settings {
-      invariant every signal: PieceId {
-        every each: Setting {
-          needed.has((signal, each))
-            == (before.has((signal, each))
-              or (signal == path.destination and settings[..count].has(each)))
-        }
-      }
-
-      needed.add((path.destination, setting))
-    }
-  }
-
-  var clashes = List<OverlapClash>()
-  for at, overlap in plan.overlaps {
-    invariant clashes.is_empty() == every done in plan.overlaps[..at] {
-      every path in paths { not clashes_with(plan, done, path) }
-    }
-
-    settings = overlap_settings(overlap)
-    proof clashes_by_a_setting(plan, paths, needed, overlap, settings)
-    if settings.first_where(each => needed.has((overlap.signal, each.opposite())))
-        is some(setting) {
-      clashes.push(OverlapClash { overlap, switch: setting.switch })
-    }
-  }
-
-  clashes
 }
 
 // A train that overruns the route's last signal, and goes where the route's settings send it, stays

@@ -39,31 +39,6 @@ proof fn one_more_path(plan: Plan, paths: [Path], routes: [Route], next: Path, a
   }
 }
 
-// `needed` has each signal that has an overlap, with what the paths to it need of the switches.
-spec fn are_needed(plan: Plan, paths: [Path], needed: Set<(PieceId, Setting)>) -> Bool {
-  every signal: PieceId {
-    every setting: Setting {
-      needed.has((signal, setting))
-        == ((any overlap in plan.overlaps { overlap.signal == signal }) and any path in paths {
-          path.destination == signal and needs_setting(plan, path, setting)
-        })
-    }
-  }
-}
-
-proof fn clashes_by_a_setting(
-  plan: Plan,
-  paths: [Path],
-  needed: Set<(PieceId, Setting)>,
-  overlap: Overlap,
-  settings: [Setting],
-) {
-  require are_needed(plan, paths, needed) and plan.overlaps.has(overlap)
-  require are_overlap_settings(overlap.passes, settings)
-  claim (any setting in settings { needed.has((overlap.signal, setting.opposite())) })
-    == any path in paths { clashes_with(plan, overlap, path) }
-}
-
 // An overlap that doesn't clash with a path makes a route with it.
 proof fn overlap_fits(plan: Plan, overlap: Overlap, route: Route) {
   require has_sound_overlaps(plan) and plan.overlaps.has(overlap)
