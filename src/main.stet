@@ -4,16 +4,17 @@ import io
 import json
 import system
 import ./acceptance
-import ./address_clashes { AddressClash, has_an_address_clash, undoes_itself }
+import ./address_clashes { has_an_address_clash, undoes_itself }
 import ./cards { page_text }
 import ./conflict_sheet
 import ./conflicts { RouteTable }
 import ./listing { Listing, lists_table }
-import ./overlap_clashes { OverlapClash, has_an_overlap_clash }
-import ./plan { PieceId, Plan }
+import ./overlap_clashes { has_an_overlap_clash }
+import ./plan { PieceId }
 import ./plan_file { InvalidPlan, Mistake }
+import ./refusals
 import ./routes { are_all_routes }
-import ./tracing { has_sound_overlaps, has_too_many_routes, is_path, is_signal, max_routes }
+import ./tracing { has_sound_overlaps, has_too_many_routes, is_path, is_signal }
 
 // Reads a model railway's track plan, and writes its routes.
 data Options {
@@ -182,35 +183,7 @@ fn report_mistakes(mistakes: [Mistake]) -> u8 {
     Log.line("line {mistake.line}: {system.unquoted_line(mistake.message)}")
   }
 
-  count = mistakes.size.with_noun("mistake", "mistakes")
-  report(exit_invalid_plan, "the plan has {count}, so nothing was written")
-}
-
-fn too_many_routes(plan: Plan, signal: PieceId) -> Mistake {
-  fault = "more than {max_routes} routes begin at {plan.full_name(signal)}"
-  Mistake {
-    line: plan.pieces[signal].line,
-    message: "{fault}, so a signal is probably missing or reversed",
-  }
-}
-
-fn switch_needed_both_ways(plan: Plan, clash: OverlapClash) -> Mistake {
-  signal = plan.full_name(clash.overlap.signal)
-  Mistake {
-    line: clash.overlap.line,
-    message: "a route to {signal} would need {plan.full_name(clash.switch)} both ways",
-  }
-}
-
-// Blames the later of the two `address` lines.
-fn address_needed_both_ways(plan: Plan, clash: AddressClash) -> Mistake {
-  route =
-    "a route from {plan.full_name(clash.path.start)} to {plan.full_name(clash.path.destination)}"
-  settings = "{plan.full_name(clash.straight)} straight and {plan.full_name(clash.branch)} branch"
-  Mistake {
-    line: max(plan.addresses[clash.straight].line, plan.addresses[clash.branch].line),
-    message: "{route} would need {settings}, but both have the address {clash.address}",
-  }
+  report(exit_invalid_plan, refusals.summary(mistakes))
 }
 
 fn main() -> u8 {
@@ -233,18 +206,10 @@ fn main() -> u8 {
   text = io.read_text(options.plan.path()) catch e { return report(exit_unreadable, "{e}") }
   plan = plan_file.parse(text) catch InvalidPlan { mistakes } { return report_mistakes(mistakes) }
   found = acceptance.all_routes(plan) catch refusal {
-    return report_mistakes(match refusal {
-      :overlap_clashes(clashes) => clashes.map(clash => switch_needed_both_ways(plan, clash))
-      :address_clashes(clashes) => clashes
-        .map(clash => address_needed_both_ways(plan, clash))
-        .sorted_by(mistake => mistake.line)
-      :too_many_routes(signals) => signals.map(signal => too_many_routes(plan, signal))
-    })
+    return report_mistakes(refusals.mistakes_for(plan, refusal))
   }
 
-  if found.is_empty() {
-    return report(exit_invalid_plan, "the plan has no routes, so nothing was written")
-  }
+  if found.is_empty() { return report(exit_invalid_plan, refusals.no_routes) }
 
   folder = options.out.path()
   is_at_risk = would_overwrite(options.plan.path(), folder) catch e {
