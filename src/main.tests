@@ -744,18 +744,27 @@ test "with a folder in a result's place, the old results stay and no file is add
   })
 }
 
-test "a write-protected table stops the run, and no file changes" with scenarios {
+test "write-protected cards or a write-protected table stop the run, and no file changes"
+    with scenarios {
+  name = each("cards.html", "conflicts.csv")
   with_tool(() => {
     expect run_command("plan --out out").exit_code == 0
-    main_host().run_function(() => file_details.chmod("out/conflicts.csv", 0o444))
+    main_host().run_function(() => file_details.chmod("out/{name}", 0o444))
     before = all_files()
 
-    expect run_command("rebuilt --out out") == CommandResult {
-      exit_code: 3,
-      stderr: "signalbox: \"out/conflicts.csv\": access is denied\n",
-    }
-
+    expect run_command("rebuilt --out out")
+      == CommandResult { exit_code: 3, stderr: "signalbox: \"out/{name}\": access is denied\n" }
     expect all_files() == before
+  })
+}
+
+test "a write-protected control file is made anew" with scenarios {
+  with_tool(() => {
+    (_, after) = files_before_and_after()
+    main_host().run_function(() => file_details.chmod("out/control.json", 0o444))
+
+    expect run_command("rebuilt --out out").exit_code == 0
+    expect all_files() == after
   })
 }
 

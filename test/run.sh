@@ -27,11 +27,12 @@ expect_text tables/spring/conflicts.csv '1;Wald/N;Alt/A;;;;;;;;track;track;;;;;'
 expect_text tables/spring/conflicts.csv '2;Alt/A;Alt/N1;;;track;track;overlap;;overlap;track;track;;;;;'
 expect_text tables/spring/cards.html 'Alt/W4 <b>straight</b> (13)'
 
-# The cards keep their permissions, and the control file is made anew.
+# The cards and the table keep their permissions, and the control file is made anew.
 umask 022
 chmod 640 tables/spring/*
 expect_exit 0 "$PROGRAM" "$example" --out tables/spring
 test "$(ls -l tables/spring/cards.html | cut -c1-10)" = -rw-r-----
+test "$(ls -l tables/spring/conflicts.csv | cut -c1-10)" = -rw-r-----
 test "$(ls -l tables/spring/control.json | cut -c1-10)" = -rw-r--r--
 
 # With no room for the cards, the folder stays as it is.
