@@ -80,9 +80,12 @@ pub fn save(out: Path, table: RouteTable, listing: Listing) {
   _lock = folder.lock()
   remove_drafts(folder)  // A run that was killed may have left some.
   {
-    write_draft(folder, cards_name, cards_page, keeps_permissions: true)
-    write_draft(folder, sheet_name, sheet, keeps_permissions: true)
-    write_draft(folder, control_name, control, keeps_permissions: false)
+    draft_to_overwrite(folder, cards_name, cards_page)
+    draft_to_overwrite(folder, sheet_name, sheet)
+
+    // The control file isn't overwritten. It has to be gone while the other two are replaced, so
+    // each run makes it anew, and the old one's permissions neither carry over nor stop the run.
+    draft_as_new(folder, control_name, control)
 
     folder.remove(control_name)
     for name in result_names { folder.rename(draft_of(name), name) }
@@ -92,18 +95,32 @@ pub fn save(out: Path, table: RouteTable, listing: Listing) {
   }
 }
 
-// Also fails if the old result can't be replaced, so that this is known before anything changes.
-fn write_draft(folder: io.Folder, name: Str, contents: Str, keeps_permissions: Bool) {
-  kind = folder.stat(name)?.kind
-  if kind == :folder { fail folder.error(name, :is_folder) }
+// Drafts a result that's saved over the old file, as an editor would save it. A write-protected
+// file stops the run, and any other passes on its permissions.
+fn draft_to_overwrite(folder: io.Folder, name: Str, contents: Str) {
+  if folder.stat(name)?.kind is none | some(:link | :folder) {
+    draft_as_new(folder, name, contents)
+  } else {
+    check_writable(folder, name)
+    write_draft(folder, name, contents, permissions_of: name)
+  }
+}
 
-  // A rename would replace even a file that's write-protected.
-  inherits = keeps_permissions and kind is not none and kind != :link
-  if inherits { _ = folder.open_to_write(name, create: false) }
+// Drafts a result with the permissions of any new file. A folder in the result's place couldn't be
+// replaced later, so it stops the run now, before anything changes.
+fn draft_as_new(folder: io.Folder, name: Str, contents: Str) {
+  if folder.stat(name)?.kind == :folder { fail folder.error(name, :is_folder) }
 
-  // With nothing to replace at its own name, the draft gets the permissions of any new file.
-  draft = draft_of(name)
-  folder.stage(if inherits { name } else { draft }, contents, at: draft) catch e {
+  // Nothing has the draft's name yet, so there are no permissions to take over.
+  write_draft(folder, name, contents, permissions_of: draft_of(name))
+}
+
+// This has to be asked, since a rename would replace even a file that's write-protected.
+fn check_writable(folder: io.Folder, name: Str) { _ = folder.open_to_write(name, create: false) }
+
+// A failure names the result, and not its hidden draft.
+fn write_draft(folder: io.Folder, name: Str, contents: Str, permissions_of: Str) {
+  folder.stage(permissions_of, contents, at: draft_of(name)) catch e {
     fail folder.error(name, e.reason)
   }
 }
