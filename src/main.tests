@@ -216,17 +216,21 @@ test "a plan whose lines end in CR alone has the same routes" with scenarios {
   })
 }
 
+fn refusal_for(mistakes: [Text]) -> CommandResult {
+  count: Text = if mistakes.size == 1 { "1 mistake" } else { "{mistakes.size} mistakes" }
+  summary = "signalbox: the plan has {count}, so nothing was written"
+  CommandResult { exit_code: 1, stderr: "{mistakes.join("\n")}\n{summary}\n" }
+}
+
+fn too_many_at(line: Int, signal: Str) -> Text {
+  "line {line}: more than 256 routes begin at {signal}, so a signal is probably missing or reversed"
+}
+
 test "a plan with mistakes writes nothing" with scenarios {
   with_tool(() => {
     write_file("plan", "station Alt\nsignal A\nbuffer P\nconnect P.a A.in\n")
-    expect run_command("plan --out out") == CommandResult {
-      exit_code: 1,
-      stderr: """
-        line 2: Alt/A.out isn't connected; if the track stops there, add a buffer
-        signalbox: the plan has 1 mistake, so nothing was written
-
-        """,
-    }
+    expect run_command("plan --out out")
+      == refusal_for(["line 2: Alt/A.out isn't connected; if the track stops there, add a buffer"])
 
     expect read_file("out/control.json") is none
   })
@@ -385,15 +389,6 @@ test "a plan without addresses has the routes that it always had" with scenarios
   })
 }
 
-const too_many_at_a = CommandResult {
-  exit_code: 1,
-  stderr: """
-    line 2: more than 256 routes begin at Feld/A, so a signal is probably missing or reversed
-    signalbox: the plan has 1 mistake, so nothing was written
-
-    """,
-}
-
 test "257 routes from a signal are a mistake, even if they end at two signals" with scenarios {
   with_tool(() => {
     expect run_command("plan --out out").exit_code == 0
@@ -402,7 +397,7 @@ test "257 routes from a signal are a mistake, even if they end at two signals" w
     yard = "switch X\nsignal E\nbuffer Yard\nconnect A.out X.tip\nconnect X.branch E.in\n"
     line = "{loops("X.straight", 8, "B.in")}connect B.out East.a\n"
     write_file("plan", "{feld}{yard}connect E.out Yard.a\n{line}")
-    expect run_command("plan --out out") == too_many_at_a
+    expect run_command("plan --out out") == refusal_for([too_many_at(2, "Feld/A")])
     expect results_in("out") == before
   })
 }
@@ -427,7 +422,7 @@ test "each of a way's overlaps counts toward the 256" with scenarios {
     if (1 << loop_count) * overlap_count == 256 {
       expect result.exit_code == 0 and control_file().routes.size == 256
     } else {
-      expect result == too_many_at_a
+      expect result == refusal_for([too_many_at(2, "Feld/A")])
       expect results_in("out") == [none, none, none]
     }
   })
@@ -436,36 +431,17 @@ test "each of a way's overlaps counts toward the 256" with scenarios {
 test "a billion ways are refused at once, for each signal in order" with scenarios {
   with_tool(() => {
     write_file("plan", loops_both_ways(30))
-    expect run_command("plan --out out") == CommandResult {
-      exit_code: 1,
-      stderr: """
-        line 2: more than 256 routes begin at Feld/A, so a signal is probably missing or reversed
-        line 5: more than 256 routes begin at Feld/C, so a signal is probably missing or reversed
-        signalbox: the plan has 2 mistakes, so nothing was written
-
-        """,
-    }
+    expect run_command("plan --out out")
+      == refusal_for([too_many_at(2, "Feld/A"), too_many_at(5, "Feld/C")])
   })
 }
 
 test "a loose end is reported alone, whether there are no routes or too many" with scenarios {
   with_tool(() => {
     write_file("plan", "station Alt\nbuffer P\n{each("", loops_both_ways(30))}")
-    expect run_command("plan --out out") == CommandResult {
-      exit_code: 1,
-      stderr: """
-        line 2: Alt/P.a isn't connected; if the track stops there, add a buffer
-        signalbox: the plan has 1 mistake, so nothing was written
-
-        """,
-    }
+    expect run_command("plan --out out")
+      == refusal_for(["line 2: Alt/P.a isn't connected; if the track stops there, add a buffer"])
   })
-}
-
-fn refusal_for(mistakes: [Text]) -> CommandResult {
-  count = mistakes.size.with_noun("mistake", "mistakes")
-  summary = "signalbox: the plan has {count}, so nothing was written"
-  CommandResult { exit_code: 1, stderr: "{mistakes.join("\n")}\n{summary}\n" }
 }
 
 test "a wrong overlap is reported as other mistakes are" with scenarios {
@@ -540,14 +516,7 @@ const ring = """
   connect Back.b W1.branch
   """
 
-const both_ways_in_ring = CommandResult {
-  exit_code: 1,
-  stderr: """
-    line 15: a route to Ring/N would need Ring/W2 both ways
-    signalbox: the plan has 1 mistake, so nothing was written
-
-    """,
-}
+const ring_at_15 = "line 15: a route to Ring/N would need Ring/W2 both ways"
 
 // The first goes against the route from A, and the second against that from N round to N.
 test "an overlap can't need a switch that a route turns away or sets otherwise" with scenarios {
@@ -556,7 +525,7 @@ test "an overlap can't need a switch that a route turns away or sets otherwise" 
     before = results_in("out")
 
     write_file("plan", "{ring}\noverlap N G2.b {each("W2.branch", "W2.straight")}\n")
-    expect run_command("plan --out out") == both_ways_in_ring
+    expect run_command("plan --out out") == refusal_for([ring_at_15])
     expect results_in("out") == before
   })
 }
@@ -566,7 +535,7 @@ test "a switch that's needed both ways is reported alone, even with too many rou
   with_tool(() => {
     crowded = each(loops_both_ways(30), loops_with_overlaps(8, 2))
     write_file("plan", "{ring}\noverlap N G2.b W2.branch\n{crowded}")
-    expect run_command("plan --out out") == both_ways_in_ring
+    expect run_command("plan --out out") == refusal_for([ring_at_15])
   })
 }
 
@@ -677,8 +646,7 @@ test "just the signals with more than 256 routes are reported, in order" (seed: 
   for name in ["Wald", "Alt", "Berg"] {
     count = [1 + rng.below(9), 255 + rng.below(4), 257 + rng.below(1 << 32)][rng.below(3)]
     if count > 256 {
-      place = "line {text.lines().size + 2}: more than 256 routes begin at {name}/A"
-      mistakes.push("{place}, so a signal is probably missing or reversed")
+      mistakes.push(too_many_at(text.lines().size + 2, "{name}/A"))
     }
 
     text.add(station_with(edit rng, name, count))
