@@ -355,37 +355,20 @@ test "256 routes may begin at a signal, and more than that in a plan" with scena
   })
 }
 
-// Works out the control file's edition as it would be without these fields, or an empty also_moves.
-fn edition_without(fields: [Str]) -> Text {
-  var routes = json.encode(control_file().routes).replace(`,"also_moves":[]`, "")
-  for field in fields { routes = routes.replace(field, "") }
-  codec.hex(sha256.sha256(routes)[..4])
-}
-
-// These are the editions that the program gave before a route had the overlap's two fields.
-test "a plan without overlaps has the routes that it always had" with scenarios {
-  (text, earlier) = each((without_overlaps(), "8f203895"), (loops_both_ways(8), "3150df4d"))
-  with_tool(() => {
-    write_file("plan", text)
-    expect run_command("plan --out out").exit_code == 0
-    expect edition_without([`,"overlap":[],"overlap_switches":[]`, `,"address":null`]) == earlier
-  })
-}
-
-// These are the editions that the program gave before a setting had an address. An overlap didn't
-// list its signals then, and the only one here is Au/F.
-test "a plan without addresses has the routes that it always had" with scenarios {
-  (text, earlier) = each(
-    (without_addresses(), "2aed8bdd"),
-    (without_overlaps(), "042da6ba"),
-    ("{stub_station}{stub_overlaps}", "d29afc01"),
-    (copy two_junctions, "d602b9c4"),
-    (loops_both_ways(8), "40babf59"),
+// An edition is a hash of every field of every route, so each row pins all of its plan's routes.
+test "these plans have just these routes" with scenarios {
+  (text, count, edition) = each(
+    (without_addresses(), 14, "37104135"),
+    (without_overlaps(), 14, "7ab35c47"),
+    ("{stub_station}{stub_overlaps}", 7, "e2e8690a"),
+    (copy two_junctions, 6, "a813ed6d"),
+    (loops_both_ways(8), 512, "b0f043d2"),
   )
   with_tool(() => {
     write_file("plan", text)
-    expect run_command("plan --out out").exit_code == 0
-    expect edition_without([`,"address":null`, `,"Au/F"`]) == earlier
+    expect run_command("plan --out out")
+      == CommandResult { stdout: "Wrote {count} routes, edition {edition}.\n" }
+    expect codec.hex(sha256.sha256(json.encode(control_file().routes))[..4]) == edition
   })
 }
 
