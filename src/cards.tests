@@ -1,13 +1,14 @@
 import json
 import ./acceptance { all_routes }
 import ./conflicts { RouteTable }
-import ./layouts {
-  address_lines, crossover, exhibition, fitting_addresses, in_one_station, random_addresses,
-  random_plan_with_overlaps, random_text_with_overlaps, two_junctions, without_exit_signals,
-}
+import ./layouts { crossover, exhibition, two_junctions, without_exit_signals }
 import ./plan { Plan }
 import ./plan_file
 import ./railway_model as model
+import ./random_layouts {
+  address_lines, fitting_addresses, in_one_station, random_addresses, random_plan_with_overlaps,
+  random_text_with_overlaps,
+}
 
 fn listing_of(plan: Plan) -> Listing { Listing(plan, RouteTable(all_routes(plan))) }
 

@@ -1,7 +1,8 @@
 import ./acceptance { all_routes }
-import ./layouts { random_plan_with_overlaps, small_plan, stub_station }
+import ./layouts { small_plan, stub_station }
 import ./plan { Plan }
 import ./plan_file
+import ./random_layouts { random_plan_with_overlaps }
 
 fn sheet_and_listing(plan: Plan) -> (List<List<Text>>, Listing) {
   table = RouteTable(all_routes(plan))

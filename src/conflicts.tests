@@ -1,11 +1,12 @@
 import ./acceptance { all_routes }
-import ./layouts {
-  address_lines, fitting_addresses, in_one_station, passing_loop, random_plan,
-  random_plan_with_overlaps, random_text_with_overlaps, small_plan, stub_overlaps, stub_station,
-}
+import ./layouts { passing_loop, small_plan, stub_overlaps, stub_station }
 import ./plan { End, PieceId, Plan, Side }
 import ./plan_file
 import ./railway_model as model
+import ./random_layouts {
+  address_lines, fitting_addresses, in_one_station, random_plan, random_plan_with_overlaps,
+  random_text_with_overlaps,
+}
 
 // Draws each route's row, with T for shared track, O for an overlap and S for opposite settings.
 fn rows(plan: Plan) -> List<Text> {

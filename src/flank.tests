@@ -1,6 +1,7 @@
-import ./layouts { passing_loop, random_plan, small_plan }
+import ./layouts { passing_loop, small_plan }
 import ./plan { Side }
 import ./railway_model as model
+import ./random_layouts { random_plan }
 import ./tracing
 
 fn described(plan: Plan, flank: Flank) -> List<Text> {

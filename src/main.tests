@@ -9,12 +9,14 @@ import server/scenarios {
   CommandResult, check_concurrent, main_host, read_file, remove_file, run_command, write_file,
 }
 import ./layouts {
-  address_lines, crossover, exhibition, overlap_line, random_addresses, random_overlaps,
-  random_plan_text, random_text_with_overlaps, stub_overlaps, stub_station, two_junctions,
-  without_exit_signals,
+  crossover, exhibition, stub_overlaps, stub_station, two_junctions, without_exit_signals,
 }
 import ./listing { NamedSetting }
 import ./railway_model as model
+import ./random_layouts {
+  address_lines, overlap_line, random_addresses, random_overlaps, random_plan_text,
+  random_text_with_overlaps,
+}
 
 fn without(keyword: Str, text: Str) -> Text {
   text.lines().filter(line => not line.trim().starts_with(keyword)).join("\n")

@@ -1,6 +1,7 @@
 import random
-import ./layouts { crossover, overlap_line, random_plan_text, stub_station, two_junctions }
+import ./layouts { crossover, stub_station, two_junctions }
 import ./railway_model as model
+import ./random_layouts { overlap_line, random_plan_text }
 
 fn mistakes_in(text: Str) -> List<Text> {
   _ = parse(text) catch InvalidPlan { mistakes } {

@@ -1,12 +1,12 @@
 import ./acceptance { all_routes }
-import ./layouts {
-  address_lines, fitting_addresses, in_one_station, passing_loop, random_plan,
-  random_plan_with_overlaps, random_shared_addresses, random_text_with_overlaps, stub_overlaps,
-  stub_station,
-}
+import ./layouts { passing_loop, stub_overlaps, stub_station }
 import ./plan { End }
 import ./plan_file
 import ./railway_model as model
+import ./random_layouts {
+  address_lines, fitting_addresses, in_one_station, random_plan, random_plan_with_overlaps,
+  random_shared_addresses, random_text_with_overlaps,
+}
 
 test "a route sets the switches that it runs over" {
   plan = passing_loop()

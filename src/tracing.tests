@@ -1,6 +1,7 @@
 import random
-import ./layouts { passing_loop, random_plan, small_plan }
+import ./layouts { passing_loop, small_plan }
 import ./railway_model as model
+import ./random_layouts { random_plan }
 
 fn spelled(plan: Plan, path: Path) -> Text {
   ids = [path.start] + path.passes.map(pass => pass.piece) + [path.destination]
