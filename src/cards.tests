@@ -6,8 +6,8 @@ import ./plan { Plan }
 import ./plan_file
 import ./railway_model as model
 import ./random_layouts {
-  address_lines, fitting_addresses, in_one_station, random_addresses, random_plan_with_overlaps,
-  random_text_with_overlaps,
+  address_lines, in_one_station, random_plan_with_overlaps, random_text_with_overlaps,
+  shared_addresses_that_fit, unshared_addresses,
 }
 
 fn listing_of(plan: Plan) -> Listing { Listing(plan, RouteTable(all_routes(plan))) }
@@ -66,7 +66,8 @@ fn row_for(route: json.Node) -> List<Text> {
 
 test "each card has the control file's settings for every route that concerns it" (seed: u64) {
   text = random_text_with_overlaps(seed)
-  addresses = each(random_addresses(seed), fitting_addresses(plan_file.parse(text), seed))
+  drawn = plan_file.parse(text)
+  addresses = each(unshared_addresses(drawn, seed), shared_addresses_that_fit(drawn, seed))
   listing = listing_of(plan_file.parse("{text}{address_lines(addresses)}"))
   control = json.parse(listing.control_file())
   rows = control.at("routes").items().map(route => row_for(route))
@@ -185,7 +186,7 @@ test "each switch that a route throws is in the control file, and on its own sta
 ) {
   drawn = random_text_with_overlaps(seed)
   text = each(copy drawn, in_one_station(drawn))
-  addresses = fitting_addresses(plan_file.parse(text), seed)
+  addresses = shared_addresses_that_fit(plan_file.parse(text), seed)
   plan = plan_file.parse("{text}{address_lines(addresses)}")
   listing = listing_of(plan)
   cards = elements(render(listing).text(), "section")

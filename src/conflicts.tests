@@ -4,8 +4,8 @@ import ./plan { End, PieceId, Plan, Side }
 import ./plan_file
 import ./railway_model as model
 import ./random_layouts {
-  address_lines, fitting_addresses, in_one_station, random_plan, random_plan_with_overlaps,
-  random_text_with_overlaps,
+  address_lines, in_one_station, random_plan, random_plan_with_overlaps, random_text_with_overlaps,
+  shared_addresses_that_fit,
 }
 
 // Draws each route's row, with T for shared track, O for an overlap and S for opposite settings.
@@ -196,7 +196,7 @@ test "shared addresses lock out just the routes that no commands could set toget
   unaddressed = plan_file.parse(text)
   before = RouteTable(all_routes(unaddressed))
 
-  addresses = fitting_addresses(unaddressed, seed)
+  addresses = shared_addresses_that_fit(unaddressed, seed)
   plan = plan_file.parse("{text}{address_lines(addresses)}")
   table = RouteTable(all_routes(plan))
   for row, first in before.routes {

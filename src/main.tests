@@ -14,8 +14,8 @@ import ./layouts {
 import ./listing { NamedSetting }
 import ./railway_model as model
 import ./random_layouts {
-  address_lines, overlap_line, random_addresses, random_overlaps, random_plan_text,
-  random_text_with_overlaps,
+  address_lines, overlap_line, random_overlaps, random_plan_text, random_text_with_overlaps,
+  unshared_addresses,
 }
 
 fn without(keyword: Str, text: Str) -> Text {
@@ -167,7 +167,7 @@ test "the control file lists the trap switch that two routes throw open" with sc
 test "addresses that aren't shared go on their settings, and change nothing else" (seed: u64)
     with scenarios {
   text = random_text_with_overlaps(seed)
-  addresses = random_addresses(seed)
+  addresses = unshared_addresses(plan_file.parse(text), seed)
   with_tool(() => {
     write_file("plan", text)
     exit_code = run_command("plan --out out").exit_code

@@ -76,20 +76,6 @@ pub fn random_plan_with_overlaps(seed: u64) -> Plan {
   plan_file.parse(random_text_with_overlaps(seed))
 }
 
-// Gives about two in three of the switches an address of their own, by their full names.
-pub fn random_addresses(seed: u64) -> Map<Text, Int> {
-  var rng = random.new(seed +% 1), addresses = Map<Text, Int>()
-  var unused = List.filled_by(2048, at => at + 1)
-  plan = random_plan(seed)
-  for switch in model.pieces_of_kind(plan, "switch") {
-    if rng.below(3) > 0 {
-      addresses[plan.full_name(switch)] = unused.swap_remove(rng.below(unused.size))
-    }
-  }
-
-  addresses
-}
-
 // Moves the pieces of a random plan into one station, where any switches may share an address.
 // Alt/switch0 becomes S/Alt-switch0.
 pub fn in_one_station(text: Str) -> Text {
@@ -105,16 +91,25 @@ pub fn in_one_station(text: Str) -> Text {
   merged
 }
 
-// Gives those switches, once they're in one station, one of just three addresses, so that many are
-// shared.
-pub fn random_shared_addresses(seed: u64) -> Map<Text, Int> {
-  Map.of_pairs(random_addresses(seed)
-    .map((switch, address) => { ("S/{switch.replace("/", "-")}", 1 + address % 3) }))
+// The next three give addresses to a plan's switches, by their full names.
+
+// For a test in which addresses mustn't change the routes or their conflicts. About two in three of
+// the switches get one of their own.
+pub fn unshared_addresses(plan: Plan, seed: u64) -> Map<Text, Int> {
+  var rng = random.new(seed +% 1), addresses = Map<Text, Int>()
+  var unused = List.filled_by(2048, at => at + 1)
+  for switch in model.pieces_of_kind(plan, "switch") {
+    if rng.below(3) > 0 {
+      addresses[plan.full_name(switch)] = unused.swap_remove(rng.below(unused.size))
+    }
+  }
+
+  addresses
 }
 
-// Gives each switch one of its station's three addresses. Leaves out each that some route would
-// need both ways, since that's a mistake.
-pub fn fitting_addresses(plan: Plan, seed: u64) -> Map<Text, Int> {
+// For a test that needs the plan to be accepted. Each switch gets one of its station's three
+// addresses, unless some route would then need that both ways.
+pub fn shared_addresses_that_fit(plan: Plan, seed: u64) -> Map<Text, Int> {
   var rng = random.new(seed), addresses = Map<Text, Int>()
   found = all_routes(plan)
   for switch in model.pieces_of_kind(plan, "switch") {
@@ -126,6 +121,12 @@ pub fn fitting_addresses(plan: Plan, seed: u64) -> Map<Text, Int> {
   }
 
   addresses
+}
+
+// For a test of which plans are refused. There are just three addresses in all, so the plan has to
+// be `in_one_station`.
+pub fn shared_addresses_that_may_clash(plan: Plan, seed: u64) -> Map<Text, Int> {
+  Map.of_pairs(unshared_addresses(plan, seed).map((switch, address) => (switch, 1 + address % 3)))
 }
 
 pub fn address_lines(addresses: Map<Text, Int>) -> Text {

@@ -4,8 +4,8 @@ import ./plan { End }
 import ./plan_file
 import ./railway_model as model
 import ./random_layouts {
-  address_lines, fitting_addresses, in_one_station, random_plan, random_plan_with_overlaps,
-  random_shared_addresses, random_text_with_overlaps,
+  address_lines, in_one_station, random_plan, random_plan_with_overlaps, random_text_with_overlaps,
+  shared_addresses_that_fit, shared_addresses_that_may_clash,
 }
 
 test "a route sets the switches that it runs over" {
@@ -74,7 +74,7 @@ test "an overrunning train stays on the overlap just if its switches are set" (s
 
 test "shared addresses are refused just if no commands could set some route" (seed: u64) {
   text = in_one_station(random_text_with_overlaps(seed))
-  addresses = random_shared_addresses(seed)
+  addresses = shared_addresses_that_may_clash(plan_file.parse(text), seed)
   plan = plan_file.parse("{text}{address_lines(addresses)}")
   expected = all_routes(plan_file.parse(text))
   if expected.all(route => model.can_set(plan, addresses, route.settings())) {
@@ -87,7 +87,7 @@ test "shared addresses are refused just if no commands could set some route" (se
 
 test "just the other switches that a route's commands throw move along, in order" (seed: u64) {
   text = in_one_station(random_text_with_overlaps(seed))
-  addresses = fitting_addresses(plan_file.parse(text), seed)
+  addresses = shared_addresses_that_fit(plan_file.parse(text), seed)
   lines = address_lines(addresses).lines().reversed().join("\n")
   plan = plan_file.parse("{text}{lines}")
   for route in all_routes(plan) {
