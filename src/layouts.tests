@@ -4,6 +4,21 @@ import ./plan_file
 
 pub const exhibition: Str = embed "../examples/exhibition.plan"
 
+fn without(keyword: Str, text: Str) -> Text {
+  text.lines().filter(line => not line.trim().starts_with(keyword)).join("\n")
+}
+
+pub fn without_addresses() -> Text { without("address", exhibition) }
+pub fn without_overlaps() -> Text { without("overlap", without_addresses()) }
+
+// The example without addresses, and with the legs of Alt/W4 exchanged, so that it can't share
+// W3's address.
+pub fn rebuilt() -> Text {
+  without_addresses()
+    .replace("W4.branch", "W4.straight")
+    .replace("W4.straight Trap.a", "W4.branch Trap.a")
+}
+
 // The example, with Altstadt's N1 and N2 taken out and the track joined through.
 pub fn without_exit_signals() -> Text {
   exhibition
@@ -120,3 +135,73 @@ pub const crossover = """
   connect N2.out East2.a
 
   """
+
+// The route from A to N1 runs over W1 straight, and now turns W2 away by setting it to its branch.
+pub fn uneven_crossover() -> Text {
+  crossover
+    .replace("W2.straight", "W2.other")
+    .replace("W2.branch", "W2.straight")
+    .replace("W2.other", "W2.branch")
+}
+
+// The way from its only signal ends at a buffer.
+pub const terminus = """
+  station Wald Waldau
+  section G1
+  signal A
+  buffer West Stop
+  connect West.a A.in
+  connect A.out G1.a
+  connect G1.b Stop.a
+  """
+
+// The route from A to N turns W2 away, by setting it straight. The next line is the 15th.
+pub const ring = """
+  station Ring
+  section G1 G2 Back
+  switch W1 W2
+  signal A N
+  buffer West Spur
+  connect West.a A.in
+  connect A.out W1.straight
+  connect W1.tip G1.a
+  connect G1.b N.in
+  connect N.out G2.a
+  connect G2.b W2.tip
+  connect W2.straight Spur.a
+  connect W2.branch Back.a
+  connect Back.b W1.branch
+  """
+
+// Begins a plan with passing loops. A is declared on line 2, and West is behind it.
+pub const feld = "station Feld Feldbahn\nsignal A B\nbuffer West East\nconnect West.a A.in\n"
+
+// Returns the lines for passing loops in a row with no signal, which lead from one end to another.
+pub fn loops(from: Str, count: Int, to: Str) -> Text {
+  var text = "", end: Text = from
+  for n in 1..=count {
+    text.add("switch V{n} W{n}\nconnect {end} V{n}.tip\n")
+    text.add("connect V{n}.straight W{n}.straight\nconnect V{n}.branch W{n}.branch\n")
+    end = "W{n}.tip"
+  }
+
+  "{text}connect {end} {to}\n"
+}
+
+// Trains can run through the loops from A to B, and from C, which is declared on line 5, to D.
+pub fn loops_both_ways(count: Int) -> Text {
+  west = "{feld}signal C D\nconnect A.out D.out\n"
+  "{west}{loops("D.in", count, "C.out")}connect C.in B.in\nconnect B.out East.a\n"
+}
+
+// Trains can run through the loops from A to B, which has this many overlaps.
+pub fn loops_with_overlaps(loop_count: Int, overlap_count: Int) -> Text {
+  var text = "{feld}{loops("A.out", loop_count, "B.in")}", end: Text = "B.out", exits = ""
+  for n in 1..=overlap_count {
+    exits.add(" G{n}.b")
+    text.add("section G{n}\nconnect {end} G{n}.a\noverlap B{exits}\n")
+    end = "G{n}.b"
+  }
+
+  "{text}connect {end} East.a\n"
+}

@@ -9,27 +9,15 @@ import server/scenarios {
   CommandResult, check_concurrent, main_host, read_file, remove_file, run_command, write_file,
 }
 import ./layouts {
-  crossover, exhibition, stub_overlaps, stub_station, two_junctions, without_exit_signals,
+  crossover, exhibition, feld, loops, loops_both_ways, loops_with_overlaps, rebuilt, ring,
+  stub_overlaps, stub_station, terminus, two_junctions, uneven_crossover, without_addresses,
+  without_exit_signals, without_overlaps,
 }
 import ./listing { NamedSetting }
 import ./railway_model as model
 import ./random_layouts {
-  address_lines, overlap_line, random_overlaps, random_plan_text, random_text_with_overlaps,
-  unshared_addresses,
-}
-
-fn without(keyword: Str, text: Str) -> Text {
-  text.lines().filter(line => not line.trim().starts_with(keyword)).join("\n")
-}
-
-fn without_addresses() -> Text { without("address", exhibition) }
-fn without_overlaps() -> Text { without("overlap", without_addresses()) }
-
-// The same layout, but with the legs of Alt/W4 exchanged, so that it can't share W3's address.
-fn rebuilt() -> Text {
-  without_addresses()
-    .replace("W4.branch", "W4.straight")
-    .replace("W4.straight Trap.a", "W4.branch Trap.a")
+  address_lines, overlap_line, random_overlaps, random_plan_text, random_station,
+  random_text_with_overlaps, unshared_addresses,
 }
 
 fn with_tool(scene: fn()) {
@@ -288,17 +276,6 @@ const no_routes = CommandResult {
   stderr: "signalbox: the plan has no routes, so nothing was written\n",
 }
 
-// The way from its only signal ends at a buffer.
-const terminus = """
-  station Wald Waldau
-  section G1
-  signal A
-  buffer West Stop
-  connect West.a A.in
-  connect A.out G1.a
-  connect G1.b Stop.a
-  """
-
 test "a plan with no routes is refused, and leaves earlier results as they were" with scenarios {
   with_tool(() => {
     expect run_command("plan --out out").exit_code == 0
@@ -323,26 +300,6 @@ test "a drawn plan is refused just if no train can get to a signal" (seed: u64) 
       expect result.exit_code == 0 and control_file().routes.size == count
     }
   })
-}
-
-const feld = "station Feld Feldbahn\nsignal A B\nbuffer West East\nconnect West.a A.in\n"
-
-// Returns the lines for passing loops in a row with no signal, which lead from one end to another.
-fn loops(from: Str, count: Int, to: Str) -> Text {
-  var text = "", end: Text = from
-  for n in 1..=count {
-    text.add("switch V{n} W{n}\nconnect {end} V{n}.tip\n")
-    text.add("connect V{n}.straight W{n}.straight\nconnect V{n}.branch W{n}.branch\n")
-    end = "W{n}.tip"
-  }
-
-  "{text}connect {end} {to}\n"
-}
-
-// Trains can run through the loops from A to B, and from C, which is declared on line 5, to D.
-fn loops_both_ways(count: Int) -> Text {
-  west = "{feld}signal C D\nconnect A.out D.out\n"
-  "{west}{loops("D.in", count, "C.out")}connect C.in B.in\nconnect B.out East.a\n"
 }
 
 test "256 routes may begin at a signal, and more than that in a plan" with scenarios {
@@ -385,18 +342,6 @@ test "257 routes from a signal are a mistake, even if they end at two signals" w
     expect run_command("plan --out out") == refusal_for([too_many_at(2, "Feld/A")])
     expect results_in("out") == before
   })
-}
-
-// Trains can run through the loops from A to B, which has this many overlaps.
-fn loops_with_overlaps(loop_count: Int, overlap_count: Int) -> Text {
-  var text = "{feld}{loops("A.out", loop_count, "B.in")}", end: Text = "B.out", exits = ""
-  for n in 1..=overlap_count {
-    exits.add(" G{n}.b")
-    text.add("section G{n}\nconnect {end} G{n}.a\noverlap B{exits}\n")
-    end = "G{n}.b"
-  }
-
-  "{text}connect {end} East.a\n"
 }
 
 test "each of a way's overlaps counts toward the 256" with scenarios {
@@ -483,24 +428,6 @@ test "an overlap for a signal at which no route ends changes nothing" with scena
   )
 }
 
-// The route from A to N turns W2 away, by setting it straight. The next line is the 15th.
-const ring = """
-  station Ring
-  section G1 G2 Back
-  switch W1 W2
-  signal A N
-  buffer West Spur
-  connect West.a A.in
-  connect A.out W1.straight
-  connect W1.tip G1.a
-  connect G1.b N.in
-  connect N.out G2.a
-  connect G2.b W2.tip
-  connect W2.straight Spur.a
-  connect W2.branch Back.a
-  connect Back.b W1.branch
-  """
-
 const ring_at_15 = "line 15: a route to Ring/N would need Ring/W2 both ways"
 
 // The first goes against the route from A, and the second against that from N round to N.
@@ -522,14 +449,6 @@ test "a switch that's needed both ways is reported alone, even with too many rou
     write_file("plan", "{ring}\noverlap N G2.b W2.branch\n{crowded}")
     expect run_command("plan --out out") == refusal_for([ring_at_15])
   })
-}
-
-// The route from A to N1 runs over W1 straight, and now turns W2 away by setting it to its branch.
-fn uneven_crossover() -> Text {
-  crossover
-    .replace("W2.straight", "W2.other")
-    .replace("W2.branch", "W2.straight")
-    .replace("W2.other", "W2.branch")
 }
 
 const uneven_at_18 = "line 18: a route from Au/A to Au/N1 would need Au/W1 straight and Au/W2 branch, but both have the address 17"
@@ -601,30 +520,6 @@ test "just the overlaps that need a switch both ways are reported, in order" (se
   })
 }
 
-// Returns a station at whose signal A, declared on its second line, just `routes` routes begin. A
-// passing loop doubles their number, a siding with a signal adds one, and one without adds none.
-fn station_with(edit rng: random.Rng, name: Str, routes: Int) -> Text {
-  var text = "station {name}\nsignal A\nbuffer West East\nconnect West.a A.in\n"
-  var end: Text = "A.out", left = routes, n = 0
-  while left > 0 {
-    n += 1
-    text.add("switch V{n}\nconnect {end} V{n}.tip\n")
-    end = "V{n}.straight"
-    if rng.below(4) == 0 {
-      text.add("buffer P{n}\nconnect V{n}.branch P{n}.a\n")
-    } else if left % 2 == 1 {
-      text.add("signal Z{n}\nbuffer P{n}\nconnect V{n}.branch Z{n}.in\nconnect Z{n}.out P{n}.a\n")
-      left -= 1
-    } else {
-      text.add("switch W{n}\nconnect {end} W{n}.straight\nconnect V{n}.branch W{n}.branch\n")
-      end = "W{n}.tip"
-      left /= 2
-    }
-  }
-
-  "{text}connect {end} East.a\n"
-}
-
 test "just the signals with more than 256 routes are reported, in order" (seed: u64)
     with scenarios {
   var rng = random.new(seed), text = "", mistakes = List<Text>(), total = 0
@@ -634,7 +529,7 @@ test "just the signals with more than 256 routes are reported, in order" (seed: 
       mistakes.push(too_many_at(text.lines().size + 2, "{name}/A"))
     }
 
-    text.add(station_with(edit rng, name, count))
+    text.add(random_station(edit rng, name, count))
     total += count
   }
 

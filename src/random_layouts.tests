@@ -132,3 +132,27 @@ pub fn shared_addresses_that_may_clash(plan: Plan, seed: u64) -> Map<Text, Int> 
 pub fn address_lines(addresses: Map<Text, Int>) -> Text {
   addresses.map((switch, address) => "address {switch} {address}\n").join("")
 }
+
+// Returns a station at whose signal A, declared on its second line, just `routes` routes begin. A
+// passing loop doubles their number, a siding with a signal adds one, and one without adds none.
+pub fn random_station(edit rng: random.Rng, name: Str, routes: Int) -> Text {
+  var text = "station {name}\nsignal A\nbuffer West East\nconnect West.a A.in\n"
+  var end: Text = "A.out", left = routes, n = 0
+  while left > 0 {
+    n += 1
+    text.add("switch V{n}\nconnect {end} V{n}.tip\n")
+    end = "V{n}.straight"
+    if rng.below(4) == 0 {
+      text.add("buffer P{n}\nconnect V{n}.branch P{n}.a\n")
+    } else if left % 2 == 1 {
+      text.add("signal Z{n}\nbuffer P{n}\nconnect V{n}.branch Z{n}.in\nconnect Z{n}.out P{n}.a\n")
+      left -= 1
+    } else {
+      text.add("switch W{n}\nconnect {end} W{n}.straight\nconnect V{n}.branch W{n}.branch\n")
+      end = "W{n}.tip"
+      left /= 2
+    }
+  }
+
+  "{text}connect {end} East.a\n"
+}
