@@ -1,5 +1,5 @@
 import ./acceptance { all_routes }
-import ./layouts { small_plan, stub_station }
+import ./layouts { stub_station, switch_between_lines }
 import ./plan { Plan }
 import ./plan_file
 import ./random_layouts { random_plan_with_overlaps }
@@ -11,16 +11,9 @@ fn sheet_and_listing(plan: Plan) -> (List<List<Text>>, Listing) {
 }
 
 test "a cell says why its two routes conflict" {
-  plan = small_plan(
-    ["signal A B C D", "switch U V Between", "buffer P Q R T Siding"],
-    """
-      P.a A.in, A.out U.tip, U.straight B.in, B.out Q.a,
-      R.a C.in, C.out V.tip, V.straight D.in, D.out T.a,
-      U.branch Between.straight, V.branch Between.branch, Between.tip Siding.a
-      """.replace("\n", " "),
-  )
+  plan = plan_file.parse(switch_between_lines)
   expect sheet_and_listing(plan).0.map(row => row.join(","))
-    == ["route,from,to,1,2", "1,S/A,S/B,,switch", "2,S/C,S/D,switch,"]
+    == ["route,from,to,1,2", "1,Au/A,Au/B,,switch", "2,Au/C,Au/D,switch,"]
 }
 
 test "a cell says overlap, unless its routes share track too" {

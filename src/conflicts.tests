@@ -1,5 +1,5 @@
 import ./acceptance { all_routes }
-import ./layouts { passing_loop, small_plan, stub_overlaps, stub_station }
+import ./layouts { passing_loop, small_plan, stub_overlaps, stub_station, switch_between_lines }
 import ./plan { End, PieceId, Plan, Side }
 import ./plan_file
 import ./railway_model as model
@@ -45,10 +45,7 @@ test "routes over the two tracks of a crossing conflict" {
 }
 
 test "routes that need one flank switch in opposite positions conflict" {
-  plan = small_plan(
-    ["signal A B C D", "switch U V Between", "buffer P Q R T Siding"],
-    "P.a A.in, A.out U.tip, U.straight B.in, B.out Q.a, R.a C.in, C.out V.tip, V.straight D.in, D.out T.a, U.branch Between.straight, V.branch Between.branch, Between.tip Siding.a",
-  )
+  plan = plan_file.parse(switch_between_lines)
   expect rows(plan) == ["A-B .S", "C-D S."]
 }
 

@@ -144,6 +144,31 @@ pub fn uneven_crossover() -> Text {
     .replace("W2.other", "W2.branch")
 }
 
+// Two parallel lines, whose routes turn the switch Between away in opposite directions.
+//
+//     West1 - A> - U - B> - East1
+//                   \
+//                    Between - Siding
+//                   /
+//     West2 - C> - V - D> - East2
+pub const switch_between_lines = """
+  station Au
+  signal A B C D
+  switch U V Between
+  buffer West1 East1 West2 East2 Siding
+  connect West1.a A.in
+  connect A.out U.tip
+  connect U.straight B.in
+  connect B.out East1.a
+  connect West2.a C.in
+  connect C.out V.tip
+  connect V.straight D.in
+  connect D.out East2.a
+  connect U.branch Between.straight
+  connect V.branch Between.branch
+  connect Between.tip Siding.a
+  """
+
 // The way from its only signal ends at a buffer.
 pub const terminus = """
   station Wald Waldau
