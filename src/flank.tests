@@ -2,10 +2,11 @@ import ./layouts { passing_loop, small_plan }
 import ./plan { Side }
 import ./railway_model as model
 import ./random_layouts { random_plan }
+import ./spelling { spelled_settings }
 import ./tracing
 
 fn described(plan: Plan, flank: Flank) -> List<Text> {
-  flank.switches.map(setting => "{plan.full_name(setting.switch)} {setting.position.name}")
+  spelled_settings(plan, flank.switches)
     + flank.signals.map(id => "{plan.full_name(id)} at stop")
     + flank.unprotected_from.map(id => "{plan.full_name(id)} open")
 }

@@ -11,10 +11,7 @@ import ./listing { Listing, NamedSetting }
 import ./main { control_file, with_tool, written }
 import ./plan_file
 import ./random_layouts { address_lines, random_text_with_overlaps, unshared_addresses }
-
-fn spelled(settings: [NamedSetting]) -> List<Text> {
-  settings.map(setting => "{setting.switch} {setting.position.name}")
-}
+import ./spelling { spelled_named_settings }
 
 fn edition_of(plan_text: Str) -> Text {
   write_file("plan", plan_text)
@@ -38,8 +35,10 @@ test "the control file has the example's routes" with scenarios {
     expect result == CommandResult { stdout: "Wrote 14 routes, edition {control.edition}.\n" }
 
     rows = control.routes.map(route => {
-      flank = spelled(route.flank_switches) + route.signals_at_stop + route.unprotected_from
-      columns = [route.track, spelled(route.switches), flank].map(cells => cells.join(", "))
+      switches = spelled_named_settings(route.switches)
+      turned_away = spelled_named_settings(route.flank_switches)
+      flank = turned_away + route.signals_at_stop + route.unprotected_from
+      columns = [route.track, switches, flank].map(cells => cells.join(", "))
       "{route.number} {route.from} {route.to} | {columns.join(" | ")} | {route.locks_out}"
     })
 

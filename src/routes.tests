@@ -7,11 +7,12 @@ import ./random_layouts {
   address_lines, in_one_station, random_plan, random_plan_with_overlaps, random_text_with_overlaps,
   shared_addresses_that_fit, shared_addresses_that_may_clash,
 }
+import ./spelling { spelled_settings }
 
 test "a route sets the switches that it runs over" {
   plan = passing_loop()
   settings = all_routes(plan).flat_map(route => route.settings())
-  expect settings.map(each => "{plan.full_name(each.switch)} {each.position.name}")
+  expect spelled_settings(plan, settings)
     == ["S/W1 straight", "S/W1 branch", "S/W2 straight", "S/W2 branch"]
 }
 
@@ -35,8 +36,7 @@ test "a way has a route for each overlap, which sets the switches that it meets 
   plan = plan_file.parse("{stub_station}{stub_overlaps}overlap N1 W2.tip")
   rows = all_routes(plan)[..3].map(route => {
     ids = [route.path.destination] + route.overlap.map(pass => pass.piece)
-    settings =
-      route.overlap_switches.map(each => "{plan.full_name(each.switch)} {each.position.name}")
+    settings = spelled_settings(plan, route.overlap_switches)
     "{ids.map(id => copy plan.pieces[id].name).join(" ")} | {settings.join(", ")}"
   })
 
