@@ -169,6 +169,18 @@ pub const switch_between_lines = """
   connect Between.tip Siding.a
   """
 
+// Its one route runs over both tracks of the crossing, and back to its own signal.
+pub const figure_of_eight = """
+  station Acht
+  signal A
+  crossing K
+  section Loop
+  connect A.out K.a1
+  connect K.a2 Loop.a
+  connect Loop.b K.b1
+  connect K.b2 A.in
+  """
+
 // The way from its only signal ends at a buffer.
 pub const terminus = """
   station Wald Waldau

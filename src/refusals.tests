@@ -47,6 +47,16 @@ test "a plan with mistakes leaves the results of an earlier run as they were" wi
   })
 }
 
+test "wrong declarations are counted, and reported without the wrong connections" with scenarios {
+  with_tool(() => {
+    write_file("plan", "station Alt\nweiche W1\nswitch W1\nsignal W1\nconnect W1.tip G1.a\n")
+    expect run_command("plan --out out") == refusal_for([
+      "line 2: a line begins with station, section, switch, crossing, signal, buffer, connect, overlap or address, and not with 'weiche'",
+      "line 4: Alt/W1 is already declared on line 3",
+    ])
+  })
+}
+
 test "a word that's quoted in a mistake can't control the terminal" with scenarios {
   with_tool(() => {
     write_file("plan", "süd\u{1b}[8m\n")

@@ -4,8 +4,8 @@ import json
 import sha256
 import server/scenarios { CommandResult, read_file, run_command, write_file }
 import ./layouts {
-  crossover, exhibition, loops_both_ways, rebuilt, stub_overlaps, stub_station, two_junctions,
-  without_addresses, without_exit_signals, without_overlaps,
+  crossover, exhibition, figure_of_eight, loops_both_ways, rebuilt, stub_overlaps, stub_station,
+  switch_between_lines, two_junctions, without_addresses, without_exit_signals, without_overlaps,
 }
 import ./listing { Listing, NamedSetting }
 import ./main { control_file, with_tool, written }
@@ -79,6 +79,7 @@ test "these plans have just these routes" with scenarios {
     (without_overlaps(), 14, "7ab35c47"),
     ("{stub_station}{stub_overlaps}", 7, "e2e8690a"),
     (copy two_junctions, 6, "a813ed6d"),
+    (copy switch_between_lines, 2, "308f6fa3"),
     (loops_both_ways(8), 512, "b0f043d2"),
   )
   with_tool(() => {
@@ -105,6 +106,28 @@ test "a plan whose lines end in CR alone has the same routes" with scenarios {
   with_tool(() => {
     edition = edition_of(exhibition)
     expect edition_of(exhibition.replace("\n", "\r")) == edition
+  })
+}
+
+test "modules that were saved by three different editors can be joined into one plan"
+    with scenarios {
+  second = exhibition.find_bytes("#                 Trap") else panic("Altstadt has a sketch")
+  third = exhibition.find_bytes("# A quarry line") else panic("Bergheim has a remark")
+  waldau = exhibition[..second].replace("\n", "\r\n")
+  altstadt = exhibition[second..third].replace("\n", "\r")
+  with_tool(() => {
+    write_file("plan", "\u{feff}{waldau}\u{feff}{altstadt}\u{feff}{exhibition[third..]}")
+    expect run_command("plan --out out")
+      == CommandResult { stdout: "Wrote 14 routes, edition 8293abc7.\n" }
+  })
+}
+
+test "a route may end at its own signal" with scenarios {
+  with_tool(() => {
+    write_file("plan", figure_of_eight)
+    expect run_command("plan --out out")
+      == CommandResult { stdout: "Wrote 1 route, edition 0be20cb6.\n" }
+    expect written("conflicts.csv").lines()[1] == "1;Acht/A;Acht/A;"
   })
 }
 
@@ -170,6 +193,27 @@ test "the two switches of a crossover may share an address" with scenarios {
     write_file("plan", "{crossover}address W1 17\naddress W2 17\n")
     expect run_command("plan --out out")
       == CommandResult { stdout: "Wrote 3 routes, edition d87d7e2b.\n" }
+  })
+}
+
+test "two routes that only need one address both ways are marked switch" with scenarios {
+  with_tool(() => {
+    write_file("plan", "{stub_station}address W1 7\naddress W2 7\n")
+    expect run_command("plan --out out")
+      == CommandResult { stdout: "Wrote 6 routes, edition 608343e4.\n" }
+    expect written("conflicts.csv").lines()[1] == "1;Au/A;Au/N1;;track;track;switch;;switch"
+  })
+}
+
+test "a switch that an overlap meets from a leg can move along" with scenarios {
+  with_tool(() => {
+    write_file("plan", "{stub_station}overlap N1 W2.tip\naddress W1 7\naddress W2 7\n")
+    expect run_command("plan --out out")
+      == CommandResult { stdout: "Wrote 6 routes, edition 0e98a8a2.\n" }
+
+    route = control_file().routes[0]
+    expect route.overlap == ["Au/W2"] and route.overlap_switches.is_empty()
+    expect spelled_named_settings(route.also_moves) == ["Au/W2 straight"]
   })
 }
 

@@ -3,7 +3,7 @@ import file_details
 import server/scenarios {
   CommandResult, check_concurrent, main_host, read_file, remove_file, run_command, write_file,
 }
-import ./layouts { exhibition }
+import ./layouts { exhibition, figure_of_eight }
 import ./main { results_in, with_tool }
 
 // Returns every file on the machine, with its contents.
@@ -182,6 +182,20 @@ test "a plan isn't overwritten by its own results" with scenarios {
     result = run_command("{name} --out .")
     expect result.exit_code == 2 and result.stderr.contains("would overwrite the plan")
     expect read_file(name) == exhibition
+  })
+}
+
+test "a plan in the output folder isn't overwritten by the control file" with scenarios {
+  with_tool(() => {
+    write_file("tables/control.json", figure_of_eight)
+    before = all_files()
+
+    expect run_command("tables/control.json --out tables") == CommandResult {
+      exit_code: 2,
+      stderr: "signalbox: the results would overwrite the plan (see --help)\n",
+    }
+
+    expect all_files() == before
   })
 }
 
