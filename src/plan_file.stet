@@ -13,7 +13,7 @@ pub data InvalidPlan { mistakes: List<Mistake> }
 type BadLine { message: Text }
 
 // A `connect` line, kept until every piece has been declared.
-type Connection { line: Int, station: Text?, first: Text, second: Text }
+type ConnectLine { line: Int, station: Text?, first: Text, second: Text }
 
 // An `overlap` line, kept until every end has been connected.
 type OverlapLine { line: Int, station: Text?, signal: Text, exits: List<Text> } where exits.size > 0
@@ -27,7 +27,7 @@ type Reader {
   station_lines: Map<Text, Int> = Map(),
   pieces_by_name: Map<Text, PieceId> = Map(),
   joint_lines: Map<End, Int> = Map(),
-  connections: List<Connection> = [],
+  connect_lines: List<ConnectLine> = [],
   overlap_lines: List<OverlapLine> = [],
   address_lines: List<AddressLine> = [],
 }
@@ -48,50 +48,59 @@ pub fn parse(text: Str) -> Plan {
   claim if succeeds { has_unique_names(result) }
   claim if succeeds { has_sound_overlaps(result) }
 
-  var reader = Reader {}, mistakes = List<Mistake>()
+  var reader = Reader {}
+  refuse_any(reader.read_lines(text))
+  refuse_any(reader.connect_ends() + reader.add_addresses())
+  refuse_any(loose_end_mistakes(reader.plan))
+  refuse_any(reader.add_overlaps())
+  reader.plan
+}
 
+// Fails with the mistakes, in the order of their lines, unless there are none.
+fn refuse_any(take mistakes: List<Mistake>) {
+  mistakes.sort_by(mistake => mistake.line)
+  if not mistakes.is_empty() { fail InvalidPlan { mistakes } }
+}
+
+// Does what a line asks, and returns its mistake if it has one.
+fn mistake_on(line: Int, apply: fn() fails BadLine) -> Mistake? {
+  apply() catch BadLine { message } { return Mistake { line, message } }
+  none
+}
+
+// Declares the stations and pieces, and keeps the other lines for the later stages.
+fn Reader.read_lines(edit self, text: Str) -> List<Mistake> {
   // Editors differ in how they store an umlaut, and in whether they write a byte-order mark. A plan
   // that was joined from several files may have one for each.
   normalized = unicode.nfc(text.replace("\u{feff}", ""))
+
+  var mistakes = List<Mistake>()
   for index, content in lines_of(normalized) {
     line = index + 1
-    reader.read_line(line, unicode.words(content.cut('#').0)) catch BadLine { message } {
-      mistakes.push(Mistake { line, message })
-    }
+    words = unicode.words(content.cut('#').0)
+    if mistake_on(line, () => @read_line(line, words)) is some(mistake) { mistakes.push(mistake) }
   }
 
-  if not mistakes.is_empty() { fail InvalidPlan { mistakes } }
+  mistakes
+}
 
-  for connection in copy reader.connections {
-    reader.connect(connection) catch BadLine { message } {
-      mistakes.push(Mistake { line: connection.line, message })
-    }
-  }
+fn Reader.connect_ends(edit self) -> List<Mistake> {
+  (copy @connect_lines).filter_map(given => mistake_on(given.line, () => @connect(given)))
+}
 
-  for given in copy reader.address_lines {
-    reader.add_address(given) catch BadLine { message } {
-      mistakes.push(Mistake { line: given.line, message })
-    }
-  }
+fn Reader.add_addresses(edit self) -> List<Mistake> {
+  (copy @address_lines).filter_map(given => mistake_on(given.line, () => @add_address(given)))
+}
 
-  mistakes.sort_by(mistake => mistake.line)
-  if not mistakes.is_empty() { fail InvalidPlan { mistakes } }
+fn loose_end_mistakes(plan: Plan) -> List<Mistake> {
+  plan.loose_ends().map(end => Mistake {
+    line: plan.pieces[end.piece].line,
+    message: "{plan.end_name(end)} isn't connected; if the track stops there, add a buffer",
+  })
+}
 
-  for end in reader.plan.loose_ends() {
-    message = "{reader.plan.end_name(end)} isn't connected; if the track stops there, add a buffer"
-    mistakes.push(Mistake { line: reader.plan.pieces[end.piece].line, message })
-  }
-
-  if not mistakes.is_empty() { fail InvalidPlan { mistakes } }
-
-  for given in copy reader.overlap_lines {
-    reader.add_overlap(given) catch BadLine { message } {
-      mistakes.push(Mistake { line: given.line, message })
-    }
-  }
-
-  if not mistakes.is_empty() { fail InvalidPlan { mistakes } }
-  reader.plan
+fn Reader.add_overlaps(edit self) -> List<Mistake> {
+  (copy @overlap_lines).filter_map(given => mistake_on(given.line, () => @add_overlap(given)))
 }
 
 // Splits at each of Unicode's line breaks. `Str.lines` only knows LF and CR LF, and any other would
@@ -113,7 +122,7 @@ fn Reader.read_line(edit self, line: Int, words: [Str]) {
   } else if keyword == "connect" {
     [first, second] = operands
       else fail BadLine { message: "connect takes two ends, as in: connect W1.tip G1.a" }
-    @connections.push(Connection { line, station: @station_name(), first, second })
+    @connect_lines.push(ConnectLine { line, station: @station_name(), first, second })
   } else if keyword == "overlap" {
     if operands.size < 2 {
       fail BadLine {
@@ -179,16 +188,16 @@ fn Reader.declare(edit self, line: Int, kind: Kind, name: Str) {
   @pieces_by_name[full_name] = id
 }
 
-fn Reader.connect(edit self, connection: Connection) {
-  first = @find_free_end(connection.station, connection.first)
-  second = @find_free_end(connection.station, connection.second)
+fn Reader.connect(edit self, given: ConnectLine) {
+  first = @find_free_end(given.station, given.first)
+  second = @find_free_end(given.station, given.second)
   if first == second {
     fail BadLine { message: "{@plan.end_name(first)} can't be connected to itself" }
   }
 
   @plan.connect(first, second)
-  @joint_lines[first] = connection.line
-  @joint_lines[second] = connection.line
+  @joint_lines[first] = given.line
+  @joint_lines[second] = given.line
 }
 
 fn Reader.add_overlap(edit self, given: OverlapLine) {
