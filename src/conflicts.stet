@@ -2,7 +2,7 @@
 part proofs/conflicts
 
 import ./address_clashes { undo_each_other }
-import ./plan { End, Pass, Plan, Setting, address_of }
+import ./plan { End, Pass, Plan, Setting, address_of, joined_to }
 import ./routes { Command, Route, are_all_routes, is_route, settings_of }
 import ./stray_cars { is_beside, rolls_in, runs_through }
 import ./tracing { Path, end_ahead, is_path }

@@ -105,7 +105,7 @@ fn footprint(plan: Plan, route: Route) -> (Set<PieceId>, Set<End>) {
   lie = Map.of(route.switches, setting => (setting.switch, setting.position.leg))
   entered = model.drive(plan, lie, route.path.start) else panic("a route can be driven")
   pieces = entered[..entered.size - 1].map(end => end.piece)
-  (Set.of(pieces), Set.of(entered + entered.map(end => plan.joints[end])))
+  (Set.of(pieces), Set.of(entered + entered.map(end => plan.joints[end].other)))
 }
 
 test "two routes are allowed just if both can be set, and the trains never meet" (seed: u64) {

@@ -1,7 +1,7 @@
 // Flank protection: keeps stray cars from rolling into a path from the side.
 part proofs/flank
 
-import ./plan { End, Pass, PieceId, Plan, Setting, Side, is_consistent, is_end_of }
+import ./plan { End, Pass, PieceId, Plan, Setting, Side, is_consistent, is_end_of, joined_to }
 import ./stray_cars {
   Distance, has_rails, holds_cars, is_beside, leads_in, lets_through, roll_one_piece, rolls_in,
   rolls_in_within, runs_through,
@@ -182,7 +182,7 @@ pub spec fn obeys(flank: Flank, pass: Pass) -> Bool {
 // A car rolls out of `from`, makes `passes` beside the path, and then runs into its side.
 pub spec fn gets_in(plan: Plan, path: Path, flank: Flank, from: End, passes: [Pass]) -> Bool {
   if not is_beside(path, from.piece) { return false }
-  entry = plan.joints.get(from) else return false
+  entry = joined_to(plan, from) else return false
   pass = passes.first() else return runs_through(path, entry.piece)
   pass.piece == entry.piece
     and pass.entry == entry.side

@@ -2,7 +2,7 @@
 // go. Their number doubles with each passing loop, even if all of them lead nowhere.
 part proofs/lookahead
 
-import ./plan { End, Pass, PieceId, Plan, Side, is_kind }
+import ./plan { End, Pass, PieceId, Plan, Side, is_kind, joined_to }
 import ./stray_cars { has_rails }
 import ./tracing { Path, end_ahead, is_path }
 
@@ -63,7 +63,7 @@ pub fn can_reach_signal(plan: Plan, passes: [Pass], ahead: End) -> Bool {
       }
 
       invariant every done in exits[..at] {
-        plan.joints.get(End { piece: entry.piece, side: done }) is some(next)
+        joined_to(plan, End { piece: entry.piece, side: done }) is some(next)
           and allows_for(reached, next, passed)
       }
 

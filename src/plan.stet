@@ -76,6 +76,10 @@ pub type PieceId = index of Plan.pieces
 pub data Station { name: Text, title: Text }
 pub data Piece { station: StationId, name: Text, kind: Kind, line: Int }
 pub data End { piece: PieceId, side: Side }
+
+// What an end is joined to, and the line that says so.
+pub data Joint { other: End, line: Int }
+
 pub data Setting { switch: PieceId, position: Position }
 
 pub fn Setting.opposite(self) -> Setting {
@@ -113,13 +117,15 @@ pub spec fn is_consistent(settings: [Setting]) -> Bool {
 pub type Plan {
   pub readonly stations: List<Station> = [],
   pub readonly pieces: List<Piece> = [],
-  pub readonly joints: Map<End, End> = Map(),
+  pub readonly joints: Map<End, Joint> = Map(),
   pub readonly overlaps: List<Overlap> = [],  // in the order of their lines
   pub readonly addresses: Map<PieceId, GivenAddress> = Map(),
   first_switches: Map<Address, PieceId> = Map(),  // the first switch that was given each address
 }
   // A joint links two different ends, and is the same from either side.
-  claim every end, other in @joints { end != other and @joints.get(other) == end }
+  claim every end, joint in @joints {
+    end != joint.other and @joints.get(joint.other) == Joint { other: end, line: joint.line }
+  }
   // Only ends that exist are joined, so a leg is always a switch's and `out` is always a signal's.
   claim every end, _ in @joints { is_end_of(@pieces, end) }
   // Every piece belongs to a station, and so to a card.
@@ -180,16 +186,12 @@ pub fn Plan.add_piece(edit self, take piece: Piece) -> PieceId {
   PieceId.at(@pieces, @pieces.size - 1)
 }
 
-fn Plan.has_end(self, end: End) -> Bool {
-  @pieces.get(Int(end.piece)) is some(piece) and piece.kind.sides().has(end.side)
-}
-
-pub fn Plan.connect(edit self, first: End, second: End) {
+pub fn Plan.connect(edit self, first: End, second: End, line: Int) {
   require first != second and not @joints.has(first) and not @joints.has(second)
-  require @has_end(first) and @has_end(second)
+  proved require is_end_of(@pieces, first) and is_end_of(@pieces, second)
 
-  @joints[first] = second
-  @joints[second] = first
+  @joints[first] = Joint { other: second, line }
+  @joints[second] = Joint { other: first, line }
 }
 
 pub fn Plan.find_overlap(self, signal: PieceId, passes: [Pass]) -> read Overlap? {
@@ -244,9 +246,14 @@ pub fn Plan.loose_ends(self) -> List<End> {
   loose
 }
 
+pub spec fn joined_to(plan: Plan, end: End) -> End? {
+  joint = plan.joints.get(end) else return none
+  joint.other
+}
+
 // Returns the end that's joined to this one.
 pub fn Plan.across(self, end: End) -> End {
-  @joints.get(end) else panic("a plan with loose ends is refused when it's read")
+  @joints.get(end)?.other else panic("a plan with loose ends is refused when it's read")
 }
 
 // What the results call a piece: its station's name, a slash and its own name.
@@ -289,7 +296,7 @@ test "an end is loose until it's connected" {
   station = plan.add_station(Station { name: "Alt", title: "Altstadt" })
   track = plan.add_piece(Piece { station, name: "G1", kind: :section, line: 2 })
   buffer = plan.add_piece(Piece { station, name: "P1", kind: :buffer, line: 3 })
-  plan.connect(End { piece: track, side: :b }, End { piece: buffer, side: :a })
+  plan.connect(End { piece: track, side: :b }, End { piece: buffer, side: :a }, 4)
 
   expect plan.loose_ends().map(end => plan.end_name(end)) == ["Alt/G1.a"]
   expect plan.across(End { piece: buffer, side: :a }) == End { piece: track, side: :b }

@@ -26,7 +26,6 @@ type Reader {
   current_station: StationId? = none,
   station_lines: Map<Text, Int> = Map(),
   pieces_by_name: Map<Text, PieceId> = Map(),
-  joint_lines: Map<End, Int> = Map(),
   connect_lines: List<ConnectLine> = [],
   overlap_lines: List<OverlapLine> = [],
   address_lines: List<AddressLine> = [],
@@ -195,9 +194,7 @@ fn Reader.connect(edit self, given: ConnectLine) {
     fail BadLine { message: "{@plan.end_name(first)} can't be connected to itself" }
   }
 
-  @plan.connect(first, second)
-  @joint_lines[first] = given.line
-  @joint_lines[second] = given.line
+  @plan.connect(first, second, given.line)
 }
 
 fn Reader.add_overlap(edit self, given: OverlapLine) {
@@ -266,8 +263,8 @@ fn Reader.find_end(self, station: Text?, word: Str) -> End {
 
 fn Reader.find_free_end(self, station: Text?, word: Str) -> End {
   end = @find_end(station, word)
-  if @joint_lines.get(end) is some(earlier) {
-    fail BadLine { message: "{@plan.end_name(end)} is already connected on line {earlier}" }
+  if @plan.joints.get(end) is some(earlier) {
+    fail BadLine { message: "{@plan.end_name(end)} is already connected on line {earlier.line}" }
   }
 
   end

@@ -13,8 +13,8 @@ fn mistakes_in(text: Str) -> List<Text> {
 
 fn joints_in(text: Str) -> List<Text> {
   plan = parse(text)
-  plan.joints.filter_map((end, other) => {
-    names = (plan.end_name(end), plan.end_name(other))
+  plan.joints.filter_map((end, joint) => {
+    names = (plan.end_name(end), plan.end_name(joint.other))
     if names.0 < names.1 { "{names.0} {names.1}" } else { none }
   })
 }
@@ -56,7 +56,7 @@ test "a plan has just the pieces and the joints that its text has" (seed: u64) {
     piece => "{piece.kind.name} {plan.stations[piece.station].name}/{piece.name}"
   )
   expect joints.sorted()
-    == plan.joints.map((end, other) => "{plan.end_name(end)} {plan.end_name(other)}").sorted()
+    == plan.joints.map((end, joint) => "{plan.end_name(end)} {plan.end_name(joint.other)}").sorted()
 }
 
 test "each word for an end means that end" {
@@ -279,7 +279,7 @@ test "an overlap is read just if an overrunning train can take it" (seed: u64) {
     runs = lies.map(lie => model.overrun(plan, lie, signal))
     run = runs[rng.below(runs.size)]
     begun = run[..rng.below(run.size + 1)]
-    ahead = plan.joints[begun.last() else End { piece: signal, side: :signal_out }]
+    ahead = plan.joints[begun.last() else End { piece: signal, side: :signal_out }].other
     ends = plan.joints.keys()
     near = ends.filter(end => end.piece == ahead.piece)
     for end in near + [ends[rng.below(ends.size)]] {

@@ -57,7 +57,7 @@ pub fn roll_through(plan: Plan, lie: Lie, entry: End) -> End? {
 pub fn drive(plan: Plan, lie: Lie, start: PieceId) -> List<End>? {
   var entered = List<End>(), leaving = End { piece: start, side: :signal_out }
   loop {
-    entry = plan.joints[leaving]
+    entry = plan.joints[leaving].other
     entered.push(entry)
     if entry.side == :signal_in { return entered }
     if entry.side is :straight | :branch and lie[entry.piece] != entry.side { return none }
@@ -83,7 +83,7 @@ pub fn all_drives(plan: Plan) -> Set<(PieceId, List<End>)> {
 pub fn overrun(plan: Plan, lie: Lie, signal: PieceId) -> List<End> {
   var exits = List<End>(), used = Set<End>(), leaving = End { piece: signal, side: :signal_out }
   loop {
-    entry = plan.joints[leaving]
+    entry = plan.joints[leaving].other
     leaving = roll_through(plan, lie, entry) else return exits
     if entry.side == :signal_in or used.has(entry) or used.has(leaving) { return exits }
     used.extend([entry, leaving])
@@ -96,7 +96,7 @@ pub fn overrun(plan: Plan, lie: Lie, signal: PieceId) -> List<End> {
 pub fn strays_into(plan: Plan, lie: Lie, from: End, track: [PieceId], signals: [PieceId]) -> Bool {
   var leaving = from
   for _ in 0..plan.joints.size {  // After that many joints, it's going round in circles.
-    entry = plan.joints[leaving]
+    entry = plan.joints[leaving].other
     if track.has(entry.piece) { return true }
     if entry.side == :signal_in or signals.has(entry.piece) { return false }
     leaving = roll_through(plan, lie, entry) else return false
@@ -116,7 +116,7 @@ pub fn needed_both_ways(plan: Plan, signal: PieceId, exits: [End]) -> PieceId? {
   for leg in legs {
     other = End { piece: leg.piece, side: if leg.side == :branch { :straight } else { :branch } }
     for (start, entered) in arrivals {
-      if entered.has(other) or entered.has(plan.joints[other]) { return leg.piece }
+      if entered.has(other) or entered.has(plan.joints[other].other) { return leg.piece }
 
       track = entered[..entered.size - 1].map(end => end.piece)
       if not track.has(leg.piece)

@@ -1,5 +1,5 @@
 // Where a stray car can roll. This is only for the claims, and uses none of the search's helpers.
-import ./plan { End, PieceId, Plan, Side, is_kind }
+import ./plan { End, PieceId, Plan, Side, is_kind, joined_to }
 import ./tracing { Path, is_track_between }
 
 pub spec fn runs_through(path: Path, piece: PieceId) -> Bool {
@@ -32,7 +32,7 @@ pub spec fn rolls_in_within(plan: Plan, path: Path, from: End, joints: Int) -> B
   decreases joints
 
   if joints <= 0 or not is_beside(path, from.piece) { return false }
-  entry = plan.joints.get(from) else return false
+  entry = joined_to(plan, from) else return false
   runs_through(path, entry.piece)
     or (lets_through(plan, entry) and every exit: Side {
       if has_rails(plan, entry, exit) {
@@ -63,10 +63,10 @@ pub spec fn leads_in(plan: Plan, path: Path, entry: End) -> Bool {
 pub proof fn roll_one_piece(plan: Plan, path: Path, from: End) {
   claim rolls_in(plan, path, from)
     == (is_beside(path, from.piece)
-      and plan.joints.get(from) is some(entry)
+      and joined_to(plan, from) is some(entry)
       and leads_in(plan, path, entry))
 
-  if is_beside(path, from.piece) and plan.joints.get(from) is some(entry) {
+  if is_beside(path, from.piece) and joined_to(plan, from) is some(entry) {
     if runs_through(path, entry.piece) {
       is_far_enough(plan, path, from, Distance { joints: 1 })
     } else if leads_in(plan, path, entry) {
@@ -120,7 +120,7 @@ proof fn further_will_do(plan: Plan, path: Path, from: End, joints: Int, more: I
   claim rolls_in_within(plan, path, from, more)
   decreases joints
 
-  if plan.joints.get(from) is some(entry) and not runs_through(path, entry.piece) {
+  if joined_to(plan, from) is some(entry) and not runs_through(path, entry.piece) {
     prove every exit: Side {
       if has_rails(plan, entry, exit) {
         rolls_in_within(plan, path, End { piece: entry.piece, side: exit }, more - 1)

@@ -2,7 +2,7 @@
 part proofs/tracing
 
 import ./lookahead { can_reach_signal }
-import ./plan { End, Kind, Pass, PieceId, Plan, Side }
+import ./plan { End, Kind, Pass, PieceId, Plan, Side, joined_to }
 
 // The most routes that may begin at one signal. This limit is the owner's.
 pub const max_routes = 256
@@ -57,8 +57,8 @@ pub spec fn share_an_end(one: Pass, other: Pass) -> Bool {
 
 // The end that the train enters after it has made `count` of the passes.
 pub spec fn end_ahead(plan: Plan, start: PieceId, passes: [Pass], count: Int) -> End? {
-  last = passes.get(count - 1) else return plan.joints.get(End { piece: start, side: :signal_out })
-  plan.joints.get(End { piece: last.piece, side: last.exit })
+  last = passes.get(count - 1) else return joined_to(plan, End { piece: start, side: :signal_out })
+  joined_to(plan, End { piece: last.piece, side: last.exit })
 }
 
 // Each pass begins at the end that's joined to where the last one finished.

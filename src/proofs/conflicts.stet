@@ -4,7 +4,7 @@ part of conflicts
 // roll into `guarded`. So it runs into `guarded` too.
 proof fn train_runs_in(plan: Plan, guarded: Path, other: Path, count: Int, front: End) {
   require is_path(plan, other) and 0 <= count <= other.passes.size
-  require plan.joints.get(front) == end_ahead(plan, other.start, other.passes, count)
+  require joined_to(plan, front) == end_ahead(plan, other.start, other.passes, count)
   require rolls_in(plan, guarded, front)
   claim runs_through(guarded, other.destination)
     or any pass in other.passes { runs_through(guarded, pass.piece) }

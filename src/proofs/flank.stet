@@ -18,7 +18,7 @@ spec fn opens_onto(plan: Plan, entry: End, exit: End) -> Bool {
 }
 
 spec fn is_searched(plan: Plan, path: Path, outlets: Set<End>, inlet: End) -> Bool {
-  outlet = plan.joints.get(inlet) else return false
+  outlet = joined_to(plan, inlet) else return false
   outlets.has(outlet) or not is_beside(path, outlet.piece)
 }
 
@@ -48,7 +48,7 @@ proof fn finds_outlet(plan: Plan, path: Path, outlets: Set<End>, end: End, joint
   claim outlets.has(end)
   decreases joints
 
-  entry = plan.joints[end]
+  entry = plan.joints[end].other
   if not runs_through(path, entry.piece) {
     prove every exit: Side {
       if has_rails(plan, entry, exit) { outlets.has(End { piece: entry.piece, side: exit }) }

@@ -25,7 +25,7 @@ spec fn is_explored(plan: Plan, reached: Reached, entry: End) -> Bool {
   entry.side != :signal_in
     and (passed.has(entry.piece) or every exit: Side {
       if has_rails(plan, entry, exit) {
-        plan.joints.get(End { piece: entry.piece, side: exit }) is some(next)
+        joined_to(plan, End { piece: entry.piece, side: exit }) is some(next)
           and reached.get(next) is some(known)
           and every id in known {
             passed.has(id) or (id == entry.piece and is_kind(plan, id, :switch))
@@ -83,7 +83,7 @@ proof fn never_arrives(plan: Plan, reached: Reached, path: Path, count: Int, ent
       reached,
       path,
       count + 1,
-      plan.joints[End { piece: pass.piece, side: pass.exit }],
+      plan.joints[End { piece: pass.piece, side: pass.exit }].other,
     )
   }
 }
