@@ -1,7 +1,8 @@
 import json
 import ./acceptance { all_routes }
+import ./card_reader { Card, Row, cells, read_cards }
 import ./conflicts { RouteTable }
-import ./layouts { crossover, exhibition, two_junctions, without_exit_signals }
+import ./layouts { crossover, exhibition, junction, two_junctions, without_exit_signals }
 import ./plan { Plan }
 import ./plan_file
 import ./railway_model as model
@@ -12,31 +13,15 @@ import ./random_layouts {
 
 fn listing_of(plan: Plan) -> Listing { Listing(plan, RouteTable(all_routes(plan))) }
 
-// Returns what's inside each element with this tag.
-fn elements(html: Str, tag: Str) -> List<Text> {
-  html.split_text("<{tag}>").list()[1..].map(rest => copy rest.cut_text("</{tag}>").0)
-}
+fn cards_of(listing: Listing) -> List<Card> { read_cards(render(listing).text()) }
+fn cards_for(plan_text: Str) -> List<Card> { cards_of(listing_of(plan_file.parse(plan_text))) }
 
-// Returns each of a card's tables, with its heading.
-fn tables_in(card: Str) -> List<Text> {
-  card.split_text("<h2>").list()[1..].map(table => copy table)
-}
+const short_headings: List<Text> = ["Route", "From", "To"]
 
-// Returns the text in each cell of each route's row, as an operator reads it.
-fn rows_in(html: Str) -> List<List<Text>> {
-  rows = elements(html, "tr").map(row => {
-    elements(row, "td").map(cell => {
-      cell
-        .replace("</div><div>", ", ")
-        .replace("<div>", "")
-        .replace("</div>", "")
-        .replace("<b>", "")
-        .replace("</b>", "")
-    })
-  })
-
-  rows.filter(cells => not cells.is_empty())
-}
+const full_headings: List<Text> = [
+  "Route", "From", "To", "Over", "Set", "Overlap", "Turn away", "Also moves", "Keep at stop",
+  "No protection from", "Locks out",
+]
 
 // Returns the names or the settings in one of a route's lists.
 fn items_in(route: json.Node, key: Str) -> List<Text> {
@@ -51,18 +36,24 @@ fn items_in(route: json.Node, key: Str) -> List<Text> {
 }
 
 // Returns the row that a card should have for one of the control file's routes.
-fn row_for(route: json.Node) -> List<Text> {
-  var cells: List<Text> = ["{route.at("number").int()}"]
-  for key in ["from", "to"] { cells.push(route.at(key).text()) }
-  for key in ["track", "switches"] { cells.push(items_in(route, key).join(", ")) }
-  cells.push((items_in(route, "overlap") + items_in(route, "overlap_switches")).join(", "))
-  for key in ["flank_switches", "also_moves", "signals_at_stop", "unprotected_from"] {
-    cells.push(items_in(route, key).join(", "))
-  }
-
-  cells.push(route.at("locks_out").items().map(number => "{number.int()}").join(", "))
-  cells
+fn row_for(route: json.Node) -> Row {
+  var row: Row = Map()
+  row["Route"] = "{route.at("number").int()}"
+  row["From"] = route.at("from").text()
+  row["To"] = route.at("to").text()
+  row["Over"] = items_in(route, "track").join(", ")
+  row["Set"] = items_in(route, "switches").join(", ")
+  row["Overlap"] = (items_in(route, "overlap") + items_in(route, "overlap_switches")).join(", ")
+  row["Turn away"] = items_in(route, "flank_switches").join(", ")
+  row["Also moves"] = items_in(route, "also_moves").join(", ")
+  row["Keep at stop"] = items_in(route, "signals_at_stop").join(", ")
+  row["No protection from"] = items_in(route, "unprotected_from").join(", ")
+  row["Locks out"] = route.at("locks_out").items().map(number => "{number.int()}").join(", ")
+  row
 }
+
+// Returns each row's number and its two signals.
+fn shortened(rows: [Row]) -> List<Text> { rows.map(row => cells(row, short_headings)) }
 
 test "each card has the control file's settings for every route that concerns it" (seed: u64) {
   text = random_text_with_overlaps(seed)
@@ -72,12 +63,13 @@ test "each card has the control file's settings for every route that concerns it
   control = json.parse(listing.control_file())
   rows = control.at("routes").items().map(route => row_for(route))
 
-  cards = elements(render(listing).text(), "section")
+  cards = cards_of(listing)
   expect cards.size == 2
   for index, station in ["Alt/", "Berg/"] {
-    expect cards[index].contains("Edition <b>{control.at("edition").text()}</b>")
+    card = cards[index]
+    expect card.html.contains("Edition <b>{control.at("edition").text()}</b>")
 
-    own = rows.filter(row => row[1].starts_with(station))
+    own = rows.filter(row => row["From"].starts_with(station))
     needs = ["switches", "overlap_switches", "flank_switches", "signals_at_stop"]
     others = control.at("routes")
       .items()
@@ -86,83 +78,69 @@ test "each card has the control file's settings for every route that concerns it
       )
       .map(route => row_for(route))
       .filter(row => not own.has(row))
-    expect tables_in(cards[index])[..2].map(table => rows_in(table)) == [own, others]
+    expect card.own.rows == own and card.others.rows == others
+    for table in [card.own, card.others] {
+      expect table.rows.is_empty() or table.headings == full_headings
+    }
   }
 }
 
 test "each number on a card has one row there, with the control file's signals" (seed: u64) {
   listing = listing_of(random_plan_with_overlaps(seed))
-  signals =
-    json.parse(listing.control_file()).at("routes").items().map(route => copy row_for(route)[..3])
-  for card in elements(render(listing).text(), "section") {
-    [own, others, third] = tables_in(card) else panic("a card has three tables")
-    full_rows = rows_in(own) + rows_in(others)
-    shown = full_rows.map(row => copy row[0])
-    locked_out = full_rows.flat_map(row => row[10].split_text(", ").map(number => copy number))
-    expect rows_in(third) == signals.filter(row => locked_out.has(row[0]) and not shown.has(row[0]))
-    expect third.contains("<p>None.</p>") == rows_in(third).is_empty()
+  listed = json.parse(listing.control_file()).at("routes").items().map(route => row_for(route))
+  for card in cards_of(listing) {
+    shown = card.full_rows().map(row => copy row["Route"])
+    locked_out =
+      card.full_rows().flat_map(row => row["Locks out"].split_text(", ").map(number => copy number))
+    missing = listed.filter(row => locked_out.has(row["Route"]) and not shown.has(row["Route"]))
+    expect shortened(card.locked_out.rows) == shortened(missing)
+    expect missing.is_empty() or card.locked_out.headings == short_headings
+    expect card.locked_out.html.contains("<p>None.</p>") == missing.is_empty()
 
     for number in shown + locked_out.filter(number => number != "") {
-      rows = rows_in(card).filter(row => row[0] == number).map(row => copy row[..3])
-      expect rows == signals.filter(row => row[0] == number) and rows.size == 1
+      rows = card.all_rows().filter(row => row["Route"] == number)
+      expect rows.size == 1
+      expect shortened(rows) == shortened(listed.filter(row => row["Route"] == number))
     }
   }
 }
 
 test "the example's cards end with the other routes that theirs lock out" {
-  cards = elements(render(listing_of(plan_file.parse(exhibition))).text(), "section")
-  for card in cards {
-    expect elements(card, "h2").last() == "Other routes that these lock out"
-    expect elements(tables_in(card)[2], "th") == ["Route", "From", "To"]
+  tables = cards_for(exhibition).map(card => copy card.locked_out)
+  for table in tables {
+    expect table.title == "Other routes that these lock out" and table.headings == short_headings
   }
 
-  expect cards.map(card => rows_in(tables_in(card)[2]).map(row => row.join(" ")).join(", ")) == [
-    "8 Alt/P1 Wald/Z, 9 Alt/P2 Wald/Z",
-    "1 Wald/N Alt/A, 12 Berg/P1 Alt/F, 13 Berg/P2 Alt/F",
-    "6 Alt/N1 Berg/A, 7 Alt/N2 Berg/A",
+  expect tables.map(table => shortened(table.rows).join(", ")) == [
+    "8 | Alt/P1 | Wald/Z, 9 | Alt/P2 | Wald/Z",
+    "1 | Wald/N | Alt/A, 12 | Berg/P1 | Alt/F, 13 | Berg/P2 | Alt/F",
+    "6 | Alt/N1 | Berg/A, 7 | Alt/N2 | Berg/A",
   ]
 }
 
-const junction = """
-  station Alt <Alt> & Neu
-  signal A B
-  switch W
-  buffer P Q
-  connect P.a A.in
-  connect A.out W.tip
-  connect W.straight B.in
-  connect B.out Q.a
-
-  station Süd
-  switch W
-  buffer P Q
-  connect W.branch Alt/W.branch
-  connect W.tip P.a
-  connect W.straight Q.a
-  """
-
 test "a route is also on the card of the station whose switch it turns away" {
-  cards = elements(render(listing_of(plan_file.parse(junction))).text(), "section")
-  row: List<Text> = [
-    "1", "Alt/A", "Alt/B", "Alt/W", "Alt/W straight", "", "Süd/W straight", "", "", "", "",
-  ]
-  expect cards.map(card => rows_in(card)) == [[row], [row]]
-  expect cards.all(card => card.ends_with("these lock out</h2>\n<p>None.</p>\n"))
-  expect cards.map(card => elements(card, "h1")[0]) == ["&lt;Alt&gt; &amp; Neu (Alt)", "Süd"]
+  cards = cards_for(junction)
+  for card in cards {
+    expect card.all_rows().map(row => cells(row, full_headings))
+      == ["1 | Alt/A | Alt/B | Alt/W | Alt/W straight |  | Süd/W straight |  |  |  | "]
+    expect card.html.ends_with("these lock out</h2>\n<p>None.</p>\n")
+  }
+
+  expect cards.map(card => copy card.title) == ["&lt;Alt&gt; &amp; Neu (Alt)", "Süd"]
 }
 
 test "a route is also on the card of the station whose switch it sets for its overlap" {
-  cards = elements(render(listing_of(plan_file.parse(two_junctions))).text(), "section")
-  for table in [tables_in(cards[0])[0], tables_in(cards[1])[1]] {
-    expect elements(table, "th")[4..8] == ["Set", "Overlap", "Turn away", "Also moves"]
-    expect rows_in(table)[0][..6]
-      == ["1", "Nord/A1", "Nord/N1", "Nord/G1", "", "Nord/W1, Ost/W2, Ost/W2 straight"]
+  cards = cards_for(two_junctions)
+  for table in [cards[0].own, cards[1].others] {
+    expect table.headings == full_headings
+    expect cells(table.rows[0], ["Route", "From", "To", "Over", "Set", "Overlap"])
+      == "1 | Nord/A1 | Nord/N1 | Nord/G1 |  | Nord/W1, Ost/W2, Ost/W2 straight"
   }
 }
 
 test "an address follows the position, and a switch without one has no parentheses" {
-  page = render(listing_of(plan_file.parse("{crossover}address W1 017"))).text()
-  expect rows_in(page).map(row => "{row[4]} | {row[6]}") == [
+  rows = cards_for("{crossover}address W1 017").flat_map(card => card.all_rows())
+  expect rows.map(row => cells(row, ["Set", "Turn away"])) == [
     "Au/W1 straight (17) | Au/W2 straight",
     "Au/W1 branch (17), Au/W2 branch | ",
     "Au/W2 straight | Au/W1 straight (17)",
@@ -170,15 +148,15 @@ test "an address follows the position, and a switch without one has no parenthes
 }
 
 test "a setting for an overlap has its address too" {
-  page = render(listing_of(plan_file.parse("{two_junctions}\naddress W2 2048"))).text()
-  expect rows_in(page)[0][5] == "Nord/W1, Ost/W2, Ost/W2 straight (2048)"
+  nord = cards_for("{two_junctions}\naddress W2 2048")[0]
+  expect nord.own.rows[0]["Overlap"] == "Nord/W1, Ost/W2, Ost/W2 straight (2048)"
 }
 
 // Altstadt has no N1 and N2, so route 4 turns W3 away, and that command throws the trap W4 too.
 test "a route that opens a trap switch says so" {
-  listing = listing_of(plan_file.parse(without_exit_signals()))
-  rows = rows_in(render(listing).text()).filter(row => row[..3] == ["4", "Alt/F", "Alt/P1"])
-  expect rows[0][6..8] == ["Alt/W3 branch (13)", "Alt/W4 branch (13)"]
+  altstadt = cards_for(without_exit_signals())[1]
+  rows = altstadt.own.rows.filter(row => cells(row, short_headings) == "4 | Alt/F | Alt/P1")
+  expect cells(rows[0], ["Turn away", "Also moves"]) == "Alt/W3 branch (13) | Alt/W4 branch (13)"
 }
 
 test "each switch that a route throws is in the control file, and on its own station's card" (
@@ -189,7 +167,7 @@ test "each switch that a route throws is in the control file, and on its own sta
   addresses = shared_addresses_that_fit(plan_file.parse(text), seed)
   plan = plan_file.parse("{text}{address_lines(addresses)}")
   listing = listing_of(plan)
-  cards = elements(render(listing).text(), "section")
+  cards = cards_of(listing)
   for index, route in all_routes(plan) {
     entry = json.encode(listing.routes[index])
     thrown = model.throw(plan, addresses, route.settings())
@@ -197,11 +175,10 @@ test "each switch that a route throws is in the control file, and on its own sta
       name = plan.full_name(switch)
       expect entry.contains("\{\"switch\":\"{name}\",\"position\":\"{leg.word}\"")
 
-      tables = tables_in(cards[Int(plan.pieces[switch].station)])
-      rows = rows_in(tables[0]) + rows_in(tables[1])
-      expect rows.any(
-        row => row[0] == "{index + 1}" and row.join("|").contains("{name} {leg.word}")
-      )
+      rows = cards[Int(plan.pieces[switch].station)].full_rows()
+      expect rows.any(row => {
+        row["Route"] == "{index + 1}" and cells(row, full_headings).contains("{name} {leg.word}")
+      })
     }
   }
 }
@@ -210,8 +187,8 @@ test "an overlap lists a signal that it passes, so that its route can be told fr
   listing = listing_of(plan_file.parse("{exhibition}overlap Alt/N1 Alt/W2.tip Alt/F.in\n"))
   expect listing.routes[1..3].map(route => route.overlap.join(", ")) == ["Alt/W2", "Alt/W2, Alt/F"]
 
-  card = elements(render(listing).text(), "section")[1]
-  expect rows_in(card)[..2].map(row => row[..6].join(" | ")) == [
+  rows = cards_of(listing)[1].own.rows.first_items(2)
+  expect rows.map(row => cells(row, ["Route", "From", "To", "Over", "Set", "Overlap"])) == [
     "2 | Alt/A | Alt/N1 | Alt/W1, Alt/G1 | Alt/W1 straight (11) | Alt/W2",
     "3 | Alt/A | Alt/N1 | Alt/W1, Alt/G1 | Alt/W1 straight (11) | Alt/W2, Alt/F",
   ]
@@ -222,9 +199,9 @@ test "no two routes look the same, apart from their numbers and what they lock o
   entries = listing.routes.map(route => json.encode(Entry { ..route, number: 0, locks_out: [] }))
   expect Set.of(entries).size == entries.size
 
-  for card in elements(render(listing).text(), "section") {
-    tables = tables_in(card)
-    rows = (rows_in(tables[0]) + rows_in(tables[1])).map(row => row[1..row.size - 1].join("|"))
+  compared = full_headings.filter(heading => heading != "Route" and heading != "Locks out")
+  for card in cards_of(listing) {
+    rows = card.full_rows().map(row => cells(row, compared))
     expect Set.of(rows).size == rows.size
   }
 }

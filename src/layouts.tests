@@ -242,3 +242,22 @@ pub fn loops_with_overlaps(loop_count: Int, overlap_count: Int) -> Text {
 
   "{text}connect {end} East.a\n"
 }
+
+// Its one route turns away a switch of another station. The first title needs escaping on a card.
+pub const junction = """
+  station Alt <Alt> & Neu
+  signal A B
+  switch W
+  buffer P Q
+  connect P.a A.in
+  connect A.out W.tip
+  connect W.straight B.in
+  connect B.out Q.a
+
+  station Süd
+  switch W
+  buffer P Q
+  connect W.branch Alt/W.branch
+  connect W.tip P.a
+  connect W.straight Q.a
+  """
