@@ -1,9 +1,9 @@
 // Decides whether a plan that was read without mistakes can have its routes, and returns them.
 import ./address_clashes { AddressClash, has_an_address_clash, undoes_itself }
 import ./overlap_clashes { OverlapClash, has_an_overlap_clash }
-import ./plan { PieceId, Plan }
+import ./plan { PieceId, Plan, is_kind }
 import ./routes { Route, are_all_routes }
-import ./tracing { Path, has_sound_overlaps, has_too_many_routes, is_path, is_signal }
+import ./tracing { Path, has_sound_overlaps, has_too_many_routes, is_path }
 
 pub type Refusal =
   | overlap_clashes(List<OverlapClash>)  // one for each such overlap, in their order
@@ -28,8 +28,9 @@ pub fn all_routes(plan: Plan) -> List<Route> {
   }
 
   claim if succeeds {
-    result.is_empty()
-      == every path: Path { not (is_signal(plan, path.start) and is_path(plan, path)) }
+    result.is_empty() == every path: Path {
+      not (is_kind(plan, path.start, :signal) and is_path(plan, path))
+    }
   }
 
   claim if succeeds { are_all_routes(plan, result) }

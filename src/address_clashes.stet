@@ -1,11 +1,11 @@
 // Finds the addresses that a single route would need in both positions.
 part proofs/address_clashes
 
-import ./plan { Address, PieceId, Plan, Position, Setting, address_of }
+import ./plan { Address, PieceId, Plan, Position, Setting, address_of, is_kind }
 import ./routes {
   Route, are_routes_along, clashes_with, is_route, needs_setting, routes_along, settings_of,
 }
-import ./tracing { Path, has_sound_overlaps, is_path, is_signal }
+import ./tracing { Path, has_sound_overlaps, is_path }
 
 // A route needs one switch straight and another on its branch, but both have this address.
 pub data AddressClash { path: Path, address: Address, straight: PieceId, branch: PieceId }
@@ -64,7 +64,7 @@ fn clashes_of(plan: Plan, route: Route) -> List<AddressClash> {
 
 // Returns the first clash of each address that a route along one of the paths needs both ways.
 pub fn find(plan: Plan, paths: [Path]) -> List<AddressClash> {
-  proved require every path in paths { is_signal(plan, path.start) and is_path(plan, path) }
+  proved require every path in paths { is_kind(plan, path.start, :signal) and is_path(plan, path) }
   proved require has_sound_overlaps(plan)
   proved require every path in paths {
     every overlap in plan.overlaps { not clashes_with(plan, overlap, path) }

@@ -6,6 +6,7 @@ import ./address_clashes { undoes_itself }
 import ./conflicts { RouteTable }
 import ./plan {
   Address, Pass, PieceId, Plan, Position, Setting, StationId, address_of, is_kind, name_of,
+  station_of,
 }
 import ./routes { Route, is_route, settings_of }
 
@@ -138,13 +139,9 @@ fn depends_on(plan: Plan, route: Route, station: StationId) -> Bool {
     or route.flank.signals.any(signal => plan.pieces[signal].station == station)
 }
 
-spec fn stands_in(plan: Plan, id: PieceId, station: Int) -> Bool {
-  plan.pieces.get(Int(id)) is some(piece) and Int(piece.station) == station
-}
-
 spec fn needs_station(plan: Plan, route: Route, station: Int) -> Bool {
-  (any setting in settings_of(route) { stands_in(plan, setting.switch, station) })
-    or any signal in route.flank.signals { stands_in(plan, signal, station) }
+  (any setting in settings_of(route) { station_of(plan.pieces, setting.switch) == station })
+    or any signal in route.flank.signals { station_of(plan.pieces, signal) == station }
 }
 
 // A station has the routes that begin at its signals, and then the others that need one of its
@@ -156,7 +153,7 @@ pub spec fn lists_station(plan: Plan, routes: [Route], id: Int, listed: StationR
     and are_route_numbers(listed.own_routes, routes.size)
     and are_route_numbers(listed.other_routes, routes.size)
     and every row, route in routes {
-      begins_here = stands_in(plan, route.path.start, id)
+      begins_here = station_of(plan.pieces, route.path.start) == id
       listed.own_routes.has(row + 1) == begins_here
         and listed.other_routes.has(row + 1) == (not begins_here and needs_station(plan, route, id))
     }
@@ -231,7 +228,8 @@ pub proof fn every_move_is_listed(
   }
 
   claim any id, station in listing.stations {
-    stands_in(plan, thrown, id) and (station.own_routes + station.other_routes).has(listed.number)
+    station_of(plan.pieces, thrown) == id
+      and (station.own_routes + station.other_routes).has(listed.number)
   }
 
   // If the route sets this switch itself, that's to the same position, or it would undo itself.

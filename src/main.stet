@@ -7,12 +7,12 @@ import ./address_clashes { has_an_address_clash, undoes_itself }
 import ./conflicts { RouteTable }
 import ./listing { Listing, lists_table }
 import ./overlap_clashes { has_an_overlap_clash }
-import ./plan { PieceId }
+import ./plan { PieceId, is_kind }
 import ./plan_file { InvalidPlan, Mistake }
 import ./refusals
 import ./routes { are_all_routes }
 import ./saving { save, would_overwrite }
-import ./tracing { has_sound_overlaps, has_too_many_routes, is_path, is_signal }
+import ./tracing { has_sound_overlaps, has_too_many_routes, is_path }
 
 // Reads a model railway's track plan, and writes its routes.
 data Options {
@@ -70,7 +70,10 @@ fn main() -> u8 {
   // would need a switch or an address both ways. Any other goes on to be saved, unless that might
   // overwrite it.
   claim after plan_file.parse(_) returned plan {
-    has_a_route = any path: tracing.Path { is_signal(plan, path.start) and is_path(plan, path) }
+    has_a_route = any path: tracing.Path {
+      is_kind(plan, path.start, :signal) and is_path(plan, path)
+    }
+
     if not has_a_route
         or has_an_overlap_clash(plan)
         or has_an_address_clash(plan)

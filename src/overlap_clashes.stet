@@ -1,16 +1,16 @@
 // Finds the overlaps that need a switch one way, where a route to their signal needs it the other.
 part proofs/overlap_clashes
 
-import ./plan { Overlap, PieceId, Plan, Setting }
+import ./plan { Overlap, PieceId, Plan, Setting, is_kind }
 import ./routes { are_overlap_settings, bare_route, clashes_with, needs_setting, overlap_settings }
-import ./tracing { Path, has_sound_overlaps, is_path, is_signal }
+import ./tracing { Path, has_sound_overlaps, is_path }
 
 // An overlap needs `switch` one way, and a route to its signal needs it the other way.
 pub data OverlapClash { overlap: Overlap, switch: PieceId }
 
 pub spec fn has_an_overlap_clash(plan: Plan) -> Bool {
   any path: Path {
-    is_signal(plan, path.start)
+    is_kind(plan, path.start, :signal)
       and is_path(plan, path)
       and any overlap in plan.overlaps { clashes_with(plan, overlap, path) }
   }
@@ -18,7 +18,7 @@ pub spec fn has_an_overlap_clash(plan: Plan) -> Bool {
 
 // Names the first switch of each overlap that a route along one of the paths needs the other way.
 pub fn find(plan: Plan, paths: [Path]) -> List<OverlapClash> {
-  proved require every path in paths { is_signal(plan, path.start) and is_path(plan, path) }
+  proved require every path in paths { is_kind(plan, path.start, :signal) and is_path(plan, path) }
   proved require has_sound_overlaps(plan)
   claim result.is_empty() == every path in paths {
     every overlap in plan.overlaps { not clashes_with(plan, overlap, path) }

@@ -148,9 +148,10 @@ pub type Plan {
     @addresses.get(first) is some(given) and given.address == address
   }
 
-pub spec fn station_of(pieces: [Piece], id: PieceId) -> StationId? {
+// The position of the piece's station, in the plan and in the results.
+pub spec fn station_of(pieces: [Piece], id: PieceId) -> Int? {
   piece = pieces.get(Int(id)) else return none
-  piece.station
+  Int(piece.station)
 }
 
 // These say again which ends each piece has, without `Kind.sides`.

@@ -74,7 +74,7 @@ spec fn are_moved_along(plan: Plan, settings: [Setting], listed: [Setting]) -> B
 // The route leads from a signal to the next, and has the right settings on its path, beside it and
 // on its overlap.
 pub spec fn is_route(plan: Plan, route: Route) -> Bool {
-  is_signal(plan, route.path.start)
+  is_kind(plan, route.path.start, :signal)
     and is_path(plan, route.path)
     and sets_its_path(route)
     and sets_only_its_path(plan, route)
@@ -92,7 +92,7 @@ pub spec fn are_all_routes(plan: Plan, routes: [Route]) -> Bool {
     and routes.all_distinct(route => (route.path, route.overlap))
     and every path: Path {
       every overlap: List<Pass> {
-        if is_signal(plan, path.start)
+        if is_kind(plan, path.start, :signal)
             and is_path(plan, path)
             and is_overlap_at(plan, path.destination, overlap) {
           routes.any(route => route.path == path and route.overlap == overlap)

@@ -7,9 +7,7 @@ import ./plan {
   Address, End, Overlap, Pass, PieceId, Plan, Position, Setting, address_of, is_consistent, is_kind,
 }
 import ./stray_cars { rolls_in }
-import ./tracing {
-  Path, count_of_routes, has_sound_overlaps, is_path, is_run, is_signal, routes_per_path,
-}
+import ./tracing { Path, count_of_routes, has_sound_overlaps, is_path, is_run, routes_per_path }
 
 // What the control computer sends. It throws every switch that has this address.
 pub data Command { address: Address, position: Position }
@@ -48,7 +46,7 @@ pub fn overlap_settings(overlap: Overlap) -> List<Setting> {
 
 // Returns the route as it is without an overlap, and without what follows from the addresses.
 pub fn bare_route(plan: Plan, path: Path) -> Route {
-  proved require is_signal(plan, path.start) and is_path(plan, path)
+  proved require is_kind(plan, path.start, :signal) and is_path(plan, path)
   claim result.path == path and sets_its_path(result) and sets_only_its_path(plan, result)
   claim protects(plan, path, result.flank)
   claim is_consistent(result.switches + result.flank.switches)
@@ -122,7 +120,9 @@ fn moved_along(plan: Plan, route: Route) -> List<Setting> {
 
 // Returns a route for each overlap at the path's last signal, in the order of their lines.
 pub fn routes_along(plan: Plan, path: Path) -> List<Route> {
-  proved require is_signal(plan, path.start) and is_path(plan, path) and has_sound_overlaps(plan)
+  proved require is_kind(plan, path.start, :signal)
+    and is_path(plan, path)
+    and has_sound_overlaps(plan)
   proved require every overlap in plan.overlaps { not clashes_with(plan, overlap, path) }
   claim are_routes_along(plan, path, result)
 
@@ -152,7 +152,7 @@ pub fn routes_along(plan: Plan, path: Path) -> List<Route> {
 
 // Returns the routes along each of the paths in turn.
 pub fn build(plan: Plan, paths: [Path]) -> List<Route> {
-  proved require every path in paths { is_signal(plan, path.start) and is_path(plan, path) }
+  proved require every path in paths { is_kind(plan, path.start, :signal) and is_path(plan, path) }
   proved require paths.all_distinct(path => path) and has_sound_overlaps(plan)
   proved require every path in paths {
     every overlap in plan.overlaps { not clashes_with(plan, overlap, path) }

@@ -2,7 +2,7 @@
 part proofs/tracing
 
 import ./lookahead { can_reach_signal }
-import ./plan { End, Kind, Pass, PieceId, Plan, Side, joined_to }
+import ./plan { End, Kind, Pass, PieceId, Plan, Side, is_kind, joined_to }
 
 // The most routes that may begin at one signal. This limit is the owner's.
 pub const max_routes = 256
@@ -70,10 +70,6 @@ pub spec fn is_run(plan: Plan, start: PieceId, passes: [Pass]) -> Bool {
   }
 }
 
-pub spec fn is_signal(plan: Plan, id: PieceId) -> Bool {
-  plan.pieces.get(Int(id)) is some(piece) and piece.kind == :signal
-}
-
 pub spec fn is_path(plan: Plan, path: Path) -> Bool {
   is_run(plan, path.start, path.passes)
     and end_ahead(plan, path.start, path.passes, path.passes.size)
@@ -97,7 +93,7 @@ pub spec fn count_of_routes(plan: Plan, paths: [Path]) -> Int {
 
 // It's a signal, and the different paths that begin at it give more than 256 routes.
 pub spec fn has_too_many_routes(plan: Plan, id: PieceId) -> Bool {
-  is_signal(plan, id) and any paths: List<Path> {
+  is_kind(plan, id, :signal) and any paths: List<Path> {
     are_paths_from(plan, id, paths) and count_of_routes(plan, paths) > 256
   }
 }
@@ -143,7 +139,7 @@ fn next_passes(plan: Plan, passes: [Pass], ahead: End) -> List<Pass> {
 // Each overlap leads on from its signal as a path would, over at least one piece.
 pub spec fn has_sound_overlaps(plan: Plan) -> Bool {
   every overlap in plan.overlaps {
-    is_signal(plan, overlap.signal)
+    is_kind(plan, overlap.signal, :signal)
       and overlap.passes.size > 0
       and is_run(plan, overlap.signal, overlap.passes)
   }
@@ -239,9 +235,9 @@ pub fn all_paths(plan: Plan) -> Traced {
   claim every i in 1..result.crowded.size { Int(result.crowded[i - 1]) < Int(result.crowded[i]) }
 
   claim result.paths.all_distinct(path => path)
-  claim every path in result.paths { is_path(plan, path) and is_signal(plan, path.start) }
+  claim every path in result.paths { is_path(plan, path) and is_kind(plan, path.start, :signal) }
   claim every path: Path {
-    if is_signal(plan, path.start) and is_path(plan, path) {
+    if is_kind(plan, path.start, :signal) and is_path(plan, path) {
       result.paths.has(path) or result.crowded.has(path.start)
     }
   }
@@ -259,7 +255,7 @@ pub fn all_paths(plan: Plan) -> Traced {
     }
 
     invariant every path: Path {
-      if Int(path.start) < id and is_signal(plan, path.start) and is_path(plan, path) {
+      if Int(path.start) < id and is_kind(plan, path.start, :signal) and is_path(plan, path) {
         paths.has(path) or crowded.has(path.start)
       }
     }

@@ -102,7 +102,7 @@ proof fn run_goes_on(
 
 // A search that ended within the limit has every path, so no list of them can be longer.
 proof fn counts_the_paths(plan: Plan, start: PieceId, found: List<Path>) {
-  require is_signal(plan, start) and are_paths_from(plan, start, found)
+  require is_kind(plan, start, :signal) and are_paths_from(plan, start, found)
   require found.size > 256 or every path: Path {
     if path.start == start and is_path(plan, path) { found.has(path) }
   }
