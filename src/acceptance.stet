@@ -3,7 +3,7 @@ import ./address_clashes { AddressClash, has_an_address_clash, undoes_itself }
 import ./overlap_clashes { OverlapClash, has_an_overlap_clash }
 import ./plan { PieceId, Plan, is_kind }
 import ./routes { Route, are_all_routes }
-import ./tracing { Path, has_sound_overlaps, has_too_many_routes, is_path }
+import ./tracing { Path, has_sound_overlaps, has_too_many_routes, is_path, owners_limit }
 
 pub type Refusal =
   | overlap_clashes(List<OverlapClash>)  // one for each such overlap, in their order
@@ -39,7 +39,9 @@ pub fn all_routes(plan: Plan) -> List<Route> {
   }
 
   claim if succeeds {
-    every id: PieceId { result.count(route => route.path.start == id) <= 256 }
+    every id: PieceId {
+      result.count(route => route.path.start == id) <= owners_limit()
+    }
   }
 
   traced = tracing.all_paths(plan)

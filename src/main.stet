@@ -12,7 +12,7 @@ import ./plan_file { InvalidPlan, Mistake }
 import ./refusals
 import ./routes { are_all_routes }
 import ./saving { save, would_overwrite }
-import ./tracing { has_sound_overlaps, has_too_many_routes, is_path }
+import ./tracing { has_sound_overlaps, has_too_many_routes, is_path, owners_limit }
 
 // Reads a model railway's track plan, and writes its routes.
 data Options {
@@ -39,7 +39,7 @@ claim before save(_, table, listing) {
 // Earlier results are never replaced by empty ones, or by more routes than an operator could use.
 claim before save(_, table, listing) {
   listing.routes.size > 0 and every signal: PieceId {
-    table.routes.count(route => route.path.start == signal) <= 256
+    table.routes.count(route => route.path.start == signal) <= owners_limit()
   }
 }
 

@@ -4,7 +4,8 @@ part proofs/tracing
 import ./lookahead { can_reach_signal }
 import ./plan { End, Kind, Pass, PieceId, Plan, Side, is_kind, joined_to }
 
-// The most routes that may begin at one signal. This limit is the owner's.
+// The most routes that may begin at one signal. This limit is the owner's, and the claims hold the
+// code to it by `owners_limit`.
 pub const max_routes = 256
 
 // `passes` has every piece between the two signals, including signals that face the other way.
@@ -91,10 +92,14 @@ pub spec fn count_of_routes(plan: Plan, paths: [Path]) -> Int {
   paths.sum(path => routes_per_path(plan, path))
 }
 
-// It's a signal, and the different paths that begin at it give more than 256 routes.
+// The claims say the limit again, and don't use `max_routes`. Otherwise a slip there would change
+// the rule too, and they'd still be proved.
+pub spec fn owners_limit() -> Int { 256 }
+
+// It's a signal, and the different paths that begin at it give more routes than the limit.
 pub spec fn has_too_many_routes(plan: Plan, id: PieceId) -> Bool {
   is_kind(plan, id, :signal) and any paths: List<Path> {
-    are_paths_from(plan, id, paths) and count_of_routes(plan, paths) > 256
+    are_paths_from(plan, id, paths) and count_of_routes(plan, paths) > owners_limit()
   }
 }
 
@@ -244,7 +249,7 @@ pub fn all_paths(plan: Plan) -> Traced {
 
   claim every id: PieceId {
     result.crowded.has(id)
-      or count_of_routes(plan, result.paths.filter(path => path.start == id)) <= 256
+      or count_of_routes(plan, result.paths.filter(path => path.start == id)) <= owners_limit()
   }
 
   var paths = List<Path>(), crowded = List<PieceId>()
@@ -261,7 +266,8 @@ pub fn all_paths(plan: Plan) -> Traced {
     }
 
     invariant every other: PieceId {
-      crowded.has(other) or count_of_routes(plan, paths.filter(path => path.start == other)) <= 256
+      crowded.has(other)
+        or count_of_routes(plan, paths.filter(path => path.start == other)) <= owners_limit()
     }
 
     if piece.kind != :signal { continue }

@@ -103,15 +103,15 @@ proof fn run_goes_on(
 // A search that ended within the limit has every path, so no list of them can be longer.
 proof fn counts_the_paths(plan: Plan, start: PieceId, found: List<Path>) {
   require is_kind(plan, start, :signal) and are_paths_from(plan, start, found)
-  require found.size > 256 or every path: Path {
+  require found.size > owners_limit() or every path: Path {
     if path.start == start and is_path(plan, path) { found.has(path) }
   }
 
-  claim has_too_many_routes(plan, start) == (count_of_routes(plan, found) > 256)
+  claim has_too_many_routes(plan, start) == (count_of_routes(plan, found) > owners_limit())
 
   prove count_of_routes(plan, found) >= found.size
   prove every paths: List<Path> {
-    if found.size <= 256 and are_paths_from(plan, start, paths) {
+    if found.size <= owners_limit() and are_paths_from(plan, start, paths) {
       count_of_routes(plan, paths) <= count_of_routes(plan, found)
     }
   } by {
