@@ -201,7 +201,12 @@ pub proof fn overlaps_are_clear(table: RouteTable, row: Int, column: Int, held: 
 // Without overlaps, each way has one route, which has no more settings than its own and its
 // flank's. Two routes then conflict just if one runs over the other, or they disagree on one of
 // those or on its address.
-pub proof fn no_overlaps_add_nothing(plan: Plan, table: RouteTable, row: Int, column: Int) {
+pub proof fn without_overlaps_nothing_is_added(
+  plan: Plan,
+  table: RouteTable,
+  row: Int,
+  column: Int,
+) {
   require plan.overlaps.is_empty() and are_all_routes(plan, table.routes)
   require 0 <= row < table.routes.size and 0 <= column < table.routes.size
 

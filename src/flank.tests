@@ -82,7 +82,7 @@ test "a side track that ends in a reversing loop is reported as unprotected" {
   expect flank_beside(["switch V", "section Loop"], joints) == ["S/Loop open"]
 }
 
-// The claims leave this car out. It's an open question in NOTES.md.
+// The claims leave this car out, as README.md says under "Limits".
 test "a switch can be turned to a leg that leads back in through the route's last signal" {
   plan = small_plan(
     ["signal A B", "switch W V", "buffer West East"],
