@@ -118,6 +118,25 @@ test "the example's cards end with the other routes that theirs lock out" {
   ]
 }
 
+test "the example's route 3 has the row that README.md explains" {
+  rows = cards_for(exhibition)[1].own.rows.filter(row => row["Route"] == "3")
+  expect rows == [
+    Map.of_pairs([
+      ("Route", "3"),
+      ("From", "Alt/A"),
+      ("To", "Alt/N2"),
+      ("Over", "Alt/W1, Alt/G2, Alt/W3"),
+      ("Set", "Alt/W1 branch (11), Alt/W3 straight (13)"),
+      ("Overlap", "Alt/W2"),
+      ("Turn away", "Alt/W4 straight (13)"),
+      ("Also moves", ""),
+      ("Keep at stop", "Alt/P1"),
+      ("No protection from", ""),
+      ("Locks out", "2, 4, 5, 6, 8, 9"),
+    ]),
+  ]
+}
+
 test "a route is also on the card of the station whose switch it turns away" {
   cards = cards_for(junction)
   for card in cards {

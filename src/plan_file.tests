@@ -93,6 +93,14 @@ test "modules that were saved with byte-order marks can be joined into one plan"
   expect joints_in("{alt}{berg}") == ["Alt/P.a Berg/P.a"]
 }
 
+// README.md warns of this.
+test "a module that ends in a comment with no line break swallows the next station line" {
+  alt = "station Alt\nbuffer P  # the edge of the module"
+  berg = "station Berg\nbuffer Q\nconnect Q.a Alt/P.a\n"
+  expect joints_in("{alt}\n{berg}") == ["Alt/P.a Berg/Q.a"]
+  expect joints_in("{alt}{berg}") == ["Alt/P.a Alt/Q.a"]
+}
+
 // Every way to end a line that Unicode has.
 const line_breaks: List<Text> = [
   "\n",
