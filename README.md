@@ -1,29 +1,69 @@
 # signalbox
 
-Reads a model railway's track plan, and writes every signal-to-signal route, its switch settings
-and the routes that it locks out.
+signalbox works out the route tables for a model railway. It's meant for a modular layout that's
+rearranged for each exhibition. You describe the track in a text file, the *plan*, and it writes a
+card for each station's operator, a file for the control computer and a table of conflicts.
+
+- A **route** is the way that a train takes from one signal to the next one that faces it, together
+  with the switch settings that it needs. Two routes *conflict*, or *lock each other out*, if they
+  can't safely be set at the same time.
+- **Flank protection** keeps a stray car from rolling into the side of a route. A neighboring switch
+  is *turned away*, so that it leads the car elsewhere, or else a signal is kept at stop.
+- An **overlap** (Durchrutschweg) is track beyond a route's last signal that's held clear in case
+  the train slides past that signal.
+
+## Running it
+
+Build the program once, and then give it a plan and a folder for the results.
 
     stet release -o out/signalbox
     out/signalbox examples/exhibition.plan --out tmp/tables
 
+The second command prints this line, and writes three files to tmp/tables.
+
+    Wrote 14 routes, edition 8293abc7.
+
 | File | What it has |
 |-|-|
-| `conflicts.csv` | A row and a column for each route. A cell says `track` if the two share track, or else `overlap` if one touches the other's overlap, `switch` if they only need a switch, or two with one address, set differently, and nothing if both can be set. Cells are separated by semicolons, for German spreadsheets. |
-| `control.json` | The same routes, settings and conflicts, for the control computer. |
-| `cards.html` | A card for each station. Print it from a browser, and each begins a new sheet. |
+| `cards.html` | It has a card for each station. Print it from a browser, and each card begins a new sheet. |
+| `control.json` | It has the same routes, settings and conflicts, for the control computer. |
+| `conflicts.csv` | It has a row and a column for each route. Its cells are separated by semicolons, for German spreadsheets. |
 
-The cards and the control file carry an *edition*, such as `8293abc7`, which changes when the routes
-or their addresses do. Check that they match before the exhibition opens.
+The cards and the control file both carry the *edition*, which changes when the routes do, or the
+addresses of their switches. Check that the two match before the exhibition opens.
 
-The exit code is 0 for success, 1 for mistakes in the plan, which are listed by line, or a plan
-with no routes, 2 for a wrong command line or a plan that can't be read, and 3 if the results
-couldn't be written. No old result is touched until all three new ones are written in full, so the
-disk needs room for both.
+The exit code is 0 for success, 1 for a plan with mistakes or with no routes, 2 for a wrong command
+line or a plan that can't be read, and 3 if the results couldn't be written. Mistakes are listed by
+line. No old result is touched until all three new ones are written in full, so the disk needs room
+for both.
+
+### One route, explained
+
+This is the station Altstadt in [that plan](examples/exhibition.plan). W1 to W4 are switches. `A>`
+is a signal for trains that run to the right, and `<F` is one for trains that run to the left.
+
+                    Trap - W4 - Goods - Ramp
+                          /
+           /- <P2 - G2 - W3 - N2> -\
+    A> - W1 - <P1 - G1 ------ N1> - W2 - <F
+
+Its card has this row for route 3. Each name begins with `Alt/`, the station's short name.
+
+| Route | From | To | Over | Set | Overlap | Turn away | Also moves | Keep at stop | No protection from | Locks out |
+|-|-|-|-|-|-|-|-|-|-|-|
+| 3 | Alt/A | Alt/N2 | Alt/W1, Alt/G2, Alt/W3 | Alt/W1 branch (11), Alt/W3 straight (13) | Alt/W2 | Alt/W4 straight (13) | | Alt/P1 | | 2, 4, 5, 6, 8, 9 |
+
+The train runs from signal A into the track G2, and stops at N2. For that, W1 is set to its branch
+and W3 straight. The numbers in parentheses are the addresses by which the control computer throws
+those switches. W2 is held clear as the overlap. For flank protection, W4 is set straight, so that a
+car from Goods rolls into the trap, and P1 stays at stop to hold anything on G1. No other switch
+moves, and no side track is left unprotected. Routes 2, 5, 8 and 9 are locked out because they use
+the same track, and routes 4 and 6 because they run over W2.
 
 ## Writing a plan
 
 A plan is a UTF-8 text file. This one has a line with a siding, and a trap switch W2 that keeps the
-siding's cars off the line. [examples/exhibition.plan](examples/exhibition.plan) has three stations.
+siding's cars off the line.
 
     station Alt Altstadt    # a short name, and then a title for the card
       section G1 Siding
@@ -55,15 +95,17 @@ Its one route leads from A to N, sets W1 straight, and turns W2 away by setting 
 - A piece belongs to the `station` above it, so each module can have its own W1. Name another
   station's piece in full, as in `connect Alt/F.in Berg/Line.a`. If you keep those lines together,
   they're all that changes when the modules are rearranged.
+- Modules' files can be joined into one plan, but each must end in a line break. Otherwise a comment
+  on its last line swallows the next `station` line, and that module may silently become part of the
+  one before.
 - Names have letters, digits, `_` and `-`, and case matters.
 - A double slip is two switches joined tip to tip, and a three-way switch is two in a row.
 - A route has to end at a signal, so put one in front of the buffer of a terminal track.
 
 ### Overlaps
 
-An overlap (Durchrutschweg) is track beyond a signal that's held clear in case a train slides past
-it. Its line names the signal, and then the end by which that train leaves each piece in turn,
-including any signal that it passes from behind. Names are looked up as in `connect`.
+An `overlap` line names a signal, and then the end by which an overrunning train leaves each piece
+in turn, including any signal that it passes from behind. Names are looked up as in `connect`.
 
     overlap N2 W3.straight Stub.b         # into a stub, so that trains can cross
     overlap N2 W3.branch W2.tip F.in      # for running through
@@ -72,8 +114,6 @@ including any signal that it passes from behind. Names are looked up as in `conn
   routes lock each other out.
 - The route sets each switch of the overlap that's met at the tip. One that's met from a leg is held
   clear, but not set. These settings count like any others, even against the route that goes on.
-- A route that passes, begins at or ends at a piece of another's overlap conflicts with it, unless
-  it begins at that overlap's signal. Two overlaps may share track.
 - It's a mistake if an overlap skips a piece, reverses, goes from leg to leg, uses an end twice,
   passes a signal that faces it or is given twice. So is one that needs a switch one way, which a
   route to its signal sets or turns away the other way.
@@ -109,8 +149,18 @@ name is looked up as in `connect`.
 In control.json, a setting has a `switch`, a `position` and an `address`, which is `null` if the
 switch has none. A card shows it as `Au/W1 straight (17)`, or as `Au/W1 straight` without one.
 
-Each card ends with "Other routes that these lock out", which gives the two signals of each route
-that's under "Locks out" and has no row in the card's first two tables.
+A card has three tables. The first has the routes that begin at the station's signals. The second
+has the other stations' routes that set one of its switches, even for an overlap, or keep one of its
+signals at stop. The third gives the two signals of each other route that those lock out.
+
+A cell of conflicts.csv is empty if its two routes can be set together. Otherwise it has the first
+of these reasons that applies.
+
+| Cell | Reason |
+|-|-|
+| `track` | The two run over the same piece or take the same way, or one passes the other's first or last signal from behind. |
+| `overlap` | One passes, begins at or ends at a piece of the other's overlap, and doesn't begin at that overlap's signal. Two overlaps may share track. |
+| `switch` | They need one switch, or two that share an address, in different positions. |
 
 ## Limits
 
@@ -119,9 +169,12 @@ that's under "Locks out" and has no row in the card's first two tables.
 - **A car that comes through a route's own first or last signal is not a stray from the side,** so
   there's no protection from it and no warning. If a side track rejoins the line just beyond the
   last signal, with no signal of its own, the switch there is even turned toward that last signal.
+- **Only sections and buffers are listed as unprotected,** so there's no warning of a car that
+  stands on a switch or a crossing.
 - **No route ends at a buffer.**
 - **A route locks nothing for an overrun of its last signal unless the plan gives an overlap
-  there.** An overlap has no flank protection, and two trains aren't expected to overrun at once.
+  there.** An overlap has no flank protection, so a switch that's turned away may even lead a car
+  onto it. Two trains aren't expected to overrun at once.
 - **The control file is JSON, with switches by name and decoder address.** Signals have no
   addresses, and a switch that no route throws has no setting to show its own. The file is made anew
   on each run, so the control computer must read it as `control.json`, and not through a file that
@@ -137,87 +190,52 @@ that's under "Locks out" and has no row in the card's first two tables.
   direction, so look for one that's missing or reversed.
 
 The plan's total has no limit, and the table grows with its square. A layout of 100 stations and
-2,400 routes takes under a second, and ways that lead to no signal cost next to nothing. The search
-is only slow from a signal that has both a maze of such ways and hundreds of routes that each pass
-a very long row of switches: a second for 100 in a row, and over 20 for 300.
+2,400 routes takes under a second. The time grows with the routes' length too: 2,560 routes took
+about 4 seconds with 16 pieces each, and over 20 with 54.
+
+Ways that lead to no signal cost next to nothing, unless a signal has both a maze of them and
+hundreds of routes that each pass a very long row of switches. That takes a second for 100 switches
+in a row, and over 20 for 300.
 
 ## What's proved, and what's tested
 
-These are proved for every plan, from the pieces, joints, overlaps and addresses that were read to
-the text that's saved:
-- **Routes.** A route follows the rails over connected ends, from a signal to the first one that
-  faces it. It never reverses, never goes from one leg of a switch to the other, and passes no piece
-  twice except a crossing. Every such way is listed once for each overlap at its last signal, or
-  just once if there's none.
-- **Settings.** A route sets each switch that it runs over to the leg that it uses. Its only other
-  settings are the switches that it turns away and those that its overlap meets at the tip, and it
-  never asks for a switch both ways.
-- **Overlaps.** An overlap follows the rails on from its signal as a route does. With the route's
-  settings, an overrunning train stays on it as far as it reaches, however other switches lie. Of
-  two routes that can be set together, neither passes, begins at or ends at a piece of the other's
-  overlap, unless it begins at that overlap's signal. In a plan without overlaps, no route has an
-  overlap or a setting for one, and overlaps add no conflict.
-- **Addresses.** Every setting, in the control file and on the cards, has its switch's address, and
-  none if the switch has none. Switches that share an address are never needed in different
-  positions: a plan in which one route needs that is refused, and two routes that need it conflict.
-  Addresses add no other conflict. No two stations' switches share an address.
-- **Switches that move along.** Every switch that a route's commands throw is listed for that route,
-  with the position that it's thrown to, and the route is on the card of that switch's station.
-  "Also moves" has just those that the route doesn't set or turn away, each once and in order.
-- **Flank protection.** A car *gets in* from a place if it would roll from there into the route's
-  side, however the switches lie and without meeting a signal that faces it. A switch beside the
-  route is turned away just if a car gets in from one of its legs and not from the other. A signal
-  is kept at stop, and a section or a buffer is listed as unprotected, just if one gets in from it.
-- **Stray cars.** With those settings, a car that rolls into a route's side has passed no signal
-  that faced it, and no switch that could have turned it away. If it came from a section or a
-  buffer, the route lists that place.
-- **Conflicts.** Two routes conflict if they run over the same section, switch or crossing, or need
-  a switch or an address set differently. The only other conflicts are where one passes the other's
-  first or last signal from behind, where both take the same way, and where one touches the other's
-  overlap as above. The table is the same in both directions, and gives the right reason. No route
-  can be set from a signal that another needs at stop.
-- **The control file** has just those routes, each with its own signals, track, settings,
-  protection, conflicts and overlap, including the overlap's signals. No two pieces have the same
-  name in it.
-- **The cards** have the control file's edition, and each row of their first two tables has all the
-  fields of one of its routes, under the right headings. A route is in those tables on the card of
-  the station where it begins, and on that of each other station whose switch or signal at stop it
-  needs, and on no other. The third table has just the other routes that those lock out, each once
-  and in order. So every route number on a card has a row there, with the control file's signals.
-- **Refusals.** A plan with a loose end is refused. One that was read without mistakes is refused
-  just if it has no route, if more than 256 routes begin at one signal, or if a route would need a
-  switch or an address both ways. A refused plan changes no file.
-- **Saving.** A run removes or replaces no old result until all three new ones were written in full.
-  It then removes the old control file first, and puts the new one in place only after the cards
-  and the table.
+These are proved for every plan, from the pieces, connections, overlaps and addresses that were read
+to the text that's saved:
+- **Routes** follow the rails from a signal to the first one that faces them, and never reverse or
+  go from one leg of a switch to the other. Every such way is listed once for each overlap at its
+  last signal, or just once if there's none.
+- **Settings** lead the train along its route, and keep an overrunning train on its overlap. A route
+  sets no other switch but those that it turns away, and never needs a switch or an address both
+  ways. It lists every switch that its commands throw. No two stations share an address.
+- **Flank protection** leaves out nothing that could help. A car that still rolls into a route's
+  side has passed no signal that faced it, and no switch that could have turned it away. If it came
+  from a section or a buffer, the route warns of that place.
+- **Conflicts** are just those under "Reading the results", with the right reason, and are the same
+  in both directions. No route can be set from a signal that another needs at stop.
+- **The control file and the cards** list just those routes, with identical settings, addresses and
+  editions. Each route is on the right cards, and every route number on a card has a row there.
+- **Refusals** change no file. A plan with a loose end is refused. One that was read without
+  mistakes is refused just if it has no route, if more than 256 begin at one signal, or if a route
+  would need a switch or an address both ways.
+- **Saving** touches no old result until all three new ones are written in full. The old control
+  file is then removed first, and the new one is put in place last.
 
-Where the proofs stop:
-- They take a car to stop at a signal that's at stop, and to keep its direction. They leave out one
-  that comes in through the route's own first or last signal, and no warning is given of one that
-  stands on a switch or a crossing. An overlap isn't part of a route's side, and isn't protected.
-- They take an overrunning train to get through a switch that it meets from a leg, however that
-  lies.
-- For control.json, they show that this program would read the same routes back from it. The names
-  of its fields, which the control computer relies on, and `null` for no address are only tested.
-- For conflicts.csv, they cover the rows that are handed to the CSV library, and not its text.
-- They're about runs that finish. They don't rule out a crash, or limit time or memory.
+The proofs assume that a car keeps its direction and stops at a signal that's at stop, and that an
+overrunning train gets through a switch that it meets from a leg. They leave out a car that comes
+through the route's own first or last signal. They don't rule out a crash, or limit time or memory.
 
-These are only tested:
-- That the pieces, joints, overlaps and addresses are the ones that the plan's text names, that a
-  correct text is read without mistakes, and that mistakes in it other than a loose end are
-  reported.
-- The words and line numbers of each refusal, and which signals, overlaps, switches and addresses it
-  names.
-- That a plan without overlaps has the same routes, numbers, settings and conflicts as it had before
-  there were overlaps, and likewise for addresses.
-- That the search doesn't spend its time on ways that lead to no signal, and that a plan with too
-  many routes is refused at once.
-- The text of conflicts.csv, which is read back on random plans.
-- The order of the routes and of their protection, that no piece is repeated in that protection,
-  and that the edition changes with a setting or an address.
-- That no two routes differ only in their numbers and in what they lock out.
-- That a failed run adds no file, and that a linked result is replaced and its target left alone.
-- That a crash, a failing disk or a second run never leaves a control file beside other cards.
-- The command line, the files' names, the exit codes, and that the results never overwrite the plan.
+These are only tested, by examples and on random plans:
+- The plan's text is read as it's meant, and its other mistakes are found. Each refusal has the
+  right words, names and line numbers.
+- control.json has the field names that the control computer relies on, and `null` for no address.
+  The text of conflicts.csv has the rows that were proved.
+- Routes and their protection come in the right order, no protection is listed twice, no two routes
+  look the same, and the edition changes with a setting or an address.
+- Ways that lead to no signal don't slow the search, and too many routes are refused at once.
+- A failed run adds no file, and a linked result is replaced. A crash, a failing disk or a second
+  run never leaves a control file beside another run's cards.
+- The command line, the files' names and the exit codes are right, and the results never overwrite
+  the plan.
 
-Nothing checks how a browser draws or prints the cards.
+Nothing checks how a browser draws or prints the cards. To run the proofs and the tests, use
+`stet prove` and `stet test --scripts`.
