@@ -59,8 +59,8 @@
      later line of the two switches named.
   7. Too many routes, or none. Each signal with too many is reported once, with the line that
      declares it, in the order of the declarations.
-- The search from a signal gives up after 256 ways, so the refusal comes at once. No overlap or
-  address is then checked against the settings of that signal's ways.
+- The search from a signal stops once it has found more than 256 ways, so the refusal comes at once.
+  No overlap or address is then checked against the settings of that signal's ways.
 
 ### Saving
 - A run is refused, with exit code 2, if one of its files would overwrite the plan, or replace the
