@@ -133,11 +133,6 @@ fn locked_out_numbers(listing: Listing, station: StationRoutes) -> List<Int> {
 
   numbers = List.filled_by(listing.routes.size, row => row + 1)
   prove numbers == range_list(1, listing.routes.size + 1)
-  proof filter_same(
-    numbers,
-    number => locked_out.has(number) and not shown.has(number),
-    number => is_locked_out(listing.routes, shown, number) and not shown.has(number),
-  )
   numbers.filter(number => locked_out.has(number) and not shown.has(number))
 }
 

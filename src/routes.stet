@@ -162,6 +162,7 @@ pub fn build(plan: Plan, paths: [Path]) -> List<Route> {
 
   var routes = List<Route>()
   for at, path in paths {
+    // The routes so far are just those of the paths so far.
     invariant are_routes_of(plan, paths[..at], routes)
 
     along = routes_along(plan, path)
