@@ -207,13 +207,14 @@ to the text that's saved:
 - **Settings** lead the train along its route, and keep an overrunning train on its overlap. A route
   sets no other switch but those that it turns away, and never needs a switch or an address both
   ways. It lists every switch that its commands throw. No two stations share an address.
-- **Flank protection** leaves out nothing that could help. A car that still rolls into a route's
-  side has passed no signal that faced it, and no switch that could have turned it away. If it came
-  from a section or a buffer, the route warns of that place.
+- **Flank protection** keeps a stray car out of a route's side, unless it meets no signal that faces
+  it and no switch that could turn it away. The route warns of every section and buffer from which
+  such a car could come.
 - **Conflicts** are just those under "Reading the results", with the right reason, and are the same
   in both directions. No route can be set from a signal that another needs at stop.
-- **The control file and the cards** list just those routes, with identical settings, addresses and
-  editions. Each route is on the right cards, and every route number on a card has a row there.
+- **The control file and the cards** have one edition, and list just those routes, with identical
+  settings and the addresses that the plan gives. Each route is on the right cards, and every route
+  number on a card has a row there.
 - **Refusals** change no file. A plan with a loose end is refused. One that was read without
   mistakes is refused just if it has no route, if more than 256 begin at one signal, or if a route
   would need a switch or an address both ways.
@@ -224,7 +225,7 @@ The proofs assume that a car keeps its direction and stops at a signal that's at
 overrunning train gets through a switch that it meets from a leg. They leave out a car that comes
 through the route's own first or last signal. They don't rule out a crash, or limit time or memory.
 
-These are only tested, by examples and on random plans:
+These are only tested:
 - The plan's text is read as it's meant, and its other mistakes are found. Each refusal has the
   right words, names and line numbers.
 - control.json has the field names that the control computer relies on, and `null` for no address.
